@@ -1,0 +1,30 @@
+// A match, and what it means for a list of matches to make a tournament.
+import ./format { Series }
+
+// One side of a match. Players are counted in seeding order, and matches by their position in the
+// draw. Like groups and ranks, both count from 0.
+pub type Seat = player(Size) | place(group: Size, rank: Size) | winner(Size) | loser(Size)
+
+pub type Stage = group(Size) | knockout | second_chance | third_place | final | decider
+
+pub data Match { stage: Stage, home: Seat, away: Seat, series: Series }
+
+pub fn Match.is_in_group(self) -> Bool { @stage is :group(_) }
+
+pub fn Match.has(self, seat: Seat) -> Bool { @home == seat or @away == seat }
+
+pub fn Match.shares_seat(self, other: Match) -> Bool { @has(other.home) or @has(other.away) }
+
+// Whether it takes the result of `earlier`, which is match `id`, to know who sits here. A place in
+// a group isn't settled until all of that group's matches are.
+pub fn Seat.depends_on(self, id: Size, earlier: Match) -> Bool {
+  match self {
+    :player(_) => false
+    :place(group, _) => earlier.stage == :group(group)
+    :winner(source) | :loser(source) => source == id
+  }
+}
+
+pub fn Match.is_fed_by(self, id: Size, earlier: Match) -> Bool {
+  @home.depends_on(id, earlier) or @away.depends_on(id, earlier)
+}
