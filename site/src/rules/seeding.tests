@@ -1,0 +1,24 @@
+import ./groups { deal }
+
+expect bracket_order(7) == [0, 7, 3, 4, 1, 6, 2, 5]
+
+test "a small group sends only the players that it has" {
+  expect qualifiers(deal(5, 2), 2, 3)
+    == [:place(0, 0), :place(1, 0), :place(0, 1), :place(1, 1), :place(0, 2)]
+}
+
+test "the top seed gets the bye" {
+  line = line_up([:player(0), :player(1), :player(2)])
+  expect line == [some(:player(0)), none, some(:player(1)), some(:player(2))]
+}
+
+test "with several groups, nobody meets a group-mate in the opening round" {
+  for players in 4..=32 {
+    for group_count in 2..=min(players / 2, 8) {
+      for from_each in 1..=players.ceil_div(group_count) {
+        line = line_up(qualifiers(deal(players, group_count), group_count, from_each))
+        for pair in line.chunks(2) { expect not is_rematch(pair[0], pair[1]) }
+      }
+    }
+  }
+}
