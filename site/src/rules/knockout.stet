@@ -8,18 +8,31 @@ pub type Tie = played(Size) | bye(Seat) | empty
 
 pub data Round { stage: Stage, ties: List<Tie> }
 
-pub data Bracket { matches: List<Match>, rounds: List<Round> = [] }
+pub fn Round.byes(self) -> List<Seat> {
+  @ties.filter_map(tie => if tie is :bye(seat) { some(seat) } else { none })
+}
+
+pub type Bracket {
+  // The group matches come before these in the draw, and take the lower ids.
+  first_id: Size,
+  pub readonly matches: List<Match> = [],
+  pub readonly rounds: List<Round> = [],
+}
+  claim @matches.all(it => not it.is_in_group())
 
 // Who comes out of a round. Both lists keep a gap where there's nobody, so that ties stay in line.
 data Outcome { winners: List<Seat?> = [], losers: List<Seat?> = [] }
 
-pub fn Bracket.add_knockout(edit self, seeds: [Seat], format: Format) {
-  if seeds.size < 2 { return }
+pub fn Bracket.new(seeds: [Seat], format: Format, first_id: Size) -> Bracket {
+  var bracket = Bracket { first_id }
+  if seeds.size < 2 { return bracket }
   line = seeding.line_up(seeds)
   match format.second_chance {
-    :sudden_death => @add_single_elimination(line, format)
-    :losers_bracket | :two_lives => @add_double_elimination(line, format)
+    :sudden_death => bracket.add_single_elimination(line, format)
+    :losers_bracket | :two_lives => bracket.add_double_elimination(line, format)
   }
+
+  bracket
 }
 
 fn Bracket.add_single_elimination(edit self, line: [Seat?], format: Format) {
@@ -61,11 +74,13 @@ fn interleave(homes: [Seat?], aways: [Seat?]) -> List<Seat?> {
 
 // Adds a round in which neighbors in the line play each other, unless it would have no match.
 fn Bracket.play(edit self, line: [Seat?], stage: Stage, series: Series) -> Outcome {
+  require stage is not :group(_)
+
   var ties = List<Tie>()
   for pair in line.chunks(2) {
     match (pair[0], pair[1]) {
       (some(home), some(away)) => {
-        ties.push(:played(@matches.size))
+        ties.push(:played(@first_id + @matches.size))
         @matches.push(Match { stage, home, away, series })
       }
       (some(seat), none) | (none, some(seat)) => ties.push(:bye(seat))

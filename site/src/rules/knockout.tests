@@ -1,7 +1,5 @@
 fn bracket_of(players: Size, format: Format) -> Bracket {
-  var bracket = Bracket { matches: [] }
-  bracket.add_knockout(List.filled_by(players, player => Seat.player(player)), format)
-  bracket
+  Bracket(List.filled_by(players, player => Seat.player(player)), format, 0)
 }
 
 fn pairings(bracket: Bracket) -> List<(Stage, Seat, Seat)> {

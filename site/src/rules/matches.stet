@@ -1,4 +1,4 @@
-// A match, and what it means for a list of matches to make a tournament.
+// A match, and who sits down to play it.
 import ./format { Series }
 
 // One side of a match. Players are counted in seeding order, and matches by their position in the
