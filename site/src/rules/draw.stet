@@ -89,3 +89,7 @@ pub fn Draw.byes(self) -> List<Seat> {
 pub fn Draw.later_byes(self) -> List<Seat> {
   @rounds.filter(round => round.stage == :second_chance).flat_map(round => round.byes())
 }
+
+pub fn Draw.ids_where(self, is_wanted: fn(Match) -> Bool) -> List<Size> {
+  List.filled_by(@matches.size, id => Size(id)).filter(id => is_wanted(@matches[id]))
+}

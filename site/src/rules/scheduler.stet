@@ -1,0 +1,132 @@
+// Looks for an order of play that ends early and keeps the waits short. Nothing here has to be
+// trusted, since a Timetable moves any match that would break a rule.
+import ./draw { Draw }
+import ./evening { Evening }
+import ./matches { Seat }
+import ./priorities
+import ./timetable { Slot, Timetable }
+
+// How to choose among matches that could start at the same time. None is always the best.
+type Tactic = round_by_round | longest_rested | most_left_to_play
+
+data Attempt {
+  slots: List<Slot?>,
+  screen_free_at: List<Int>,
+  // When the last match of each group player ended, and how many they have still to play.
+  last_played: List<Int?>,
+  matches_left: List<Int>,
+  longest_wait: Int = 0,
+}
+
+// When whoever takes a seat can play, and the earliest that they may have begun waiting.
+data Readiness { ready_at: Int, idle_since: Int }
+
+pub fn schedule(draw: Draw, evening: Evening) -> Timetable {
+  claim result.draw == draw and result.evening == evening
+
+  Timetable(draw, evening, propose(draw, evening))
+}
+
+fn propose(draw: Draw, evening: Evening) -> List<Slot> {
+  ranks = priorities.rank_matches(draw)
+  attempts = Tactic.all.map(tactic => Attempt(draw, evening, ranks, tactic))
+  best = attempts.min_by(it => (it.screen_free_at.max() else 0, it.longest_wait)) else return []
+  best.slots.filter_map(slot => slot)
+}
+
+// Books the group stage and then the knockout, always taking a match that can start soonest.
+fn Attempt.new(draw: Draw, evening: Evening, ranks: [Int], tactic: Tactic) -> Attempt {
+  var attempt = Attempt {
+    slots: List.filled(draw.matches.size, none),
+    screen_free_at: List.filled(evening.screens, 0),
+    last_played: List.filled(draw.group_of.size, none),
+    matches_left: draw.group_of.map(group => draw.members(group).size - 1),
+  }
+
+  for is_group_stage in [true, false] {
+    var waiting = draw.ids_where(it => it.is_in_group() == is_group_stage)
+    while attempt.choose(draw, evening, waiting, ranks, tactic) is some((id, readiness)) {
+      attempt.book(draw, evening, id, readiness)
+      waiting.retain(other => other != id)
+    }
+  }
+
+  attempt
+}
+
+fn Attempt.choose(
+  self,
+  draw: Draw,
+  evening: Evening,
+  waiting: [Size],
+  ranks: [Int],
+  tactic: Tactic,
+) -> (Size, Readiness)? {
+  first_free = @first_free()
+  var chosen: (Size, Readiness)? = none, best = (Int.max_value(), 0, 0, 0)
+  for id in waiting {
+    next = draw.matches[id]
+    home = @readiness(draw, evening, next.home) else continue
+    away = @readiness(draw, evening, next.away) else continue
+    both = home.joined_with(away)
+    start = max(both.ready_at, first_free)
+    score = match (tactic, next.home, next.away) {
+      (:longest_rested, _, _) =>
+        (start, both.idle_since, home.idle_since + away.idle_since, ranks[id])
+      (:most_left_to_play, :player(a), :player(b)) if next.is_in_group() =>
+        (start, -@matches_left[a] - @matches_left[b], both.idle_since, ranks[id])
+      else => (start, ranks[id], both.idle_since, 0)
+    }
+
+    if score < best { (chosen, best) = (some((id, both)), score) }
+  }
+
+  chosen
+}
+
+fn Attempt.book(edit self, draw: Draw, evening: Evening, id: Size, readiness: Readiness) {
+  next = draw.matches[id]
+  start = max(readiness.ready_at, @first_free())
+  end = start + evening.full_length(next.series)
+  screen = @screen_free_at.find_where(free_at => free_at <= start) else panic("no screen is free")
+  @slots[id] = Slot { screen, start, end }
+  @screen_free_at[screen] = end + evening.changeover
+  @longest_wait = max(@longest_wait, start - readiness.idle_since)
+  for seat in [next.home, next.away] {
+    if next.is_in_group() and seat is :player(player) {
+      @last_played[player] = end
+      @matches_left[player] -= 1
+    }
+  }
+}
+
+fn Attempt.first_free(self) -> Int { @screen_free_at.min() else panic("there are no screens") }
+
+// Returns none while the match that fills the seat isn't booked.
+fn Attempt.readiness(self, draw: Draw, evening: Evening, seat: Seat) -> Readiness? {
+  match seat {
+    :player(_) if draw.group_of.is_empty() => after(none, evening)
+    :player(player) => after(@last_played[player], evening)
+    :winner(id) | :loser(id) => after((try @slots[id]).end, evening)
+    :place(group, _) => {
+      var everyone = Readiness { ready_at: 0, idle_since: Int.max_value() }
+      for player in draw.members(group) {
+        everyone = everyone.joined_with(after(@last_played[player], evening))
+      }
+
+      everyone
+    }
+  }
+}
+
+fn after(last_played: Int?, evening: Evening) -> Readiness {
+  end = last_played else return Readiness { ready_at: 0, idle_since: 0 }
+  Readiness { ready_at: end + evening.changeover, idle_since: end }
+}
+
+fn Readiness.joined_with(self, other: Readiness) -> Readiness {
+  Readiness {
+    ready_at: max(@ready_at, other.ready_at),
+    idle_since: min(@idle_since, other.idle_since),
+  }
+}
