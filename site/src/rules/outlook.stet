@@ -1,0 +1,91 @@
+// How the evening could go for each player, over every possible set of results.
+import ./draw { Draw }
+import ./matches { Seat }
+import ./timetable { Timetable }
+
+pub data Wait { from: Int, to: Int }
+
+pub fn Wait.minutes(self) -> Int { @to - @from }
+
+// One way that someone's evening might go. Its times have every series going full length, but
+// `games` has each one ending as soon as it can, since that's all that they can count on.
+pub data Night { matches: List<Size>, games: Int, longest_wait: Wait, over_at: Int }
+
+// The wait for a first match counts, from the start of the evening. Time after the last doesn't.
+fn Night.new(timetable: Timetable, played: [Size]) -> Night {
+  matches = played.sorted_by(id => timetable.slots[id].start)
+  var longest_wait = Wait { from: 0, to: 0 }, over_at = 0
+  for id in matches {
+    wait = Wait { from: over_at, to: timetable.slots[id].start }
+    if wait.minutes() > longest_wait.minutes() { longest_wait = wait }
+    over_at = timetable.slots[id].end
+  }
+
+  games = matches.sum(id => timetable.draw.matches[id].series.fewest_games)
+  Night { matches, games, longest_wait, over_at }
+}
+
+pub data Outlook { fewest_games: Int, earliest_exit: Night, most_idle: Night, unbeaten: Night }
+
+pub fn Outlook.new(timetable: Timetable, player: Size) -> Outlook {
+  draw = timetable.draw
+  in_group = draw.ids_where(it => it.is_in_group() and it.has(:player(player)))
+  knockout_routes = entries(draw, player).flat_map(seat => routes(draw, seat))
+  extremes(knockout_routes.map(route => Night(timetable, in_group + route)))
+}
+
+fn extremes(nights: [Night]) -> Outlook {
+  require not nights.is_empty()
+
+  first = nights[0]
+  Outlook {
+    fewest_games: nights.map(night => night.games).min() else first.games,
+    earliest_exit: nights.min_by(night => (night.over_at, night.games)) else first,
+    most_idle: nights.min_by(night => (-night.longest_wait.minutes(), night.over_at)) else first,
+    unbeaten: first,
+  }
+}
+
+// Returns each seat by which a player might enter the knockout, best first. It includes the places
+// that don't go through.
+fn entries(draw: Draw, player: Size) -> List<Seat> {
+  group = draw.group_of.get(player) else return [:player(player)]
+  List.filled_by(draw.members(group).size, rank => Seat.place(group, rank))
+}
+
+// Returns every run of knockout matches that could follow from a seat. The unbeaten run is first.
+fn routes(draw: Draw, seat: Seat) -> List<List<Size>> {
+  id = draw.matches.find_last_where(it => it.has(seat)) else return [[]]
+  onward = routes(draw, :winner(id)) + routes(draw, :loser(id))
+  var found = List<List<Size>>()
+  if draw.matches[id].stage == :decider { found.push([]) }
+  for rest in onward { found.push([id] + rest) }
+  found
+}
+
+// The worst that anyone might have it, and everyone who might have it that bad.
+pub data Worst { amount: Int, players: List<Size> }
+
+pub fn fewest_games(outlooks: [Outlook]) -> Worst {
+  games = outlooks.map(it => it.fewest_games)
+  who_has(games, games.min() else 0)
+}
+
+pub fn longest_wait(outlooks: [Outlook]) -> Worst {
+  waits = outlooks.map(it => it.most_idle.longest_wait.minutes())
+  who_has(waits, waits.max() else 0)
+}
+
+pub fn first_out(outlooks: [Outlook]) -> Worst {
+  exits = outlooks.map(it => it.earliest_exit.over_at)
+  who_has(exits, exits.min() else 0)
+}
+
+fn who_has(amounts: [Int], amount: Int) -> Worst {
+  var players = List<Size>()
+  for player, theirs in amounts {
+    if theirs == amount { players.push(player) }
+  }
+
+  Worst { amount, players }
+}
