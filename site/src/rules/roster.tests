@@ -1,0 +1,18 @@
+fn pair() -> Roster { Roster(["Ana", "Ben"]) }
+
+expect pair().adding(" Cleo ,, Dev   Patel,").names == ["Ana", "Ben", "Cleo", "Dev Patel"]
+expect pair().adding(" , ") fails Refusal.blank
+expect pair().adding("Cleo, ANA") fails Refusal.taken("Ana")
+expect pair().adding("é".repeat(20)).count() == 3
+expect pair().adding("é".repeat(21)) fails Refusal.too_long
+expect pair().resized(32).adding("Zed") fails Refusal.full
+
+expect pair().renaming("Ana", "ana").names == ["ana", "Ben"]
+expect pair().renaming("Ben", "ana") fails Refusal.taken("Ana")
+expect pair().renaming("Ana", "\u{200b}") fails Refusal.blank
+
+expect pair().adding("Cleo").without("Ben").names == ["Ana", "Cleo"]
+expect pair().without("Ben") fails Refusal.too_few
+
+expect Roster.sample().resized(2) == pair()
+expect Roster(["Ana", "Player 3"]).resized(4).names == ["Ana", "Player 3", "Player 4", "Player 5"]
