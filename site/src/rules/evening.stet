@@ -1,5 +1,4 @@
 // What the host has to work with. All times are in minutes.
-import json { Json }
 import ./format { Series }
 
 pub const max_screens = 8
@@ -23,7 +22,5 @@ pub data Evening {
   // A screen and its players are given this long between one match and the next.
   changeover: Changeover = 2,
 }
-
-pub Evening is Json
 
 pub fn Evening.full_length(self, series: Series) -> Int { series.most_games * @game_minutes }

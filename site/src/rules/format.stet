@@ -1,5 +1,4 @@
 // The host's choices about how the tournament is played.
-import json { Json }
 
 pub const max_players = 32
 pub const max_groups = 8
@@ -31,8 +30,6 @@ pub data Format {
   knockout_series: Series = :single,
   final_series: Series = :single,
 }
-
-pub Format is Json
 
 // A group needs at least two players.
 pub fn most_groups(players: PlayerCount) -> GroupCount { min(players / 2, max_groups) }

@@ -31,7 +31,7 @@ pub fn Outlook.new(timetable: Timetable, player: Size) -> Outlook {
   draw = timetable.draw
   in_group = draw.ids_where(it => it.is_in_group() and it.has(:player(player)))
   knockout_routes = entries(draw, player).flat_map(seat => routes(draw, seat))
-  extremes(knockout_routes.map(route => Night(timetable, in_group + route)))
+  extremes(knockout_routes.map(route => Night(timetable, copy in_group + route)))
 }
 
 fn extremes(nights: [Night]) -> Outlook {

@@ -1,0 +1,30 @@
+// Codes that people have already sent have to keep working, so this one must never change.
+const sample_code = "AQICAAEAAQICEwAMCgVBbmEKQmVuCkNsZW8KRGV2CkVtaQpGaW5uCkd1c0tU"
+
+expect Setup.sample().code() == sample_code
+expect Setup.from_code(" https://example.com/night/#{sample_code}\n") == Setup.sample()
+expect Setup.from_code("{sample_code[..20]}\n {sample_code[20..]}") == Setup.sample()
+
+test "a code carries every choice" (names: List<Text>, format: Format, evening: Evening) {
+  var roster = Roster(["Zoë #1", "李"])
+  for name in names {
+    roster = roster.adding(name) catch _ { continue }
+  }
+
+  setup = Setup { roster, format, evening }
+  expect Setup.from_code(setup.code()) == setup
+}
+
+test "a code that's cut short or mistyped is refused" {
+  at = each(0..sample_code.size)
+  expect Setup.from_code(sample_code[..at]) is none
+  typo = if sample_code[at] == 'A' { "w" } else { "A" }
+  expect Setup.from_code("{sample_code[..at]}{typo}{sample_code[at + 1..]}") is none
+}
+
+test "a setting that's out of range is refused, even under a good checksum" {
+  var bytes: List<u8> = concat([[1, 2, 2, 0, 1, 0, 1, 2, 2, 19, 0, 12, 10, 5], "Ana\nBen"])
+  bytes[each(0, 1, 2, 3, 5, 6, 7, 8, 9, 11, 12, 13)] = 200
+  bytes.put_be16(checksum(bytes))
+  expect Setup.from_code(codec.base64_url(bytes)) is none
+}
