@@ -93,3 +93,7 @@ pub fn Draw.later_byes(self) -> List<Seat> {
 pub fn Draw.ids_where(self, is_wanted: fn(Match) -> Bool) -> List<Size> {
   List.filled_by(@matches.size, id => Size(id)).filter(id => is_wanted(@matches[id]))
 }
+
+pub fn Draw.has_second_chances(self) -> Bool {
+  @matches.any(it => it.stage != :third_place and (it.home is :loser(_) or it.away is :loser(_)))
+}

@@ -1,0 +1,87 @@
+// How times, seats and rounds are written.
+import ./draw { Draw }
+import ./evening { Evening, minutes_in_day }
+import ./matches { Seat }
+import ./plan { Plan }
+
+pub fn clock(evening: Evening, minutes_in: Int) -> Text {
+  minute = (evening.starts_at + minutes_in) % minutes_in_day
+  time = "{(minute / 60).zero_pad(2)}:{(minute % 60).zero_pad(2)}"
+  if minutes_in < minutes_in_day {
+    time
+  } else {
+    "{time} +{(evening.starts_at + minutes_in) / minutes_in_day}d"
+  }
+}
+
+pub fn duration(minutes: Int) -> Text {
+  match (minutes / 60, minutes % 60) {
+    (0, rest) => "{rest} min"
+    (hours, 0) => "{hours} h"
+    (hours, rest) => "{hours} h {rest} min"
+  }
+}
+
+pub fn group_name(group: Size) -> Text { "Group {Char('A' + u8(group))}" }
+
+fn ordinal(number: Int) -> Text {
+  if 11 <= number <= 13 { return "{number}th" }
+  match number % 10 {
+    1 => "{number}st"
+    2 => "{number}nd"
+    3 => "{number}rd"
+    else => "{number}th"
+  }
+}
+
+pub fn seat_name(plan: Plan, names: [Text], seat: Seat) -> Text {
+  match seat {
+    :player(player) => names[player]
+    :place(group, rank) => "{ordinal(rank + 1)} in {group_name(group)}"
+    :winner(id) => "Winner of #{plan.number(id)}"
+    :loser(id) => "Loser of #{plan.number(id)}"
+  }
+}
+
+pub fn listing(items: [Text]) -> Text {
+  match items.size {
+    0 | 1 => items.join("")
+    2..=4 => "{items[..items.size - 1].join(", ")} and {items[items.size - 1]}"
+    else => "{items[..3].join(", ")} and {items.size - 3} more"
+  }
+}
+
+pub fn who(names: [Text], players: [Size]) -> Text {
+  if players.size == names.size {
+    "Could be anyone"
+  } else {
+    "At risk: {listing(players.map(player => names[player]))}"
+  }
+}
+
+pub fn round_name(draw: Draw, index: Size) -> Text {
+  round = draw.rounds[index]
+  match round.stage {
+    :group(group) => group_name(group)
+    :knockout if draw.has_second_chances() => "Winners' {numbered_round(draw, index)}"
+    :knockout if round.ties.size == 2 => "Semi-final"
+    :knockout if round.ties.size == 4 => "Quarter-final"
+    :knockout => "Round of {round.ties.size * 2}"
+    :second_chance => "Losers' {numbered_round(draw, index)}"
+    :third_place => "Third place"
+    :final => "Final"
+    :decider => "Decider, if needed"
+  }
+}
+
+fn numbered_round(draw: Draw, index: Size) -> Text {
+  stage = draw.rounds[index].stage
+  if draw.rounds[index + 1..].all(round => round.stage != stage) { return "final" }
+  "round {draw.rounds[..index].count(round => round.stage == stage) + 1}"
+}
+
+pub fn match_name(draw: Draw, id: Size) -> Text {
+  if draw.matches[id].stage is :group(group) { return group_name(group) }
+  index = draw.rounds.find_where(round => round.ties.has(:played(id)))
+  round_name(draw, index else panic("a knockout match is in no round"))
+}

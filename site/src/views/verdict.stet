@@ -1,0 +1,58 @@
+// Whether the format fits the evening, and what it costs the unluckiest players.
+import icons { Icon }
+import ../rules/outlook
+import ../rules/plan { Plan }
+import ../rules/words
+
+pub view Verdict(plan: Plan) {
+  timetable = plan.timetable
+  (evening, finish) = (timetable.evening, timetable.finish())
+
+  <header class="verdict" class.overruns={not timetable.fits()} role="status">
+    <Icon name={if timetable.fits() { icons.circle_check } else { icons.alarm_clock }}/>
+    <h2>
+      if not timetable.fits() {
+        "Runs {words.duration(finish - evening.length)} over"
+      } else if finish == evening.length {
+        "Fits, to the minute"
+      } else {
+        "Fits, with {words.duration(evening.length - finish)} to spare"
+      }
+    </h2>
+    <p>
+      "{plan.order.size.with_noun("match", "matches")}, ending at {words.clock(evening, finish)} "
+      "if every series goes full length"
+    </p>
+  </header>
+}
+
+pub view Figures(plan: Plan, names: [Text]) {
+  games = outlook.fewest_games(plan.outlooks)
+  wait = outlook.longest_wait(plan.outlooks)
+  exit = outlook.first_out(plan.outlooks)
+  draw = plan.timetable.draw
+  byes = (draw.byes() + draw.later_byes()).map(seat => words.seat_name(plan, names, seat))
+
+  <dl class="figures">
+    <Figure title="Fewest games" amount="{games.amount}" detail={words.who(names, games.players)}/>
+    <Figure
+      title="Longest wait"
+      amount={words.duration(wait.amount)}
+      detail={if wait.amount == 0 { "Nobody waits" } else { words.who(names, wait.players) }}
+    />
+    <Figure
+      title="First one out"
+      amount={words.clock(plan.timetable.evening, exit.amount)}
+      detail={words.who(names, exit.players)}
+    />
+    <Figure
+      title="Byes"
+      amount="{byes.size}"
+      detail={if byes.is_empty() { "Nobody gets a free pass" } else { "For {words.listing(byes)}" }}
+    />
+  </dl>
+}
+
+view Figure(title: Str, amount: Str, detail: Str) {
+  <div><dt>{title}</dt><dd class="amount">{amount}</dd><dd class="detail">{detail}</dd></div>
+}
