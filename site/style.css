@@ -34,3 +34,21 @@ main { display: grid; grid-template-columns: minmax(0, 1fr); gap: 0.75rem; align
   color: white;
 }
 .logo svg { width: 1.7rem; height: 1.7rem }
+
+.controls { display: grid; grid-template-columns: minmax(0, 1fr); gap: 0.75rem; align-content: start }
+.panel {
+  display: grid;
+  grid-template-columns: minmax(0, 1fr);
+  gap: 0.45rem;
+  padding: 0.9rem 1.1rem 1.1rem;
+  border-radius: var(--radius);
+  background: var(--panel);
+}
+.panel h2 { margin: 0 0 0.15rem; font-size: 1.05rem; font-weight: 750 }
+.setting { display: grid; grid-template-columns: 1fr 8rem; align-items: center; gap: 0.5rem; font-size: inherit; font-weight: 500 }
+.setting.switch { grid-template-columns: 1fr auto; width: auto; min-height: 2.1rem }
+.hint { margin: 0; font-size: 0.82rem; color: var(--muted-foreground) }
+
+@media screen and (min-width: 52rem) {
+  .page { grid-template-columns: 20.5rem minmax(0, 1fr) }
+}

@@ -1,9 +1,51 @@
 // What the host has chosen, and the plan that follows from it.
+import storage
+import extra/undo
+import ./rules/evening { Evening }
+import ./rules/format { Format }
 import ./rules/plan { Plan }
+import ./rules/roster { Roster }
 import ./rules/setup { Setup }
 
-pub var chosen = Setup.sample()
+var history = undo.History<Setup>.new()
 
+// The choices are saved as their code, so there's only one way to write them and to check them.
+live saved = storage.slot("game-night", "", on.outside_change: @history.clear())
+
+pub live chosen = Setup.from_code(@saved.value) else Setup.sample()
 pub live names = @chosen.roster.names
 pub live players = @chosen.roster.count()
-pub live planned = Plan(@players, @chosen.format, @chosen.evening)
+pub live tonight = @chosen.evening
+
+// The format that was asked for is kept, so that it comes back when there are players enough.
+pub live wanted = @chosen.format
+pub live played = @wanted.for_players(@players)
+pub live planned = Plan(@players, @played, @tonight)
+pub live can_undo = @history.can_undo()
+
+pub fn set(next: Setup) {
+  if next == @chosen { return }
+  @history.record(@chosen)
+  @saved.set(next.code())
+}
+
+pub fn set_roster(next: Roster) { set(Setup { ..@chosen, roster: next }) }
+
+pub fn set_format(next: Format) { set(Setup { ..@chosen, format: next }) }
+
+pub fn change_format(change: fn(edit Format)) {
+  var next = copy @wanted
+  change(edit next)
+  set_format(next)
+}
+
+pub fn change_evening(change: fn(edit Evening)) {
+  var next = @tonight
+  change(edit next)
+  set(Setup { ..@chosen, evening: next })
+}
+
+pub fn undo_change() {
+  var earlier = copy @chosen
+  if @history.undo(edit earlier) { @saved.set(earlier.code()) }
+}

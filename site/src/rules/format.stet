@@ -63,3 +63,17 @@ pub fn Format.for_players(self, players: PlayerCount) -> Format {
   if not format.allows_third_place(players) { format.has_third_place = false }
   format
 }
+
+pub fn Format.qualifier_choices(self, players: PlayerCount) -> List<Qualifiers> {
+  var choices = List<Qualifiers>()
+  for qualifiers in 0..=@largest_group(players) {
+    adjusted = Format { ..self, qualifiers }.for_players(players)
+    if adjusted.qualifiers == qualifiers { choices.push(qualifiers) }
+  }
+
+  choices
+}
+
+pub fn Format.has_rounds_before_final(self, players: PlayerCount) -> Bool {
+  @knockout_size(players) > 2 or @second_chance != :sudden_death
+}

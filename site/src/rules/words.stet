@@ -1,6 +1,7 @@
 // How times, seats and rounds are written.
 import ./draw { Draw }
 import ./evening { Evening, minutes_in_day }
+import ./format { Format, PlayerCount, SecondChance }
 import ./matches { Seat }
 import ./plan { Plan }
 
@@ -84,4 +85,30 @@ pub fn match_name(draw: Draw, id: Size) -> Text {
   if draw.matches[id].stage is :group(group) { return group_name(group) }
   index = draw.rounds.find_where(round => round.ties.has(:played(id)))
   round_name(draw, index else panic("a knockout match is in no round"))
+}
+
+pub fn knockout_choice(format: Format, players: PlayerCount) -> Text {
+  entrants = format.knockout_size(players)
+  if entrants == 0 { return "None: the table decides" }
+  "{opening_round(entrants)}: {who_qualifies(format, players)}"
+}
+
+table opening_round(entrants: Int) -> Str {
+  2      => "A final"
+  3..=4  => "Semi-finals"
+  5..=8  => "Quarter-finals"
+  9..=16 => "Round of 16"
+  else   => "Round of 32"
+}
+
+fn who_qualifies(format: Format, players: PlayerCount) -> Text {
+  if format.knockout_size(players) == players { return "everyone" }
+  if format.groups == 1 { return "top {format.qualifiers}" }
+  if format.qualifiers == 1 { "group winners" } else { "top {format.qualifiers} per group" }
+}
+
+pub table second_chance_name(choice: SecondChance) -> Str {
+  :sudden_death   => "None"
+  :losers_bracket => "Losers' bracket"
+  :two_lives      => "Two lives each"
 }

@@ -1,0 +1,145 @@
+// The host's choices about the evening and its format.
+import time { TimeOfDay }
+import ../choices { change_evening, change_format }
+import ../rules/evening { length_step, max_changeover, max_game_minutes, max_length, max_screens }
+import ../rules/format { Format, SecondChance, max_players, most_groups }
+import ../rules/words
+import ./fields { SeriesPicker, Stepper }
+
+pub view EveningControls() {
+  evening = choices.tonight
+
+  <section class="panel">
+    <h2>"The evening"</h2>
+    <Stepper
+      label="Players"
+      number={choices.players}
+      least={2}
+      most={max_players}
+      on.change={choices.set_roster(choices.chosen.roster.resized(value))}
+    />
+    <Stepper
+      label="Screens"
+      number={evening.screens}
+      least={1}
+      most={max_screens}
+      on.change={change_evening(it => it.screens = value)}
+    />
+    <label class="setting">
+      "Starts at"
+      <input
+        type="time"
+        value={TimeOfDay.from_ms_since_midnight(evening.starts_at * 60_000)}
+        on.change={change_evening(it => it.starts_at = value.hour * 60 + value.minute)}
+      />
+    </label>
+    <label class="setting">
+      "Time available"
+      <select value={evening.length} on.change={change_evening(it => it.length = value)}>
+        for length in length_step..=max_length by length_step {
+          <option value="{length}">{words.duration(length)}</option>
+        }
+      </select>
+    </label>
+    <Stepper
+      label="Minutes per game"
+      number={evening.game_minutes}
+      least={1}
+      most={max_game_minutes}
+      on.change={change_evening(it => it.game_minutes = value)}
+    />
+    <Stepper
+      label="Minutes to swap seats"
+      number={evening.changeover}
+      least={0}
+      most={max_changeover}
+      on.change={change_evening(it => it.changeover = value)}
+    />
+  </section>
+}
+
+pub view FormatControls() {
+  format = choices.played
+
+  <section class="panel">
+    <h2>"The format"</h2>
+    <Stepper
+      label="Groups"
+      number={format.groups}
+      least={0}
+      most={most_groups(choices.players)}
+      on.change={change_format(it => it.groups = value)}
+    />
+    if format.groups > 0 {
+      <SeriesPicker
+        label="Groups"
+        chosen={format.group_series}
+        on.change={change_format(it => it.group_series = value)}
+      />
+      <QualifierPicker format={format}/>
+    } else {
+      <p class="hint">"With no groups, everyone starts in the knockout."</p>
+    }
+    if format.knockout_size(choices.players) > 0 { <KnockoutControls format={format}/> }
+  </section>
+}
+
+view QualifierPicker(format: Format) {
+  <label>
+    "Knockout rounds"
+    <select value={format.qualifiers} on.change={change_format(it => it.qualifiers = value)}>
+      for qualifiers in format.qualifier_choices(choices.players) {
+        <option value="{qualifiers}">
+          {words.knockout_choice(Format { ..format, qualifiers }, choices.players)}
+        </option>
+      }
+    </select>
+  </label>
+}
+
+view KnockoutControls(format: Format) {
+  allows_third_place = format.allows_third_place(choices.players)
+
+  <label>
+    "Second chances"
+    <select value={format.second_chance} on.change={change_format(it => it.second_chance = value)}>
+      for choice in SecondChance.all {
+        <option value={choice.name}>{words.second_chance_name(choice)}</option>
+      }
+    </select>
+  </label>
+  <p class="hint">{second_chance_hint(format.second_chance)}</p>
+  if format.has_rounds_before_final(choices.players) {
+    <SeriesPicker
+      label="Knockout"
+      chosen={format.knockout_series}
+      on.change={change_format(it => it.knockout_series = value)}
+    />
+  }
+  <SeriesPicker
+    label="Final"
+    chosen={format.final_series}
+    on.change={change_format(it => it.final_series = value)}
+  />
+  <label class="setting switch">
+    "Playoff for third place"
+    <input
+      type="checkbox"
+      role="switch"
+      checked={format.has_third_place}
+      disabled={not allows_third_place}
+      on.change={change_format(it => it.has_third_place = checked)}
+    />
+  </label>
+  if format.second_chance != :sudden_death {
+    <p class="hint">"The losers' bracket settles third place."</p>
+  } else if not allows_third_place {
+    <p class="hint">"That takes four players in the knockout."</p>
+  }
+}
+
+table second_chance_hint(choice: SecondChance) -> Str {
+  :sudden_death   => "Lose a knockout match, and the title is gone."
+  :losers_bracket => "Lose once, and you can still reach the final."
+  :two_lives      => "A losers' bracket, and the final is played again if the unbeaten finalist loses it."
+}

@@ -1,0 +1,105 @@
+import test_tabs { css, open_tab }
+
+with test_tabs
+
+test "a straight knockout gives the top seed a bye" {
+  tab = open_tab("/")
+  tab.click("Groups: one fewer")
+  tab.click("Groups: one fewer")
+  expect tab.is_disabled("Groups: one fewer")
+
+  // There are three turns of 35 minutes, and then a final of 50. Ana's semi-final is in the second.
+  expect tab.is_visible("Fits, with 25 min to spare")
+  expect tab.texts(css(".amount")) == ["2", "40 min", "19:30", "1"]
+  expect tab.is_visible("For Ana")
+}
+
+test "the verdict turns as soon as a full-length final would end late" {
+  tab = open_tab("/")
+  tab.click("Final, best of 7")
+  expect tab.is_visible("Fits, to the minute")
+  tab.click("Minutes to swap seats: one more")
+  expect tab.is_visible("Runs 6 min over")
+  tab.type("Time available", "3 h 15 min")
+  expect tab.is_visible("Fits, with 9 min to spare")
+}
+
+test "each control changes when the evening ends" {
+  (control, ending) = each(
+    ("Screens: one fewer", "13 matches, ending at 23:50"),
+    ("Players: one more", "16 matches, ending at 21:55"),
+    ("Minutes per game: one fewer", "13 matches, ending at 21:27"),
+    ("Groups, best of 3", "13 matches, ending at 23:20"),
+    ("Knockout, best of 1", "13 matches, ending at 21:20"),
+    ("Playoff for third place", "12 matches, ending at 21:40"),
+  )
+  tab = open_tab("/")
+  tab.click(control)
+  expect tab.is_visible("{ending} if every series goes full length")
+}
+
+test "a late start runs past midnight" {
+  tab = open_tab("/")
+  tab.type("Starts at", "22:45")
+  tab.press("enter")
+  expect tab.has_text(css(".verdict"), "ending at 01:25 if")
+}
+
+test "a league has no knockout to set up" {
+  tab = open_tab("/")
+  tab.click("Groups: one fewer")
+  expect tab.is_visible("Second chances")
+  tab.type("Knockout rounds", "None: the table decides")
+  expect not tab.is_visible("Second chances")
+  expect tab.has_text(css(".verdict"), "21 matches, ending at 21:40")
+  expect tab.texts(css(".amount"))[0] == "6"
+}
+
+test "a losers' bracket takes the place of the playoff, which comes back without it" {
+  tab = open_tab("/")
+  tab.type("Second chances", "Two lives each")
+  expect tab.is_disabled("Playoff for third place")
+    and not tab.is_checked("Playoff for third place")
+  expect tab.has_text(css(".verdict"), "16 matches, ending at 23:45")
+  tab.type("Second chances", "None")
+  expect tab.is_checked("Playoff for third place")
+}
+
+test "a number that's out of range becomes the nearest, and other text is ignored" {
+  (typed, kept) = each(("99", "8"), ("-3", "1"), ("lots", "2"), ("", "2"))
+  tab = open_tab("/")
+  tab.type("Screens", typed)
+  tab.press("tab")
+  expect tab.value("Screens") == kept
+}
+
+test "stepping straight after typing goes on from what was typed" {
+  tab = open_tab("/")
+  tab.type("Screens", "5")
+  tab.click("Screens: one more")
+  expect tab.value("Screens") == "6"
+}
+
+test "choices outlast a reload, and Undo takes back one at a time" {
+  tab = open_tab("/")
+  expect tab.is_disabled("Undo")
+  tab.click("Screens: one more")
+  tab.click("Players: one fewer")
+  tab.click("Undo")
+  tab.reload()
+  expect tab.value("Players") == "7" and tab.value("Screens") == "3"
+}
+
+test "Undo can't erase what another tab chose" {
+  (tab, other) = (open_tab("/"), open_tab("/"))
+  tab.click("Screens: one more")
+  other.click("Players: one more")
+  expect tab.value("Players") == "8" and tab.is_disabled("Undo")
+}
+
+test "the controls still work when the browser can't save" {
+  tab = open_tab("/")
+  tab.set_storage_full(true)
+  tab.click("Screens: one more")
+  expect tab.value("Screens") == "3"
+}
