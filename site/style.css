@@ -47,8 +47,12 @@ main { display: grid; grid-template-columns: minmax(0, 1fr); gap: 0.75rem; align
 .panel h2 { margin: 0 0 0.15rem; font-size: 1.05rem; font-weight: 750 }
 .setting { display: grid; grid-template-columns: 1fr 8rem; align-items: center; gap: 0.5rem; font-size: inherit; font-weight: 500 }
 .setting.switch { grid-template-columns: 1fr auto; width: auto; min-height: 2.1rem }
+.setting > * { grid-column: auto }
+.panel select, .setting > input[type="time"] { border-color: var(--line); background-color: var(--tile) }
 .hint { margin: 0; font-size: 0.82rem; color: var(--muted-foreground) }
 
 @media screen and (min-width: 52rem) {
   .page { grid-template-columns: 20.5rem minmax(0, 1fr) }
 }
+
+.stages { display: flex; flex-wrap: wrap; align-items: center; gap: 1.25rem 2rem }

@@ -1,7 +1,10 @@
 import icons { Icon }
 import site
+import widgets/tooltips
 import ./choices
+import ./views/bracket { Bracket }
 import ./views/controls { EveningControls, FormatControls }
+import ./views/group_grids { GroupGrids }
 import ./views/verdict { Figures, Verdict }
 
 const config = site.Config { base: "./" }
@@ -25,6 +28,14 @@ view Page() {
     <main>
       <Verdict plan={choices.planned}/>
       <Figures plan={choices.planned} names={choices.names}/>
+      <section class="panel stages" aria-label="Bracket">
+        draw = choices.planned.timetable.draw
+        if draw.group_count() > 0 {
+          <GroupGrids plan={choices.planned} names={choices.names}/>
+        }
+        if not draw.rounds.is_empty() { <Bracket plan={choices.planned} names={choices.names}/> }
+      </section>
     </main>
+    <tooltips.Tooltips/>
   </div>
 }

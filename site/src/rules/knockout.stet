@@ -92,7 +92,7 @@ fn Bracket.play(edit self, line: [Seat?], stage: Stage, series: Series) -> Outco
   Outcome { winners: ties.map(winner_of), losers: ties.map(loser_of) }
 }
 
-fn winner_of(tie: Tie) -> Seat? {
+pub fn winner_of(tie: Tie) -> Seat? {
   match tie {
     :played(id) => Seat.winner(id)
     :bye(seat) => seat

@@ -26,7 +26,7 @@ pub view EveningControls() {
       on.change={change_evening(it => it.screens = value)}
     />
     <label class="setting">
-      "Starts at"
+      <span>"Starts at"</span>
       <input
         type="time"
         value={TimeOfDay.from_ms_since_midnight(evening.starts_at * 60_000)}
@@ -34,7 +34,7 @@ pub view EveningControls() {
       />
     </label>
     <label class="setting">
-      "Time available"
+      <span>"Time available"</span>
       <select value={evening.length} on.change={change_evening(it => it.length = value)}>
         for length in length_step..=max_length by length_step {
           <option value="{length}">{words.duration(length)}</option>
@@ -122,7 +122,7 @@ view KnockoutControls(format: Format) {
     on.change={change_format(it => it.final_series = value)}
   />
   <label class="setting switch">
-    "Playoff for third place"
+    <span>"Playoff for third place"</span>
     <input
       type="checkbox"
       role="switch"

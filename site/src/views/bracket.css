@@ -1,0 +1,13 @@
+.bracket { flex-grow: 1; min-width: 0 }
+/* The padding keeps the zoom buttons off the last card. */
+svg { display: block; width: 100%; padding-bottom: 2.75rem }
+text { fill: var(--foreground); font-size: 13.5px }
+
+.onward { fill: none; stroke: var(--line); stroke-width: 2; stroke-linejoin: round }
+.round { font-size: 12.5px; font-weight: 700 }
+.body { fill: var(--tile) }
+.when, .where { fill: var(--ink); font-size: 11px }
+.when { font-size: 12px; font-weight: 700 }
+
+.bye rect { fill: none; stroke: var(--line); stroke-dasharray: 4 3; stroke-width: 1.5 }
+.pass { fill: var(--muted-foreground); font-size: 10px; font-weight: 700 }

@@ -1,0 +1,78 @@
+// The knockout, drawn as a bracket with a time and a screen on each match.
+import unicode
+import extra/zoomable { Zoomable }
+import ../rules/layout { Card, Layout, Link, card_height, card_width, gutter }
+import ../rules/plan { Plan }
+import ../rules/words
+import ./colors { color_of }
+
+const bye_height = 30
+
+pub view Bracket(plan: Plan, names: [Text]) {
+  live drawing = Layout(plan.timetable.draw)
+
+  <div
+    class="bracket"
+    style.flex-basis="{@drawing.width}px"
+    style.max-width="{@drawing.width * 9 / 8}px"
+  >
+    <Zoomable label="Knockout bracket" key={(@drawing.width, @drawing.height)}>
+      <svg viewBox="0 0 {@drawing.width} {@drawing.height}">
+        for at, link in @drawing.links key at { <Line link={link}/> }
+        for at, card in @drawing.cards key at {
+          is_first = at == 0 or @drawing.cards[at - 1].round != card.round
+          <TieCard plan={plan} names={names} card={card} has_heading={is_first}/>
+        }
+      </svg>
+    </Zoomable>
+  </div>
+}
+
+view Line(link: Link) {
+  (from, to) = (link.from, link.to)
+
+  <path class="onward" d="M{from.x + card_width} {from.y} H{to.x - gutter / 2} V{to.y} H{to.x}"/>
+}
+
+view TieCard(plan: Plan, names: [Text], card: Card, has_heading: Bool) {
+  height = if card.tie is :bye(_) { bye_height } else { card_height }
+
+  <g transform="translate({card.x} {card.y - height / 2})">
+    if has_heading {
+      <text class="round" x="2" y="-9">{words.round_name(plan.timetable.draw, card.round)}</text>
+    }
+    if card.tie is :played(id) {
+      <MatchCard plan={plan} names={names} id={id}/>
+    } else if card.tie is :bye(seat) {
+      <g class="bye">
+        <rect width={card_width} height={bye_height} rx="7"/>
+        <text class="seat" x="9" y="20">
+          {unicode.truncate(words.seat_name(plan, names, seat), 16)}
+        </text>
+        <text class="pass" x={card_width - 9} y="19" text-anchor="end">"BYE"</text>
+      </g>
+    }
+  </g>
+}
+
+view MatchCard(plan: Plan, names: [Text], id: Size) {
+  timetable = plan.timetable
+  (tie, slot) = (timetable.draw.matches[id], timetable.slots[id])
+
+  <g class="tie">
+    <rect class="body" width={card_width} height={card_height} rx="7"/>
+    <path d="M0 21 V7 q0 -7 7 -7 H{card_width - 7} q7 0 7 7 V21 Z" fill={color_of(tie.stage)}/>
+    <text class="when" x="9" y="15">
+      "#{plan.number(id)} · {words.clock(timetable.evening, slot.start)}"
+    </text>
+    <text class="where" x={card_width - 9} y="15" text-anchor="end">
+      "Screen {slot.screen + 1}"
+    </text>
+    <text class="seat" x="9" y="41">
+      {unicode.truncate(words.seat_name(plan, names, tie.home), 18)}
+    </text>
+    <text class="seat" x="9" y="62">
+      {unicode.truncate(words.seat_name(plan, names, tie.away), 18)}
+    </text>
+  </g>
+}

@@ -1,0 +1,12 @@
+import test_tabs { css, open_tab }
+
+test "a group's grid says when each pair meets" with test_tabs {
+  tab = open_tab("/")
+  expect tab.texts(css(".group tbody th")) == ["Ana", "Dev", "Emi", "Gus", "Ben", "Cleo", "Finn"]
+  expect tab.texts(css(".group:last-child tbody td")).chunks(3).list().map(row => row.join("|"))
+    == [
+      "|19:45|19:30",
+      "19:45||19:15",
+      "19:30|19:15|",
+    ]
+}
