@@ -13,6 +13,7 @@
   --idle: light-dark(#8f4e00, #ffbe5c);
   /* The stages' colors are pale in both schemes, so that this can be read on them. */
   --ink: #17132b;
+  --lane-columns: minmax(0, 1fr);
 }
 
 body { background: var(--page); font-variant-numeric: tabular-nums }
@@ -44,6 +45,7 @@ main { display: grid; grid-template-columns: minmax(0, 1fr); gap: 0.75rem; align
   border-radius: var(--radius);
   background: var(--panel);
 }
+.panel > header { display: flex; flex-wrap: wrap; align-items: center; justify-content: space-between; gap: 0.5rem; margin-bottom: 0.3rem }
 .panel h2 { margin: 0 0 0.15rem; font-size: 1.05rem; font-weight: 750 }
 .setting { display: grid; grid-template-columns: 1fr 8rem; align-items: center; gap: 0.5rem; font-size: inherit; font-weight: 500 }
 .setting.switch { grid-template-columns: 1fr auto; width: auto; min-height: 2.1rem }
@@ -53,6 +55,9 @@ main { display: grid; grid-template-columns: minmax(0, 1fr); gap: 0.75rem; align
 
 @media screen and (min-width: 52rem) {
   .page { grid-template-columns: 20.5rem minmax(0, 1fr) }
+}
+@media screen and (min-width: 68rem) {
+  :root { --lane-columns: 15rem minmax(0, 1fr) }
 }
 
 .stages { display: flex; flex-wrap: wrap; align-items: center; gap: 1.25rem 2rem }

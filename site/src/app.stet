@@ -5,6 +5,7 @@ import ./choices
 import ./views/bracket { Bracket }
 import ./views/controls { EveningControls, FormatControls }
 import ./views/group_grids { GroupGrids }
+import ./views/nights { Nights }
 import ./views/verdict { Figures, Verdict }
 
 const config = site.Config { base: "./" }
@@ -35,6 +36,7 @@ view Page() {
         }
         if not draw.rounds.is_empty() { <Bracket plan={choices.planned} names={choices.names}/> }
       </section>
+      <Nights/>
     </main>
     <tooltips.Tooltips/>
   </div>

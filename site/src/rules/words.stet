@@ -3,6 +3,7 @@ import ./draw { Draw }
 import ./evening { Evening, minutes_in_day }
 import ./format { Format, PlayerCount, SecondChance }
 import ./matches { Seat }
+import ./outlook { Night }
 import ./plan { Plan }
 
 pub fn clock(evening: Evening, minutes_in: Int) -> Text {
@@ -111,4 +112,24 @@ pub table second_chance_name(choice: SecondChance) -> Str {
   :sudden_death   => "None"
   :losers_bracket => "Losers' bracket"
   :two_lives      => "Two lives each"
+}
+
+pub fn pairing(plan: Plan, names: [Text], id: Size) -> Text {
+  played = plan.timetable.draw.matches[id]
+  "{seat_name(plan, names, played.home)} v {seat_name(plan, names, played.away)}"
+}
+
+// One line that says all about a match.
+pub fn fixture(plan: Plan, names: [Text], id: Size) -> Text {
+  (draw, slot) = (plan.timetable.draw, plan.timetable.slots[id])
+  series = draw.matches[id].series
+  length = if series == :single { "" } else { ", best of {series.most_games}" }
+  when =
+    "#{plan.number(id)} at {clock(plan.timetable.evening, slot.start)}, screen {slot.screen + 1}"
+  "{when}: {pairing(plan, names, id)} ({match_name(draw, id)}{length})"
+}
+
+pub fn games(draw: Draw, night: Night) -> Text {
+  most = night.matches.sum(id => draw.matches[id].series.most_games)
+  if most == night.games { most.with_noun("game", "games") } else { "{night.games}–{most} games" }
 }

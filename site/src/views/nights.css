@@ -1,0 +1,14 @@
+.summary { display: grid; line-height: 1.2 }
+strong { overflow: hidden; text-overflow: ellipsis; white-space: nowrap }
+small { color: var(--muted-foreground); font-size: 0.74rem }
+
+.idle {
+  background: linear-gradient(var(--idle), var(--idle)) center / 100% 2px no-repeat;
+  color: var(--idle);
+  font-weight: 700;
+}
+.minutes { padding: 0 0.3rem; background: var(--tile) }
+.gone { color: var(--muted-foreground); font-style: italic }
+
+@container (max-width: 4rem) { .minutes { display: none } }
+@container (max-width: 12rem) { .early { display: none } }

@@ -1,0 +1,46 @@
+import test_tabs { css, open_tab }
+import ./helpers { enter }
+
+with test_tabs
+
+test "each player's row shows their shortest evening" {
+  tab = open_tab("/")
+  expect tab.texts(css(".summary strong")) == ["Ana", "Ben", "Cleo", "Dev", "Emi", "Finn", "Gus"]
+  expect tab.texts(css(".summary small")) == [
+    "3 games · waits 20 min · done 20:10",
+    "2 games · waits 30 min · done 19:55",
+    "2 games · waits 20 min · done 19:55",
+    "3 games · waits 35 min · done 20:10",
+    "3 games · waits 20 min · done 19:55",
+    "2 games · waits 15 min · done 19:40",
+    "3 games · waits 20 min · done 19:55",
+  ]
+}
+
+test "Finn waits longest if he goes through, and plays most if he wins" {
+  tab = open_tab("/")
+  tab.click("Idle longest")
+  expect tab.texts(css(".summary small"))[5].ends_with("waits 35 min · done 21:20")
+  tab.click("Winning it all")
+  expect tab.texts(css(".summary small"))[5] == "7–10 games · waits 35 min · done 21:40"
+}
+
+test "a wait is drawn where it falls in the evening" {
+  tab = open_tab("/")
+  tab.resize(1440, 900)
+  track = tab.bounding_box(css(".nights .lane:nth-of-type(4) .track"))
+  wait = tab.bounding_box(css(".nights .lane:nth-of-type(4) .idle"))
+  expect ((wait.x - track.x) / track.width * 180.0).round() == 25.0
+  expect (wait.width / track.width * 180.0).round() == 35.0
+  expect tab.texts(css(".nights .lane:nth-of-type(4) .block b")) == ["#2", "#4", "#9"]
+  expect tab.texts(css(".nights .lane:nth-of-type(4) .early")) == ["done 1 h 30 min before the end"]
+}
+
+test "the rows follow the party as it shrinks, and mark the time that runs over" {
+  tab = open_tab("/")
+  expect tab.count(css(".overtime")) == 0
+  enter(tab, "Players", "2")
+  tab.type("Time available", "15 min")
+  expect tab.texts(css(".summary strong")) == ["Ana", "Ben"]
+  expect tab.count(css(".nights .overtime")) == 2
+}

@@ -1,0 +1,53 @@
+// The parts of a chart that has a lane for each player or screen, and time running across it.
+import ../choices
+import ../rules/scale
+import ../rules/words
+import ./colors { color_of }
+
+live span = scale.span(choices.planned.timetable)
+
+fn percent(minutes: Int) -> F64 { F64(minutes * 10_000 / @span) / 100.0 }
+
+pub view Lane(label: view(), children: view(), ...div) {
+  <div class="lane" ...>
+    <div class="label">label()</div>
+    <div class="track">
+      children()
+      if @span > choices.tonight.length {
+        <Stretch class="overtime" from={choices.tonight.length} to={@span}>""</Stretch>
+      }
+    </div>
+  </div>
+}
+
+pub view Stretch(from: Int, to: Int, children: view(), ...div) {
+  <div class="stretch" style.left="{percent(from)}%" style.width="{percent(to - from)}%" ...>
+    children()
+  </div>
+}
+
+pub view MatchBlock(id: Size) {
+  plan = choices.planned
+  slot = plan.timetable.slots[id]
+
+  <Stretch
+    class="block"
+    from={slot.start}
+    to={slot.end}
+    style.background-color={color_of(plan.timetable.draw.matches[id].stage)}
+    data-tip={words.fixture(plan, choices.names, id)}
+  >
+    <b>"#{plan.number(id)}"</b>
+    <span class="stage">{words.match_name(plan.timetable.draw, id)}</span>
+  </Stretch>
+}
+
+pub view Axis() {
+  <div class="lane" aria-hidden="true">
+    <div class="axis">
+      for minute in scale.ticks(choices.tonight.starts_at, @span) {
+        <span style.left="{percent(minute)}%">{words.clock(choices.tonight, minute)}</span>
+      }
+    </div>
+  </div>
+}
