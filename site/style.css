@@ -57,7 +57,11 @@ main { display: grid; grid-template-columns: minmax(0, 1fr); gap: 0.75rem; align
   .page { grid-template-columns: 20.5rem minmax(0, 1fr) }
 }
 @media screen and (min-width: 68rem) {
-  :root { --lane-columns: 15rem minmax(0, 1fr) }
+  :root { --lane-columns: 16.5rem minmax(0, 1fr) }
 }
 
 .stages { display: flex; flex-wrap: wrap; align-items: center; gap: 1.25rem 2rem }
+
+.lane-title { display: grid; line-height: 1.2 }
+.lane-title > * { overflow: hidden; text-overflow: ellipsis; white-space: nowrap }
+.lane-title small { color: var(--muted-foreground); font-size: 0.74rem }

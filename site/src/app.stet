@@ -6,6 +6,7 @@ import ./views/bracket { Bracket }
 import ./views/controls { EveningControls, FormatControls }
 import ./views/group_grids { GroupGrids }
 import ./views/nights { Nights }
+import ./views/screens { Screens }
 import ./views/verdict { Figures, Verdict }
 
 const config = site.Config { base: "./" }
@@ -29,6 +30,7 @@ view Page() {
     <main>
       <Verdict plan={choices.planned}/>
       <Figures plan={choices.planned} names={choices.names}/>
+      <Screens/>
       <section class="panel stages" aria-label="Bracket">
         draw = choices.planned.timetable.draw
         if draw.group_count() > 0 {

@@ -11,3 +11,6 @@ text { fill: var(--foreground); font-size: 13.5px }
 
 .bye rect { fill: none; stroke: var(--line); stroke-dasharray: 4 3; stroke-width: 1.5 }
 .pass { fill: var(--muted-foreground); font-size: 10px; font-weight: 700 }
+
+.on .body { stroke: var(--foreground); stroke-width: 5; paint-order: stroke }
+.over { opacity: 0.45; transition: opacity 0.2s }

@@ -1,6 +1,7 @@
 // The knockout, drawn as a bracket with a time and a screen on each match.
 import unicode
 import extra/zoomable { Zoomable }
+import ../playback
 import ../rules/layout { Card, Layout, Link, card_height, card_width, gutter }
 import ../rules/plan { Plan }
 import ../rules/words
@@ -59,7 +60,7 @@ view MatchCard(plan: Plan, names: [Text], id: Size) {
   timetable = plan.timetable
   (tie, slot) = (timetable.draw.matches[id], timetable.slots[id])
 
-  <g class="tie">
+  <g class="tie" class.on={playback.is_on(id)} class.over={playback.is_over(id)}>
     <rect class="body" width={card_width} height={card_height} rx="7"/>
     <path d="M0 21 V7 q0 -7 7 -7 H{card_width - 7} q7 0 7 7 V21 Z" fill={color_of(tie.stage)}/>
     <text class="when" x="9" y="15">

@@ -8,3 +8,5 @@ th[scope="row"] { max-width: 7rem; color: var(--foreground); font-weight: 600; t
 td { width: 4.2rem; border-radius: 6px }
 .title { width: 5.5rem; background: var(--stage); color: var(--ink); font-weight: 700; text-align: left }
 .meeting { background: color-mix(in srgb, var(--stage) 20%, var(--panel)) }
+.on { background: var(--stage); box-shadow: 0 0 0 2px var(--foreground); color: var(--ink) }
+.over { opacity: 0.45; transition: opacity 0.2s }

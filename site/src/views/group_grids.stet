@@ -1,4 +1,5 @@
 // Each group as a grid, which says when any two of its players meet.
+import ../playback
 import ../rules/plan { Plan }
 import ../rules/words
 import ./colors { color_of }
@@ -41,7 +42,12 @@ view Row(plan: Plan, name: Str, player: Size, members: [Size]) {
       if other != player
           and own.first_where(id => timetable.draw.matches[id].has(:player(other))) is some(id) {
         slot = timetable.slots[id]
-        <td class="meeting" data-tip="#{plan.number(id)}, on screen {slot.screen + 1}">
+        <td
+          class="meeting"
+          class.on={playback.is_on(id)}
+          class.over={playback.is_over(id)}
+          data-tip="#{plan.number(id)}, on screen {slot.screen + 1}"
+        >
           {words.clock(timetable.evening, slot.start)}
         </td>
       } else {

@@ -1,7 +1,3 @@
-.summary { display: grid; line-height: 1.2 }
-strong { overflow: hidden; text-overflow: ellipsis; white-space: nowrap }
-small { color: var(--muted-foreground); font-size: 0.74rem }
-
 .idle {
   background: linear-gradient(var(--idle), var(--idle)) center / 100% 2px no-repeat;
   color: var(--idle);

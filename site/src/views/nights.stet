@@ -48,7 +48,7 @@ view NightLane(name: Str, night: Night) {
 
   <Lane>
     view label() {
-      <div class="summary">
+      <div class="lane-title">
         <strong>{name}</strong>
         <small>
           "{words.games(choices.planned.timetable.draw, night)} · waits {words.duration(wait.minutes())} · done {words.clock(choices.tonight, night.over_at)}"

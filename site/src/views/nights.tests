@@ -5,8 +5,8 @@ with test_tabs
 
 test "each player's row shows their shortest evening" {
   tab = open_tab("/")
-  expect tab.texts(css(".summary strong")) == ["Ana", "Ben", "Cleo", "Dev", "Emi", "Finn", "Gus"]
-  expect tab.texts(css(".summary small")) == [
+  expect tab.texts(css(".nights strong")) == ["Ana", "Ben", "Cleo", "Dev", "Emi", "Finn", "Gus"]
+  expect tab.texts(css(".nights small")) == [
     "3 games · waits 20 min · done 20:10",
     "2 games · waits 30 min · done 19:55",
     "2 games · waits 20 min · done 19:55",
@@ -20,9 +20,9 @@ test "each player's row shows their shortest evening" {
 test "Finn waits longest if he goes through, and plays most if he wins" {
   tab = open_tab("/")
   tab.click("Idle longest")
-  expect tab.texts(css(".summary small"))[5].ends_with("waits 35 min · done 21:20")
+  expect tab.texts(css(".nights small"))[5].ends_with("waits 35 min · done 21:20")
   tab.click("Winning it all")
-  expect tab.texts(css(".summary small"))[5] == "7–10 games · waits 35 min · done 21:40"
+  expect tab.texts(css(".nights small"))[5] == "7–10 games · waits 35 min · done 21:40"
 }
 
 test "a wait is drawn where it falls in the evening" {
@@ -41,6 +41,6 @@ test "the rows follow the party as it shrinks, and mark the time that runs over"
   expect tab.count(css(".overtime")) == 0
   enter(tab, "Players", "2")
   tab.type("Time available", "15 min")
-  expect tab.texts(css(".summary strong")) == ["Ana", "Ben"]
+  expect tab.texts(css(".nights strong")) == ["Ana", "Ben"]
   expect tab.count(css(".nights .overtime")) == 2
 }

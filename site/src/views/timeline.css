@@ -20,6 +20,7 @@
   background: repeating-linear-gradient(135deg, #f0406030 0 5px, transparent 5px 10px);
   pointer-events: none;
 }
+.now { position: absolute; inset-block: -0.45rem; width: 2px; translate: -50%; background: var(--foreground) }
 
 @container (max-width: 7.5rem) { .stage { display: none } }
 @container (max-width: 1.5rem) { b { display: none } }

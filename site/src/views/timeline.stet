@@ -1,21 +1,21 @@
 // The parts of a chart that has a lane for each player or screen, and time running across it.
 import ../choices
+import ../playback
 import ../rules/scale
 import ../rules/words
 import ./colors { color_of }
 
-live span = scale.span(choices.planned.timetable)
+fn percent(minutes: Int) -> F64 { F64(minutes * 10_000 / playback.span) / 100.0 }
 
-fn percent(minutes: Int) -> F64 { F64(minutes * 10_000 / @span) / 100.0 }
-
-pub view Lane(label: view(), children: view(), ...div) {
-  <div class="lane" ...>
+pub view Lane(label: view(), children: view()) {
+  <div class="lane">
     <div class="label">label()</div>
     <div class="track">
       children()
-      if @span > choices.tonight.length {
-        <Stretch class="overtime" from={choices.tonight.length} to={@span}>""</Stretch>
+      if playback.span > choices.tonight.length {
+        <Stretch class="overtime" from={choices.tonight.length} to={playback.span}>""</Stretch>
       }
+      if playback.minute is some(minute) { <div class="now" style.left="{percent(minute)}%"></div> }
     </div>
   </div>
 }
@@ -45,7 +45,7 @@ pub view MatchBlock(id: Size) {
 pub view Axis() {
   <div class="lane" aria-hidden="true">
     <div class="axis">
-      for minute in scale.ticks(choices.tonight.starts_at, @span) {
+      for minute in scale.ticks(choices.tonight.starts_at, playback.span) {
         <span style.left="{percent(minute)}%">{words.clock(choices.tonight, minute)}</span>
       }
     </div>

@@ -1,0 +1,45 @@
+import test_tabs { css, open_tab, wait }
+import ./helpers { enter }
+
+with test_tabs
+
+test "the clock shows what's on each screen, and lights it up in the bracket" {
+  tab = open_tab("/")
+  expect tab.texts(css(".screens small")) == ["7 matches", "6 matches"]
+  tab.type("Time in the evening", "9")
+  expect tab.texts(css(".screens small")) == ["Ana v Gus", "Dev v Emi"]
+  expect tab.texts(css(".meeting.on")) == ["19:00", "19:00", "19:00", "19:00"]
+  tab.type("Time in the evening", "10")
+  expect tab.texts(css(".screens small")) == ["Free", "Free"]
+  tab.type("Time in the evening", "75")
+  expect tab.texts(css(".time")) == ["20:15"]
+  expect tab.texts(css(".tie.on .when")) == ["#10 · 20:15", "#11 · 20:15"]
+  expect tab.count(css(".meeting.over")) == 18
+  tab.click("Rewind")
+  expect tab.count(css(".on, .over")) == 0
+}
+
+test "the clock runs, pauses, stops at the end, and starts over" {
+  tab = open_tab("/")
+  tab.click("Run the clock")
+  wait(2s)
+  tab.click("Pause the clock")
+  paused = tab.texts(css(".time"))
+  wait(2s)
+  expect paused != ["19:00"] and tab.texts(css(".time")) == paused
+  tab.click("Run the clock")
+  wait(20s)
+  expect tab.texts(css(".time")) == ["22:00"]
+  tab.click("Run the clock")
+  expect tab.has_text(css(".time"), "19:0")
+}
+
+test "the evening can shrink under a running clock" {
+  tab = open_tab("/")
+  tab.type("Time in the evening", "120")
+  tab.click("Run the clock")
+  enter(tab, "Players", "2")
+  tab.type("Time available", "1 h 15 min")
+  wait(1s)
+  expect tab.texts(css(".time")) == ["20:15"] and tab.is_visible("Run the clock")
+}
