@@ -6,6 +6,7 @@ import ./views/bracket { Bracket }
 import ./views/controls { EveningControls, FormatControls }
 import ./views/group_grids { GroupGrids }
 import ./views/nights { Nights }
+import ./views/players { Players }
 import ./views/screens { Screens }
 import ./views/verdict { Figures, Verdict }
 
@@ -26,6 +27,7 @@ view Page() {
     <aside class="controls" aria-label="Choices">
       <EveningControls/>
       <FormatControls/>
+      <Players/>
     </aside>
     <main>
       <Verdict plan={choices.planned}/>

@@ -75,3 +75,10 @@ pub fn Roster.resized(self, count: PlayerCount) -> Roster {
 
   Roster { names }
 }
+
+pub fn Roster.moving(self, from: Size, to: Size) -> Roster {
+  var names = @names
+  moved = names.remove(from)
+  names.insert(to, moved)
+  Roster { names }
+}

@@ -1,0 +1,55 @@
+import test_tabs { css, open_tab }
+import ./helpers { enter }
+
+with test_tabs
+
+test "players can be added, renamed and removed" {
+  tab = open_tab("/")
+  tab.type("Names to add", "Hana, Ivo")
+  tab.press("enter")
+  expect tab.value("Names to add") == "" and tab.value("Players") == "9"
+  enter(tab, "Rename Ben", " Bea ")
+  expect tab.is_focused("Remove Bea")
+  tab.click("Remove Cleo")
+  expect tab.texts(css(".nights strong"))
+    == ["Ana", "Bea", "Dev", "Emi", "Finn", "Gus", "Hana", "Ivo"]
+}
+
+test "a name that's taken is refused, and stays in the field to be mended" {
+  tab = open_tab("/")
+  tab.type("Names to add", "Hana, ana")
+  tab.click("Add")
+  expect tab.texts(css(".problem"))
+    == ["Ana is already playing. Add an initial to tell them apart."]
+  expect tab.value("Names to add") == "Hana, ana" and tab.value("Players") == "7"
+  tab.click("Remove Ana")
+  expect tab.count(css(".problem")) == 0
+}
+
+test "a name that's rubbed out comes back" {
+  tab = open_tab("/")
+  enter(tab, "Rename Ben", "")
+  expect tab.value("Rename Ben") == "Ben" and tab.is_visible("A player needs a name.")
+}
+
+test "a player who's half renamed can be removed" {
+  tab = open_tab("/")
+  tab.type("Rename Ben", "Be")
+  tab.click("Remove Ben")
+  expect tab.texts(css(".nights strong")) == ["Ana", "Cleo", "Dev", "Emi", "Finn", "Gus"]
+}
+
+test "the last two players can't be removed" {
+  tab = open_tab("/")
+  enter(tab, "Players", "2")
+  expect tab.is_disabled("Remove Ana") and tab.is_disabled("Players: one fewer")
+}
+
+test "moving someone to the top gives them the bye" {
+  tab = open_tab("/")
+  enter(tab, "Groups", "0")
+  tab.press_in(css("[aria-label=Seeding] li:nth-child(3) > button"), "space")
+  for key in ["up", "up", "space"] { tab.press(key) }
+  expect tab.is_visible("For Cleo")
+  expect tab.texts(css(".nights strong"))[..4] == ["Cleo", "Ana", "Ben", "Dev"]
+}
