@@ -19,7 +19,7 @@
 body { background: var(--page); font-variant-numeric: tabular-nums }
 
 .page { display: grid; gap: 1rem; max-width: 96rem; margin: 0 auto; padding: 1rem 1.5rem 3rem }
-main { display: grid; grid-template-columns: minmax(0, 1fr); gap: 0.75rem; align-content: start }
+main, .part, .controls { display: grid; grid-template-columns: minmax(0, 1fr); gap: 0.75rem; align-content: start }
 
 .masthead { grid-column: 1 / -1; display: flex; flex-wrap: wrap; align-items: center; gap: 0.8rem }
 .masthead hgroup { flex: 1 1 14rem }
@@ -36,7 +36,7 @@ main { display: grid; grid-template-columns: minmax(0, 1fr); gap: 0.75rem; align
 }
 .logo svg { width: 1.7rem; height: 1.7rem }
 
-.controls { display: grid; grid-template-columns: minmax(0, 1fr); gap: 0.75rem; align-content: start }
+.part { margin: 0; padding: 0 }
 .panel {
   display: grid;
   grid-template-columns: minmax(0, 1fr);
@@ -65,3 +65,14 @@ main { display: grid; grid-template-columns: minmax(0, 1fr); gap: 0.75rem; align
 .lane-title { display: grid; line-height: 1.2 }
 .lane-title > * { overflow: hidden; text-overflow: ellipsis; white-space: nowrap }
 .lane-title small { color: var(--muted-foreground); font-size: 0.74rem }
+
+.stage-badge { padding: 0.15rem 0.55rem; border-radius: 1rem; color: var(--ink); font-size: 0.82rem; font-weight: 600 }
+
+@media screen {
+  .listing { max-height: max(48rem, 75vh) }
+}
+@media print {
+  .controls, .screen-only, .masthead button { display: none }
+  .page { padding: 0; print-color-adjust: exact }
+  :root { --page: white }
+}

@@ -1,16 +1,26 @@
 import icons { Icon }
 import site
+import widgets/tabs
+import widgets/toasts
 import widgets/tooltips
 import ./choices
 import ./views/bracket { Bracket }
 import ./views/controls { EveningControls, FormatControls }
 import ./views/group_grids { GroupGrids }
 import ./views/nights { Nights }
+import ./views/order_of_play { OrderOfPlay }
 import ./views/players { Players }
 import ./views/screens { Screens }
 import ./views/verdict { Figures, Verdict }
 
 const config = site.Config { base: "./" }
+
+table Part | label: Str {
+  overview | "Bracket and clock"
+  order    | "Order of play"
+}
+
+var open_part = Part.overview
 
 view Page() {
   <div class="page">
@@ -32,16 +42,40 @@ view Page() {
     <main>
       <Verdict plan={choices.planned}/>
       <Figures plan={choices.planned} names={choices.names}/>
-      <Screens/>
-      <section class="panel stages" aria-label="Bracket">
-        draw = choices.planned.timetable.draw
-        if draw.group_count() > 0 {
-          <GroupGrids plan={choices.planned} names={choices.names}/>
-        }
-        if not draw.rounds.is_empty() { <Bracket plan={choices.planned} names={choices.names}/> }
-      </section>
-      <Nights/>
+      <Parts/>
     </main>
     <tooltips.Tooltips/>
+    <toasts.ToastList/>
   </div>
+}
+
+view Parts() {
+  <tabs.Tabs
+    id="parts"
+    class="screen-only"
+    aria-label="The plan"
+    items={Part.all}
+    selected={@open_part}
+    on.select={@open_part = value}
+  >
+    view label(part) { {part.label} }
+  </tabs.Tabs>
+  <tabs.Panel id="parts" class="part">
+    match @open_part {
+      :overview => <Overview/>
+      :order => <OrderOfPlay/>
+    }
+  </tabs.Panel>
+}
+
+view Overview() {
+  <Screens/>
+  <section class="panel stages" aria-label="Bracket">
+    draw = choices.planned.timetable.draw
+    if draw.group_count() > 0 {
+      <GroupGrids plan={choices.planned} names={choices.names}/>
+    }
+    if not draw.rounds.is_empty() { <Bracket plan={choices.planned} names={choices.names}/> }
+  </section>
+  <Nights/>
 }

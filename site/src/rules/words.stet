@@ -133,3 +133,9 @@ pub fn games(draw: Draw, night: Night) -> Text {
   most = night.matches.sum(id => draw.matches[id].series.most_games)
   if most == night.games { most.with_noun("game", "games") } else { "{night.games}–{most} games" }
 }
+
+pub fn order_of_play(plan: Plan, names: [Text]) -> Text {
+  (evening, finish) = (plan.timetable.evening, plan.timetable.finish())
+  fixtures = plan.order.map(id => fixture(plan, names, id)).join("\n")
+  "Game night: from {clock(evening, 0)}, and over by {clock(evening, finish)}\n{fixtures}"
+}

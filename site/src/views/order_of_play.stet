@@ -1,0 +1,77 @@
+// Every match in the order that it's played, to read out, paste into a chat or print.
+import fields
+import icons { Icon }
+import extra/data_table
+import ../choices
+import ../rules/plan { Plan }
+import ../rules/words
+import ./colors { color_of }
+import ./copying
+
+pub data Fixture {
+  id: Size,
+  number: Int,
+  time: Text,
+  screen: Int,
+  round: Text,
+  pairing: Text,
+  best_of: Int,
+}
+
+pub Fixture is fields.Fields
+
+fn Fixture.new(plan: Plan, names: [Text], id: Size) -> Fixture {
+  (draw, evening, slot) = (plan.timetable.draw, plan.timetable.evening, plan.timetable.slots[id])
+  Fixture {
+    id,
+    number: plan.number(id),
+    time: "{words.clock(evening, slot.start)}–{words.clock(evening, slot.end)}",
+    screen: slot.screen + 1,
+    round: words.match_name(draw, id),
+    pairing: words.pairing(plan, names, id),
+    best_of: draw.matches[id].series.most_games,
+  }
+}
+
+pub view OrderOfPlay() {
+  live fixtures = choices.planned.order.map(id => Fixture(choices.planned, choices.names, id))
+  live columns = [
+    data_table.column("number", "#", sortable: false, width: 56),
+    data_table.column("pairing", "Match", sortable: false, cell_class: "wrap card-top"),
+    data_table.column("time", "Time", sortable: false),
+    data_table.column("screen", "Screen", sortable: false),
+    data_table.column("round", "Round", sortable: false),
+    data_table.column("best_of", "Best of", sortable: false),
+  ]
+  live table = data_table.table(@fixtures, fixture => "{fixture.id}", @columns, is_paged: false)
+
+  <section class="panel order">
+    <header>
+      <hgroup>
+        <h2>"Order of play"</h2>
+        <p class="hint">"Each slot leaves room for the whole series."</p>
+      </hgroup>
+      <div class="row screen-only">
+        <button
+          on.click={copying.copy_text(
+            "The order of play",
+            words.order_of_play(choices.planned, choices.names),
+          )}
+        >
+          <Icon name={icons.clipboard_copy}/>"Copy as text"
+        </button>
+        <button on.click={Window.print()}><Icon name={icons.printer}/>"Print"</button>
+      </div>
+    </header>
+    <data_table.Table table={@table} label="Matches" class="in-pane listing">
+      view cell(fixture, field) {
+        if field == "round" {
+          stage = choices.planned.timetable.draw.matches[fixture.id].stage
+          <span class="stage-badge" style.background-color={color_of(stage)}>{fixture.round}</span>
+        } else {
+          {@table.cell_text(fixture, field)}
+        }
+      }
+    </data_table.Table>
+  </section>
+}

@@ -1,0 +1,38 @@
+import test_tabs { css, open_tab, role }
+import ./helpers { enter, rows }
+
+with test_tabs
+
+test "the order of play lists every match by time, and then by screen" {
+  tab = open_tab("/")
+  tab.click(role(:tab, "Order of play"))
+  expect rows(tab, 6) == [
+    "1 | Ana v Gus | 19:00–19:10 | 1 | Group A | 1",
+    "2 | Dev v Emi | 19:00–19:10 | 2 | Group A | 1",
+    "3 | Cleo v Finn | 19:15–19:25 | 1 | Group B | 1",
+    "4 | Dev v Gus | 19:15–19:25 | 2 | Group A | 1",
+    "5 | Ana v Emi | 19:30–19:40 | 1 | Group A | 1",
+    "6 | Ben v Finn | 19:30–19:40 | 2 | Group B | 1",
+    "7 | Emi v Gus | 19:45–19:55 | 1 | Group A | 1",
+    "8 | Ben v Cleo | 19:45–19:55 | 2 | Group B | 1",
+    "9 | Ana v Dev | 20:00–20:10 | 1 | Group A | 1",
+    "10 | 1st in Group A v 2nd in Group B | 20:15–20:45 | 1 | Semi-final | 3",
+    "11 | 1st in Group B v 2nd in Group A | 20:15–20:45 | 2 | Semi-final | 3",
+    "12 | Loser of #10 v Loser of #11 | 20:50–21:20 | 1 | Third place | 3",
+    "13 | Winner of #10 v Winner of #11 | 20:50–21:40 | 2 | Final | 5",
+  ]
+}
+
+test "the order of play can be copied for a chat" {
+  tab = open_tab("/")
+  enter(tab, "Players", "3")
+  enter(tab, "Groups", "0")
+  tab.click(role(:tab, "Order of play"))
+  tab.click("Copy as text")
+  expect tab.is_visible("The order of play is copied.")
+  expect tab.copied() == """
+    Game night: from 19:00, and over by 20:25
+    #1 at 19:00, screen 1: Ben v Cleo (Semi-final, best of 3)
+    #2 at 19:35, screen 1: Ana v Winner of #1 (Final, best of 5)
+    """
+}
