@@ -72,7 +72,7 @@ main, .part, .controls { display: grid; grid-template-columns: minmax(0, 1fr); g
   .listing { max-height: max(48rem, 75vh) }
 }
 @media print {
-  .controls, .screen-only, .masthead button { display: none }
+  .controls, .screen-only { display: none }
   .page { padding: 0; print-color-adjust: exact }
   :root { --page: white }
 }

@@ -11,6 +11,7 @@ import ./views/nights { Nights }
 import ./views/order_of_play { OrderOfPlay }
 import ./views/players { Players }
 import ./views/screens { Screens }
+import ./views/sharing { Sharing }
 import ./views/verdict { Figures, Verdict }
 
 const config = site.Config { base: "./" }
@@ -30,9 +31,12 @@ view Page() {
         <h1>"Game Night Format Picker"</h1>
         <p>"Find a tournament that ends on time, and leaves nobody on the sofa all night."</p>
       </hgroup>
-      <button class="ghost" disabled={not choices.can_undo} on.click={choices.undo_change()}>
-        <Icon name={icons.undo_2}/>"Undo"
-      </button>
+      <div class="row screen-only">
+        <button class="ghost" disabled={not choices.can_undo} on.click={choices.undo_change()}>
+          <Icon name={icons.undo_2}/>"Undo"
+        </button>
+        <Sharing/>
+      </div>
     </header>
     <aside class="controls" aria-label="Choices">
       <EveningControls/>

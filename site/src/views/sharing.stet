@@ -1,0 +1,100 @@
+// Sending the evening to friends as a code or a link, and opening one that they've sent.
+import browser
+import icons { Icon }
+import router
+import widgets/dialog
+import widgets/toasts
+import ../choices
+import ../rules/setup { Setup }
+import ./copying
+
+task follow_link {
+  restart on router.url
+
+  code = router.fragment()
+  if code.is_empty() { return }
+  if Setup.from_code(code) is some(shared) {
+    open(shared)
+  } else {
+    toasts.show("That link is damaged, so your own evening is showing.", kind: :error, duration: 0s)
+  }
+
+  // If the code stayed in the address, a reload would throw away any changes made since.
+  router.replace("#")
+}
+
+fn open(shared: Setup) {
+  if shared == choices.chosen {
+    return toasts.show("That's the evening that you already have.")
+  }
+
+  choices.set(shared)
+  toasts.show("Opened the shared evening. Undo brings back your own.", kind: :success)
+}
+
+pub view Sharing() {
+  var is_opening = false
+  var is_sending = false
+
+  <button on.click={@is_opening = true}>"Open a code"</button>
+  <button class="primary" on.click={@is_sending = true}><Icon name={icons.send}/>"Share"</button>
+  if @is_opening { <OpenDialog on.close={@is_opening = false}/> }
+  if @is_sending { <SendDialog on.close={@is_sending = false}/> }
+}
+
+view SendDialog(on.close) {
+  var address = browser.window.location.href
+  live code = choices.chosen.code()
+
+  <dialog.Dialog aria-label="Send it around" on.close={on.close()}>
+    <div class="stack">
+      <h2>"Send it around"</h2>
+      <p>
+        "Either of these shows a friend the same players, bracket and times. If you change anything, send a new one."
+      </p>
+      <Copyable label="Code" text={@code}/>
+      <Copyable label="Link" text="{@address.cut('#').0}#{@code}"/>
+      <footer><button on.click={on.close()}>"Done"</button></footer>
+    </div>
+  </dialog.Dialog>
+}
+
+view Copyable(label: Str, text: Str) {
+  noun = label.lower_ascii()
+
+  <div class="copyable">
+    <label>{label} <input readonly value={text}/></label>
+    <button on.click={copying.copy_text("The {noun}", text)}>"Copy {noun}"</button>
+  </div>
+}
+
+view OpenDialog(on.close) {
+  var pasted = ""
+  var is_refused = false
+
+  fn submit() {
+    if Setup.from_code(@pasted) is some(shared) {
+      open(shared)
+      on.close()
+    } else {
+      @is_refused = true
+    }
+  }
+
+  <dialog.Dialog aria-label="Open a friend's evening" on.close={on.close()}>
+    <form on.submit={submit()}>
+      <h2>"Open a friend's evening"</h2>
+      <label>
+        "Their code or link"
+        <input autofocus autocomplete="off" value={edit @pasted} on.input={@is_refused = false}/>
+      </label>
+      if @is_refused {
+        <p class="danger" role="alert">"That code can't be read. Check that you have all of it."</p>
+      }
+      <footer>
+        <button type="button" on.click={on.close()}>"Cancel"</button>
+        <button class="primary" disabled={@pasted.is_blank()}>"Open"</button>
+      </footer>
+    </form>
+  </dialog.Dialog>
+}

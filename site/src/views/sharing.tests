@@ -1,0 +1,53 @@
+import test_tabs { css, open_tab }
+import ./helpers { enter }
+
+with test_tabs
+
+test "a friend who enters the code sees the same plan" {
+  host = open_tab("/")
+  enter(host, "Rename Ana", "Zoë")
+  host.type("Second chances", "Two lives each")
+  host.click("Share")
+  host.click("Copy code")
+  code = host.value("Code")
+  expect host.copied() == code
+  host.click("Done")
+
+  friend = open_tab("/", browser: "phone")
+  friend.click("Open a code")
+  friend.type("Their code or link", code)
+  friend.click("Open")
+  expect friend.texts(css("main")) == host.texts(css("main"))
+  friend.click("Undo")
+  expect friend.is_visible("Rename Ana")
+}
+
+test "a link opens the evening once, and later changes outlast a reload" {
+  host = open_tab("/")
+  enter(host, "Screens", "4")
+  host.click("Share")
+  host.click("Copy link")
+  expect host.copied() == host.value("Link")
+  expect host.value("Link").starts_with("http")
+    and host.value("Link").ends_with("/#{host.value("Code")}")
+
+  friend = open_tab("/#{host.value("Code")}", browser: "phone")
+  expect friend.value("Screens") == "4"
+  friend.click("Screens: one more")
+  friend.reload()
+  expect friend.value("Screens") == "5"
+  friend.visit("/#{host.value("Code")}")
+  expect friend.value("Screens") == "4"
+}
+
+test "a damaged code or link is refused, and changes nothing" {
+  tab = open_tab("/#AQICAAEAAQ")
+  expect tab.is_visible("That link is damaged, so your own evening is showing.")
+  tab.click("Open a code")
+  expect tab.is_disabled("Open")
+  tab.type("Their code or link", "see you at seven!")
+  tab.click("Open")
+  expect tab.is_visible("That code can't be read. Check that you have all of it.")
+  tab.click("Cancel")
+  expect tab.is_disabled("Undo")
+}
