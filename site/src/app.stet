@@ -4,6 +4,8 @@ import widgets/tabs
 import widgets/toasts
 import widgets/tooltips
 import ./choices
+import ./rules/format { Format }
+import ./views/alternatives { Alternatives }
 import ./views/bracket { Bracket }
 import ./views/controls { EveningControls, FormatControls }
 import ./views/group_grids { GroupGrids }
@@ -16,12 +18,19 @@ import ./views/verdict { Figures, Verdict }
 
 const config = site.Config { base: "./" }
 
-table Part | label: Str {
-  overview | "Bracket and clock"
-  order    | "Order of play"
+table Part     | label: Str {
+  overview     | "Bracket and clock"
+  order        | "Order of play"
+  alternatives | "Formats that fit"
 }
 
 var open_part = Part.overview
+
+fn try_format(format: Format) {
+  // The wish for a playoff is kept, even if this format has no room for one.
+  choices.set_format(Format { ..format, has_third_place: choices.wanted.has_third_place })
+  @open_part = :overview
+}
 
 view Page() {
   <div class="page">
@@ -68,6 +77,7 @@ view Parts() {
     match @open_part {
       :overview => <Overview/>
       :order => <OrderOfPlay/>
+      :alternatives => <Alternatives on.pick={try_format(value)}/>
     }
   </tabs.Panel>
 }

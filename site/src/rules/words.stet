@@ -114,6 +114,33 @@ pub table second_chance_name(choice: SecondChance) -> Str {
   :two_lives      => "Two lives each"
 }
 
+pub fn format_name(format: Format, players: PlayerCount) -> Text {
+  var parts: List<Text> = match format.groups {
+    0 => ["Straight knockout"]
+    1 => ["League"]
+    else => ["{format.groups} groups"]
+  }
+
+  if format.qualifiers > 0 { parts.push(knockout_choice(format, players)) }
+  if format.second_chance != :sudden_death { parts.push(second_chance_name(format.second_chance)) }
+  if format.has_third_place { parts.push("Playoff for third") }
+  parts.join(" · ")
+}
+
+pub fn series_lengths(format: Format, players: PlayerCount) -> Text {
+  var parts = List<Text>()
+  if format.groups > 0 { parts.push("{format.group_series.most_games} in groups") }
+  if format.has_rounds_before_final(players) {
+    parts.push("{format.knockout_series.most_games} in the knockout")
+  }
+
+  if format.knockout_size(players) > 0 {
+    parts.push("{format.final_series.most_games} in the final")
+  }
+
+  "Best of {listing(parts)}"
+}
+
 pub fn pairing(plan: Plan, names: [Text], id: Size) -> Text {
   played = plan.timetable.draw.matches[id]
   "{seat_name(plan, names, played.home)} v {seat_name(plan, names, played.away)}"

@@ -1,0 +1,58 @@
+// Other formats that would fit the same players and evening.
+import ./draw { Draw }
+import ./evening { Evening }
+import ./format { Format, PlayerCount, SecondChance, Series, most_groups }
+import ./scheduler
+
+// These are lengths for the groups, the knockout and the final, with the most generous first.
+const series_to_try: List<(Series, Series, Series)> = [
+  (:best_of_7, :best_of_7, :best_of_7),
+  (:best_of_5, :best_of_5, :best_of_7),
+  (:best_of_5, :best_of_5, :best_of_5),
+  (:best_of_3, :best_of_3, :best_of_5),
+  (:best_of_3, :best_of_3, :best_of_3),
+  (:single, :best_of_3, :best_of_5),
+  (:single, :best_of_3, :best_of_3),
+  (:single, :single, :best_of_3),
+  (:single, :single, :single),
+]
+
+// Returns every mix of groups, knockout rounds and second chances, all with single games.
+pub fn shapes(players: PlayerCount, has_third_place: Bool) -> List<Format> {
+  var found = List<Format>()
+  for groups in 0..=most_groups(players) {
+    grouped = Format { groups, has_third_place }
+    for qualifiers in grouped.qualifier_choices(players) {
+      for second_chance in SecondChance.all {
+        shape = Format { ..grouped, qualifiers, second_chance }.for_players(players)
+        if not found.has(shape) { found.push(shape) }
+      }
+    }
+  }
+
+  found
+}
+
+// Gives a shape the longest series that fit. Returns none if not even single games do.
+pub fn stretch_to_fit(players: PlayerCount, shape: Format, evening: Evening) -> Format? {
+  claim if result is some(format) { fits(players, format, evening) }
+
+  matches = Draw(players, shape).matches
+  in_groups = matches.count(it => it.is_in_group())
+  for (group_series, knockout_series, final_series) in series_to_try {
+    // Most are ruled out by their screen time alone, which is far quicker than scheduling them.
+    screen_time = in_groups * evening.full_length(group_series)
+      + (matches.size - in_groups) * evening.full_length(knockout_series)
+    changeovers = (matches.size - evening.screens) * evening.changeover
+    if screen_time + changeovers > evening.screens * evening.length { continue }
+
+    format = Format { ..shape, group_series, knockout_series, final_series }
+    if fits(players, format, evening) { return format }
+  }
+
+  none
+}
+
+fn fits(players: PlayerCount, format: Format, evening: Evening) -> Bool {
+  scheduler.schedule(Draw(players, format), evening).fits()
+}

@@ -1,0 +1,25 @@
+test "three players have a knockout, a league, and a league with either of two knockouts" {
+  expect shapes(3, true).size == 3 + 1 + 2 * 3
+}
+
+test "a knockout is stretched as far as the evening allows" {
+  evening = Evening { length: 75, game_minutes: 10, changeover: 5 }
+  stretched = stretch_to_fit(4, Format {}, evening) else panic("it should fit")
+  expect (stretched.knockout_series, stretched.final_series) == (:best_of_3, :best_of_3)
+  expect stretch_to_fit(4, Format {}, Evening { ..evening, length: 15 }) is none
+}
+
+type SmallParty = PlayerCount where it <= 8
+
+test "the quick count rules out nothing that fits" (
+  players: SmallParty,
+  shape: Format,
+  evening: Evening,
+) {
+  formats = series_to_try.map(((group_series, knockout_series, final_series)) => {
+    Format { ..shape, group_series, knockout_series, final_series }
+  })
+
+  expect stretch_to_fit(players, shape, evening)
+    == formats.first_where(it => fits(players, it, evening))
+}

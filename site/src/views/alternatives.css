@@ -1,0 +1,1 @@
+.format { display: grid; padding-block: 0.15rem }

@@ -1,0 +1,37 @@
+import test_tabs { css, open_tab, role }
+import ./helpers { enter, rows }
+
+with test_tabs
+
+test "the formats for three players in an hour are listed, with the most games first" {
+  tab = open_tab("/")
+  tab.click(role(:tab, "Formats that fit"))
+  enter(tab, "Players", "3")
+  tab.type("Time available", "1 h")
+  expect tab.is_visible("4 formats fit")
+
+  // Three players can only use one screen, which has time for four matches.
+  expect rows(tab, 6) == [
+    "Straight knockout · Losers' bracket Best of 1 in the knockout and 1 in the final | 2 | 20 min | 19:40 | 19:55 | Use",
+    "League Best of 1 in groups | 2 | 20 min | 19:25 | 19:40 | Use",
+    "League · A final: top 2 Best of 1 in groups and 1 in the final | 2 | 20 min | 19:25 | 19:55 | Use",
+    "Straight knockout Best of 1 in the knockout and 3 in the final | 1 | 15 min | 19:10 | 19:45 | Use",
+  ]
+}
+
+test "picking a format rescues an evening that ran over, and shows its bracket" {
+  tab = open_tab("/")
+  tab.type("Time available", "1 h")
+  expect tab.is_visible("Runs 1 h 40 min over")
+  tab.click(role(:tab, "Formats that fit"))
+  tab.click("Use Straight knockout · Playoff for third")
+  expect tab.is_visible("Fits, with 5 min to spare")
+  expect tab.value("Groups") == "0" and tab.count(css(".tie")) == 7
+}
+
+test "the page says so when nothing fits" {
+  tab = open_tab("/")
+  tab.type("Time available", "15 min")
+  tab.click(role(:tab, "Formats that fit"))
+  expect tab.is_visible("Nothing fits. Try shorter games, another screen or a longer evening.")
+}
