@@ -5,8 +5,12 @@
 :root {
   --radius: 10px;
   --page: light-dark(#f1effa, #110f1f);
-  --panel: light-dark(#ffffff, #1b1830);
-  --tile: light-dark(#f4f2fc, #272343);
+  --background: light-dark(#ffffff, #1b1830);
+  --card: light-dark(#ffffff, #1b1830);
+  --popover: light-dark(#ffffff, #221e3a);
+  --muted: light-dark(#f4f2fc, #272343);
+  --secondary: light-dark(#e5e1f6, #2f2a50);
+  --accent: light-dark(#e2ddf7, #353058);
   --line: light-dark(#c9c4e0, #4a4472);
   --good: light-dark(#0a6e46, #5fe3a8);
   --bad: light-dark(#b8203f, #ff8da1);
@@ -43,33 +47,44 @@ main, .part, .controls { display: grid; grid-template-columns: minmax(0, 1fr); g
   gap: 0.45rem;
   padding: 0.9rem 1.1rem 1.1rem;
   border-radius: var(--radius);
-  background: var(--panel);
+  background: var(--card);
 }
 .panel > header { display: flex; flex-wrap: wrap; align-items: center; justify-content: space-between; gap: 0.5rem; margin-bottom: 0.3rem }
 .panel h2 { margin: 0 0 0.15rem; font-size: 1.05rem; font-weight: 750 }
 .setting { display: grid; grid-template-columns: 1fr 8rem; align-items: center; gap: 0.5rem; font-size: inherit; font-weight: 500 }
-.setting.switch { grid-template-columns: 1fr auto; width: auto; min-height: 2.1rem }
+.setting.switch { grid-template-columns: 1fr auto; width: auto; margin-top: 0.3rem }
 .setting > * { grid-column: auto }
-.panel select, .setting > input[type="time"] { border-color: var(--line); background-color: var(--tile) }
-.hint { margin: 0; font-size: 0.82rem; color: var(--muted-foreground) }
+.controls select, .setting > input[type="time"] { border-color: var(--line); background-color: var(--muted) }
+.hint { margin: 0; font-weight: 400; font-size: 0.82rem; color: var(--muted-foreground) }
 
-@media screen and (min-width: 52rem) {
-  .page { grid-template-columns: 20.5rem minmax(0, 1fr) }
-}
-@media screen and (min-width: 68rem) {
-  :root { --lane-columns: 16.5rem minmax(0, 1fr) }
-}
+.stages { display: flex; flex-wrap: wrap; align-items: center; justify-content: space-evenly; gap: 1.25rem 2rem }
 
-.stages { display: flex; flex-wrap: wrap; align-items: center; gap: 1.25rem 2rem }
-
-.lane-title { display: grid; line-height: 1.2 }
+.lane-title { display: grid; padding-bottom: 0.15rem; line-height: 1.2 }
 .lane-title > * { overflow: hidden; text-overflow: ellipsis; white-space: nowrap }
 .lane-title small { color: var(--muted-foreground); font-size: 0.74rem }
 
 .stage-badge { padding: 0.15rem 0.55rem; border-radius: 1rem; color: var(--ink); font-size: 0.82rem; font-weight: 600 }
 
 @media screen {
-  .listing { max-height: max(48rem, 75vh) }
+  .order .listing { max-height: max(48rem, 75vh) }
+}
+@media screen and (width < 52rem) {
+  .page { grid-template-columns: minmax(0, 1fr); gap: 0.75rem; padding-inline: 0.75rem }
+  .unfold { justify-content: space-between; width: 100%; height: 2.9rem; padding: 0 1.1rem; font-weight: 700 }
+  .folded .panel { display: none }
+
+  /* The verdict stays in sight while the controls scroll under it. */
+  main { display: contents }
+  .masthead { order: -2 }
+  .verdict { order: -1; position: sticky; top: 0.25rem; z-index: 5 }
+  :root { scroll-padding-top: 6rem }
+}
+@media screen and (width >= 52rem) {
+  .page { grid-template-columns: 20.5rem minmax(0, 1fr) }
+  .unfold { display: none }
+}
+@media screen and (width >= 68rem) {
+  :root { --lane-columns: 16.5rem minmax(0, 1fr) }
 }
 @media print {
   .controls, .screen-only { display: none }

@@ -34,24 +34,8 @@ fn try_format(format: Format) {
 
 view Page() {
   <div class="page">
-    <header class="masthead">
-      <span class="logo"><Icon name={icons.gamepad_2}/></span>
-      <hgroup>
-        <h1>"Game Night Format Picker"</h1>
-        <p>"Find a tournament that ends on time, and leaves nobody on the sofa all night."</p>
-      </hgroup>
-      <div class="row screen-only">
-        <button class="ghost" disabled={not choices.can_undo} on.click={choices.undo_change()}>
-          <Icon name={icons.undo_2}/>"Undo"
-        </button>
-        <Sharing/>
-      </div>
-    </header>
-    <aside class="controls" aria-label="Choices">
-      <EveningControls/>
-      <FormatControls/>
-      <Players/>
-    </aside>
+    <Masthead/>
+    <Controls/>
     <main>
       <Verdict plan={choices.planned}/>
       <Figures plan={choices.planned} names={choices.names}/>
@@ -60,6 +44,37 @@ view Page() {
     <tooltips.Tooltips/>
     <toasts.ToastList/>
   </div>
+}
+
+view Masthead() {
+  <header class="masthead">
+    <span class="logo"><Icon name={icons.gamepad_2}/></span>
+    <hgroup>
+      <h1>"Game Night Format Picker"</h1>
+      <p>"Find a tournament that ends on time, and leaves nobody on the sofa all night."</p>
+    </hgroup>
+    <div class="row screen-only">
+      <button class="ghost" disabled={not choices.can_undo} on.click={choices.undo_change()}>
+        <Icon name={icons.undo_2}/>"Undo"
+      </button>
+      <Sharing/>
+    </div>
+  </header>
+}
+
+// On a phone these fold away, so that a friend who follows a link sees the plan first.
+view Controls() {
+  var is_unfolded = false
+
+  <aside class="controls" class.folded={not @is_unfolded} aria-label="Choices">
+    <button class="unfold" aria-expanded={@is_unfolded} on.click={@is_unfolded = not @is_unfolded}>
+      "Players, screens and format"
+      <Icon name={if @is_unfolded { icons.chevron_up } else { icons.chevron_down }}/>
+    </button>
+    <EveningControls/>
+    <FormatControls/>
+    <Players/>
+  </aside>
 }
 
 view Parts() {

@@ -1,7 +1,8 @@
 // The sample evening starts at 19:00, with games of 10 minutes and 5 between matches. Its nine
 // group matches take five turns on two screens, so the semi-finals are at 20:15 and the final at
 // 20:50.
-import test_tabs { css, open_tab }
+import test_tabs { css, open_tab, role }
+import ./views/helpers { enter }
 
 with test_tabs
 
@@ -18,4 +19,35 @@ test "the sample evening fits" {
     "At risk: Finn",
     "Nobody gets a free pass",
   ]
+}
+
+test "on a phone the plan comes first, and nothing sticks out sideways" {
+  tab = open_tab("/")
+  tab.resize(360, 740)
+  expect not tab.is_visible("Screens: one more")
+  tab.click("Players, screens and format")
+  expect tab.is_visible("Screens: one more")
+  enter(tab, "Players", "12")
+  enter(tab, "Groups", "1")
+  for part in Part.all {
+    tab.click(role(:tab, part.label))
+    expect not tab.overflows_horizontally(css("html"))
+  }
+}
+
+test "the largest tournament can be drawn" {
+  set_time_limit(120s)
+  tab = open_tab("/")
+  enter(tab, "Players", "32")
+  enter(tab, "Screens", "8")
+  tab.type("Second chances", "Two lives each")
+  enter(tab, "Groups", "1")
+  tab.type("Knockout rounds", "Round of 32: everyone")
+  expect tab.count(css(".screens .block")) == 496 + 63
+  expect tab.texts(css(".amount"))[0] == "35"
+}
+
+test "nothing that someone clicks or types breaks the page" {
+  set_time_limit(120s)
+  open_tab("/").run_random_steps(120)
 }

@@ -127,18 +127,19 @@ pub fn format_name(format: Format, players: PlayerCount) -> Text {
   parts.join(" · ")
 }
 
+// Names only the stages that are played, and that have more than one game to a match.
 pub fn series_lengths(format: Format, players: PlayerCount) -> Text {
+  stages = [
+    ("group matches", format.groups > 0, format.group_series),
+    ("knockout", format.has_rounds_before_final(players), format.knockout_series),
+    ("final", format.knockout_size(players) > 0, format.final_series),
+  ]
   var parts = List<Text>()
-  if format.groups > 0 { parts.push("{format.group_series.most_games} in groups") }
-  if format.has_rounds_before_final(players) {
-    parts.push("{format.knockout_series.most_games} in the knockout")
+  for (stage, is_played, series) in stages {
+    if is_played and series != :single { parts.push("best-of-{series.most_games} {stage}") }
   }
 
-  if format.knockout_size(players) > 0 {
-    parts.push("{format.final_series.most_games} in the final")
-  }
-
-  "Best of {listing(parts)}"
+  if parts.is_empty() { "Single games throughout" } else { "With {listing(parts)}" }
 }
 
 pub fn pairing(plan: Plan, names: [Text], id: Size) -> Text {

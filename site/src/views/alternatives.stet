@@ -24,10 +24,10 @@ fn Alternative.new(id: Size, plan: Plan) -> Alternative {
 fn columns() -> List<data_table.Column> {
   [
     data_table.column("format", "Format", cell_class: "wrap", has_data: false),
-    data_table.column("games", "Fewest games", width: 150),
-    data_table.column("wait", "Longest wait", width: 145),
-    data_table.column("first_out", "First one out", width: 130),
-    data_table.column("finish", "Ends", width: 84),
+    data_table.column("games", "Fewest games"),
+    data_table.column("wait", "Longest wait"),
+    data_table.column("first_out", "First one out"),
+    data_table.column("finish", "Ends"),
     data_table.actions_column("Choose", width: 72),
   ]
 }
@@ -38,13 +38,7 @@ pub view Alternatives(on.pick: Format) {
   var found: List<Alternative> = []
   var is_searching = true
   live has_third_place = choices.wanted.has_third_place
-  live table = data_table.table(
-    @found,
-    it => "{it.id}",
-    columns(),
-    default_sort: "-games,wait",
-    is_paged: false,
-  )
+  live table = data_table.table(@found, it => "{it.id}", columns(), default_sort: "-games,wait")
 
   task search {
     restart on choices.players, choices.tonight, @has_third_place
@@ -89,6 +83,7 @@ pub view Alternatives(on.pick: Format) {
           <Cell alternative={alternative} format={format} field={field} on.pick={on.pick(format)}/>
         }
       </data_table.Table>
+      if @table.page_count > 1 { <data_table.Footer table={@table}/> }
     } else if not @is_searching {
       <p class="empty">"Nothing fits. Try shorter games, another screen or a longer evening."</p>
     }

@@ -12,10 +12,10 @@ test "the formats for three players in an hour are listed, with the most games f
 
   // Three players can only use one screen, which has time for four matches.
   expect rows(tab, 6) == [
-    "Straight knockout · Losers' bracket Best of 1 in the knockout and 1 in the final | 2 | 20 min | 19:40 | 19:55 | Use",
-    "League Best of 1 in groups | 2 | 20 min | 19:25 | 19:40 | Use",
-    "League · A final: top 2 Best of 1 in groups and 1 in the final | 2 | 20 min | 19:25 | 19:55 | Use",
-    "Straight knockout Best of 1 in the knockout and 3 in the final | 1 | 15 min | 19:10 | 19:45 | Use",
+    "Straight knockout · Losers' bracket Single games throughout | 2 | 20 min | 19:40 | 19:55 | Use",
+    "League Single games throughout | 2 | 20 min | 19:25 | 19:40 | Use",
+    "League · A final: top 2 Single games throughout | 2 | 20 min | 19:25 | 19:55 | Use",
+    "Straight knockout With best-of-3 final | 1 | 15 min | 19:10 | 19:45 | Use",
   ]
 }
 

@@ -5,7 +5,7 @@ text { fill: var(--foreground); font-size: 13.5px }
 
 .onward { fill: none; stroke: var(--line); stroke-width: 2; stroke-linejoin: round }
 .round { font-size: 12.5px; font-weight: 700 }
-.body { fill: var(--tile) }
+.body { fill: var(--muted) }
 .when, .where { fill: var(--ink); font-size: 11px }
 .when { font-size: 12px; font-weight: 700 }
 

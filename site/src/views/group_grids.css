@@ -1,12 +1,12 @@
-.groups { flex: 1 1 22rem; display: flex; flex-wrap: wrap; align-content: start; gap: 0.9rem 1.5rem; min-width: 0 }
+.groups { flex: 1 1 24rem; display: flex; flex-wrap: wrap; align-content: start; gap: 0.9rem 1.5rem; min-width: 0 }
 .group { flex: 0 1 auto; max-width: 100%; overflow-x: auto }
 
 table { display: table; width: auto; border-collapse: separate; border-spacing: 3px; font-size: 0.85rem }
 th, td { height: 1.8rem; padding: 0 0.4rem; border: 0; text-align: center; vertical-align: middle; white-space: nowrap }
-th { max-width: 4.2rem; overflow: hidden; color: var(--muted-foreground); font-weight: 500; text-overflow: ellipsis }
+th { max-width: 5.2rem; overflow: hidden; color: var(--muted-foreground); font-weight: 500; text-overflow: ellipsis }
 th[scope="row"] { max-width: 7rem; color: var(--foreground); font-weight: 600; text-align: left }
 td { width: 4.2rem; border-radius: 6px }
 .title { width: 5.5rem; background: var(--stage); color: var(--ink); font-weight: 700; text-align: left }
-.meeting { background: color-mix(in srgb, var(--stage) 20%, var(--panel)) }
+.meeting { background: color-mix(in srgb, var(--stage) 20%, var(--card)) }
 .on { background: var(--stage); box-shadow: 0 0 0 2px var(--foreground); color: var(--ink) }
 .over { opacity: 0.45; transition: opacity 0.2s }

@@ -3,7 +3,7 @@
   color: var(--idle);
   font-weight: 700;
 }
-.minutes { padding: 0 0.3rem; background: var(--tile) }
+.minutes { padding: 0 0.3rem; background: var(--muted) }
 .gone { color: var(--muted-foreground); font-style: italic }
 
 @container (max-width: 4rem) { .minutes { display: none } }

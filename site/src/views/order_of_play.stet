@@ -38,10 +38,10 @@ pub view OrderOfPlay() {
   live columns = [
     data_table.column("number", "#", sortable: false, width: 56),
     data_table.column("pairing", "Match", sortable: false, cell_class: "wrap card-top"),
-    data_table.column("time", "Time", sortable: false),
-    data_table.column("screen", "Screen", sortable: false),
-    data_table.column("round", "Round", sortable: false),
-    data_table.column("best_of", "Best of", sortable: false),
+    data_table.column("time", "Time", sortable: false, width: 132, cell_class: "wrap"),
+    data_table.column("screen", "Screen", sortable: false, width: 84),
+    data_table.column("round", "Round", sortable: false, width: 164),
+    data_table.column("best_of", "Best of", sortable: false, width: 72),
   ]
   live table = data_table.table(@fixtures, fixture => "{fixture.id}", @columns, is_paged: false)
 

@@ -1,6 +1,6 @@
 section { outline: none }
 section :global(ul) { gap: 0.25rem }
-section :global(li) { min-height: 0; padding: 0.1rem 0.25rem; border-color: transparent; background: var(--tile) }
+section :global(li) { min-height: 0; padding: 0.1rem 0.25rem; border-color: transparent; background: var(--muted) }
 
 .player, form { display: flex; flex: 1; align-items: center; gap: 0.4rem; min-width: 0 }
 input { flex: 1; width: 0 }

@@ -1,6 +1,6 @@
 .lane { display: grid; grid-template-columns: var(--lane-columns); align-items: center; gap: 0 0.6rem; padding-right: 0.6rem }
 .label { min-width: 0 }
-.track { position: relative; height: 1.6rem; border-radius: 5px; background: var(--tile) }
+.track { position: relative; height: 1.6rem; border-radius: 5px; background: var(--muted) }
 
 .stretch {
   position: absolute;
@@ -14,16 +14,15 @@
   font-size: 0.74rem;
   white-space: nowrap;
 }
-.block { border-radius: 5px; box-shadow: 0 0 0 1px var(--panel); color: var(--ink) }
+.block { border-radius: 5px; box-shadow: 0 0 0 1px var(--card); color: var(--ink) }
 .overtime {
   border-left: 2px solid var(--bad);
-  background: repeating-linear-gradient(135deg, #f0406030 0 5px, transparent 5px 10px);
-  pointer-events: none;
+  background: repeating-linear-gradient(135deg, #f0406020 0 5px, transparent 5px 10px);
 }
 .now { position: absolute; inset-block: -0.45rem; width: 2px; translate: -50%; background: var(--foreground) }
 
 @container (max-width: 7.5rem) { .stage { display: none } }
-@container (max-width: 1.5rem) { b { display: none } }
+@container (max-width: 1.3rem) { b { display: none } }
 
 .axis { position: relative; grid-column: -2; height: 1.1rem; color: var(--muted-foreground); font-size: 0.74rem }
 .axis span { position: absolute; translate: -50%; white-space: nowrap }

@@ -11,10 +11,10 @@ pub view Lane(label: view(), children: view()) {
   <div class="lane">
     <div class="label">label()</div>
     <div class="track">
-      children()
       if playback.span > choices.tonight.length {
         <Stretch class="overtime" from={choices.tonight.length} to={playback.span}>""</Stretch>
       }
+      children()
       if playback.minute is some(minute) { <div class="now" style.left="{percent(minute)}%"></div> }
     </div>
   </div>

@@ -12,19 +12,18 @@
 }
 .overruns { --tone: var(--bad) }
 .verdict :global(svg) { width: 1.5rem; height: 1.5rem }
-h2 { margin: 0; font-size: 1.35rem; color: inherit }
-p { margin: 0 0 0 auto; color: var(--foreground) }
+h2 { margin: 0 auto 0 0; font-size: 1.35rem; color: inherit }
+p { margin: 0; color: var(--foreground) }
 
 .figures { display: grid; grid-template-columns: repeat(4, minmax(0, 1fr)); gap: 0.75rem; margin: 0 }
-.figures > div { padding: 0.7rem 1.1rem; border-radius: var(--radius); background: var(--panel) }
+.figures > div { padding: 0.7rem 1.1rem; border-radius: var(--radius); background: var(--card) }
 dt { font-weight: 600; color: var(--foreground) }
 dd { margin: 0 }
-.amount { font-size: 1.9rem; font-weight: 750; line-height: 1.25 }
+.amount { font-size: clamp(1.3rem, 2.1vw, 1.9rem); font-weight: 750; line-height: 1.25 }
 .detail { font-size: 0.82rem; color: var(--muted-foreground); overflow-wrap: anywhere }
 
 @media screen and (max-width: 60rem) {
   .figures { grid-template-columns: repeat(2, minmax(0, 1fr)) }
-  .amount { font-size: 1.4rem }
   h2 { font-size: 1.1rem }
   p { flex-basis: 100%; font-size: 0.8rem }
 }
