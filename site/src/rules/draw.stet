@@ -14,6 +14,8 @@ pub type Draw {
   claim is_sound(@group_of, @matches)
 
 pub fn Draw.new(players: PlayerCount, wanted: Format) -> Draw {
+  claim result.group_of == groups.deal(players, wanted.for_players(players).groups)
+
   format = wanted.for_players(players)
   group_of = groups.deal(players, format.groups)
   seeds = if format.groups == 0 {

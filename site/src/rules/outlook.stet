@@ -67,16 +67,27 @@ fn routes(draw: Draw, seat: Seat) -> List<List<Size>> {
 pub data Worst { amount: Int, players: List<Size> }
 
 pub fn fewest_games(outlooks: [Outlook]) -> Worst {
+  claim every outlook in outlooks { result.amount <= outlook.fewest_games }
+  claim outlooks.is_empty() or any outlook in outlooks { result.amount == outlook.fewest_games }
+
   games = outlooks.map(it => it.fewest_games)
   who_has(games, games.min() else 0)
 }
 
 pub fn longest_wait(outlooks: [Outlook]) -> Worst {
+  claim every outlook in outlooks { result.amount >= outlook.most_idle.longest_wait.minutes() }
+  claim outlooks.is_empty()
+    or any outlook in outlooks { result.amount == outlook.most_idle.longest_wait.minutes() }
+
   waits = outlooks.map(it => it.most_idle.longest_wait.minutes())
   who_has(waits, waits.max() else 0)
 }
 
 pub fn first_out(outlooks: [Outlook]) -> Worst {
+  claim every outlook in outlooks { result.amount <= outlook.earliest_exit.over_at }
+  claim outlooks.is_empty()
+    or any outlook in outlooks { result.amount == outlook.earliest_exit.over_at }
+
   exits = outlooks.map(it => it.earliest_exit.over_at)
   who_has(exits, exits.min() else 0)
 }

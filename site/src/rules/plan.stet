@@ -12,12 +12,19 @@ pub type Plan {
   // The matches' ids in the order that they're played, which is how people see them numbered.
   pub readonly order: List<Size>,
 }
+  claim @order.size == @timetable.slots.size
+  claim every id in 0..@order.size { @order.has(id) }
+  claim every id in @order { id < @timetable.slots.size }
+  claim every at in 1..@order.size {
+    @timetable.slots[@order[at - 1]].start <= @timetable.slots[@order[at]].start
+  }
 
 pub fn Plan.new(players: PlayerCount, format: Format, evening: Evening) -> Plan {
   timetable = scheduler.schedule(Draw(players, format), evening)
   slots = timetable.slots
   outlooks = List.filled_by(players, player => Outlook(timetable, player))
-  order = timetable.draw.ids_where(_ => true).sorted_by(id => (slots[id].start, slots[id].screen))
+  ids = List.filled_by(slots.size, id => Size(id))
+  order = ids.sorted_by(id => (slots[id].start, slots[id].screen))
   Plan { timetable, outlooks, order }
 }
 

@@ -1,5 +1,5 @@
 // A screen and a time for every match. The scheduler proposes them, and this file decides.
-import ./draw { Draw }
+import ./draw { Draw, can_follow }
 import ./evening { Evening }
 import ./matches { Match }
 
@@ -30,6 +30,26 @@ pub spec fn keeps_the_rules(matches: [Match], evening: Evening, slots: [Slot]) -
           and (if matches[b].is_fed_by(a, matches[a]) { a_is_first })
       }
   }
+}
+
+// This says the rule about feeders again, without `is_fed_by`, which the code relies on too.
+pub proof fn no_match_starts_before_its_feeders(
+  timetable: Timetable,
+  id: Size,
+  feeder: Size,
+  rank: Size,
+) {
+  require id < timetable.slots.size and feeder < timetable.slots.size
+
+  spec matches = timetable.draw.matches
+  spec seats = [matches[id].home, matches[id].away]
+  spec waits =
+    timetable.slots[feeder].end + timetable.evening.changeover <= timetable.slots[id].start
+  claim if seats.has(:winner(feeder)) or seats.has(:loser(feeder)) { waits }
+  claim if matches[feeder].stage is :group(group) and seats.has(:place(group, rank)) { waits }
+
+  prove can_follow(timetable.draw.group_of, matches, id)
+  prove can_follow(timetable.draw.group_of, matches, feeder)
 }
 
 // Takes each proposed slot that keeps the rules. Any other match goes after all those before it.
