@@ -30,6 +30,7 @@ fn try_format(format: Format) {
   // The wish for a playoff is kept, even if this format has no room for one.
   choices.set_format(Format { ..format, has_third_place: choices.wanted.has_third_place })
   @open_part = :overview
+  Window.scroll_into_view("parts")
 }
 
 view Page() {
