@@ -3,7 +3,7 @@
 // A timetable only knows seats, such as "the loser of match 3". This follows a person through them.
 // In the knockout they can only come from the last match that they played, since no result fills
 // two seats. So each of their matches feeds the next, and the timetable keeps those in order.
-import ./draw { Draw, can_follow }
+import ./draw { Draw }
 import ./matches { Seat }
 import ./timetable { Timetable }
 
@@ -17,8 +17,6 @@ pub proof fn nobody_is_on_two_screens(timetable: Timetable, fate: Fate, a: Size,
   claim is_before(timetable, a, b) or is_before(timetable, b, a)
 
   matches = timetable.draw.matches
-  prove can_follow(timetable.draw.group_of, matches, a)
-  prove can_follow(timetable.draw.group_of, matches, b)
   if not matches[b].is_in_group() { knockout_match_waits(timetable, fate, a, b) }
 }
 
@@ -77,15 +75,9 @@ proof fn knockout_match_waits(timetable: Timetable, fate: Fate, a: Size, b: Size
   decreases b
 
   draw = timetable.draw
-  prove can_follow(draw.group_of, draw.matches, a) and can_follow(draw.group_of, draw.matches, b)
   seat = seat_taken(draw, fate, b)
   if not draw.matches[a].is_in_group() { comes_from_last_match(draw, fate, a, b, seat) }
-  if source_of(seat) > a {
-    knockout_match_waits(timetable, fate, a, source_of(seat))
-    prove is_before(timetable, source_of(seat), b)
-  } else {
-    prove draw.matches[b].is_fed_by(a, draw.matches[a])
-  }
+  if source_of(seat) > a { knockout_match_waits(timetable, fate, a, source_of(seat)) }
 }
 
 spec fn takes_knockout_seat(draw: Draw, fate: Fate, id: Size, seat: Seat) -> Bool {
@@ -102,10 +94,11 @@ proof fn comes_from_last_match(draw: Draw, fate: Fate, a: Size, b: Size, seat: S
   claim source_of(seat) >= a
   decreases a + b
 
-  prove can_follow(draw.group_of, draw.matches, a) and can_follow(draw.group_of, draw.matches, b)
-
   earlier_seat = seat_taken(draw, fate, a)
+
+  // No result fills two seats, so they can't have reached both matches in the same way.
   prove earlier_seat != seat
+
   (from, earlier_from) = (source_of(seat), source_of(earlier_seat))
   if earlier_from > from {
     comes_from_last_match(draw, fate, earlier_from, b, seat)
@@ -121,8 +114,6 @@ proof fn nobody_plays_themselves(draw: Draw, fate: Fate, id: Size) {
   claim not (sits(draw, fate, id, draw.matches[id].home)
     and sits(draw, fate, id, draw.matches[id].away))
   decreases id + id
-
-  prove can_follow(draw.group_of, draw.matches, id)
 
   (home, away) = (draw.matches[id].home, draw.matches[id].away)
   if not (sits(draw, fate, id, home) and sits(draw, fate, id, away)) { return }

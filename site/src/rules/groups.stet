@@ -34,8 +34,6 @@ pub fn round_robin(group_of: [Size], series: Series) -> List<Match> {
 
   var matches = List<Match>()
   for away, group in group_of {
-    invariant have_met_before(group_of, matches, 0, away)
-
     for home in 0..away {
       invariant have_met_before(group_of, matches, home, away)
 

@@ -1,5 +1,5 @@
 // A screen and a time for every match. The scheduler proposes them, and this file decides.
-import ./draw { Draw, can_follow }
+import ./draw { Draw }
 import ./evening { Evening }
 import ./matches { Match }
 
@@ -47,9 +47,6 @@ pub proof fn no_match_starts_before_its_feeders(
     timetable.slots[feeder].end + timetable.evening.changeover <= timetable.slots[id].start
   claim if seats.has(:winner(feeder)) or seats.has(:loser(feeder)) { waits }
   claim if matches[feeder].stage is :group(group) and seats.has(:place(group, rank)) { waits }
-
-  prove can_follow(timetable.draw.group_of, matches, id)
-  prove can_follow(timetable.draw.group_of, matches, feeder)
 }
 
 // Takes each proposed slot that keeps the rules. Any other match goes after all those before it.
