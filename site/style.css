@@ -10,7 +10,7 @@
   --popover: light-dark(#ffffff, #221e3a);
   --muted: light-dark(#f4f2fc, #272343);
   --secondary: light-dark(#e9e5f9, #2f2a50);
-  --accent: light-dark(#e9e5f9, #353058);
+  --accent: light-dark(#e9e5f9, #2f2a50);
   --line: light-dark(#c9c4e0, #4a4472);
   --good: light-dark(#0a6e46, #5fe3a8);
   --bad: light-dark(#b8203f, #ff8da1);
