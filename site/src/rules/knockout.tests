@@ -47,3 +47,10 @@ test "only the final and its decider have the final's length" {
 
   expect bracket_of(2, format).matches.map(it => it.series) == [:best_of_3, :best_of_5, :best_of_5]
 }
+
+test "a beaten semi-finalist drops into the other half of the losers' bracket" {
+  // Match 4 follows matches 0 and 1, whose losers meet in match 6.
+  matches = pairings(bracket_of(8, Format { second_chance: :losers_bracket }))
+  expect matches[8..10]
+    == [(:second_chance, :loser(5), :winner(6)), (:second_chance, :loser(4), :winner(7))]
+}

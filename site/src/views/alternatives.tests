@@ -35,3 +35,14 @@ test "the page says so when nothing fits" {
   tab.click(role(:tab, "Formats that fit"))
   expect tab.is_visible("Nothing fits. Try shorter games, another screen or a longer evening.")
 }
+
+test "the list follows the switch for third place" {
+  tab = open_tab("/")
+  tab.type("Time available", "1 h")
+  tab.click(role(:tab, "Formats that fit"))
+  tab.click("Playoff for third place")
+
+  // With three groups, the one semi-final is played beside Group A's last match.
+  expect tab.texts(css(".format strong"))
+    == ["Straight knockout", "3 groups · Semi-finals: group winners"]
+}

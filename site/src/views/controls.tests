@@ -103,3 +103,15 @@ test "the controls still work when the browser can't save" {
   tab.click("Screens: one more")
   expect tab.value("Screens") == "3"
 }
+
+test "each choice of knockout rounds says who goes through" {
+  (choice, ties) = each(
+    ("A final: group winners", 1),
+    ("Semi-finals: top 2 per group", 4),
+    ("Quarter-finals: top 3 per group", 6),
+    ("Quarter-finals: everyone", 7),
+  )
+  tab = open_tab("/")
+  tab.type("Knockout rounds", choice)
+  expect tab.count(css(".tie")) == ties
+}

@@ -10,3 +10,8 @@ test "a group's grid says when each pair meets" with test_tabs {
       "19:30|19:15|",
     ]
 }
+
+test "a meeting's tip gives its number and its screen" with test_tabs {
+  ana_and_gus = css(".group:first-child tbody tr:first-child td:last-child")
+  expect open_tab("/").attribute(ana_and_gus, "data-tip") == "#1, on screen 1"
+}

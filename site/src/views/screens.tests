@@ -43,3 +43,13 @@ test "the evening can shrink under a running clock" {
   wait(1s)
   expect tab.texts(css(".time")) == ["20:15"] and tab.is_visible("Run the clock")
 }
+
+test "the final is drawn from 20:50 to 21:40, over an axis that covers the evening" {
+  tab = open_tab("/")
+  expect tab.texts(css(".screens .axis span")).join(" ")
+    == "19:00 19:30 20:00 20:30 21:00 21:30 22:00"
+  axis = tab.bounding_box(css(".screens .axis"))
+  final = tab.bounding_box(css(".screens .block[data-tip^='#13 ']"))
+  expect ((final.x - axis.x) / axis.width * 180.0).round() == 110.0
+  expect (final.width / axis.width * 180.0).round() == 50.0
+}
