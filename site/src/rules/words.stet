@@ -5,6 +5,7 @@ import ./format { Format, PlayerCount, SecondChance }
 import ./matches { Seat }
 import ./outlook { Night }
 import ./plan { Plan }
+import ./timetable { Timetable }
 
 pub fn clock(evening: Evening, minutes_in: Int) -> Text {
   minute = (evening.starts_at + minutes_in) % minutes_in_day
@@ -22,6 +23,18 @@ pub fn duration(minutes: Int) -> Text {
     (hours, 0) => "{hours} h"
     (hours, rest) => "{hours} h {rest} min"
   }
+}
+
+pub fn verdict(timetable: Timetable) -> Text {
+  // The headline says "Fits" just when every series can go to its last game and be over in time.
+  claim result.starts_with("Fits") == every id, slot in timetable.slots {
+    most_games = timetable.draw.matches[id].series.most_games
+    slot.start + most_games * timetable.evening.game_minutes <= timetable.evening.length
+  }
+
+  spare = timetable.evening.length - timetable.finish()
+  if not timetable.fits() { return "Runs {duration(-spare)} over" }
+  if spare == 0 { "Fits, to the minute" } else { "Fits, with {duration(spare)} to spare" }
 }
 
 pub fn group_name(group: Size) -> Text { "Group {Char('A' + u8(group))}" }

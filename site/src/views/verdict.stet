@@ -10,15 +10,7 @@ pub view Verdict(plan: Plan) {
 
   <header class="verdict" class.overruns={not timetable.fits()} role="status">
     <Icon name={if timetable.fits() { icons.circle_check } else { icons.alarm_clock }}/>
-    <h2>
-      if not timetable.fits() {
-        "Runs {words.duration(finish - evening.length)} over"
-      } else if finish == evening.length {
-        "Fits, to the minute"
-      } else {
-        "Fits, with {words.duration(evening.length - finish)} to spare"
-      }
-    </h2>
+    <h2>{words.verdict(timetable)}</h2>
     <p>
       "{plan.order.size.with_noun("match", "matches")}, ending at {words.clock(evening, finish)} "
       "if every series goes full length"
