@@ -36,3 +36,29 @@ test "the order of play can be copied for a chat" {
     #2 at 19:35, screen 1: Ana v Winner of #1 (Final, best of 5)
     """
 }
+
+test "a long order of play is printed whole, without the controls" {
+  set_time_limit(120s)
+  tab = open_tab("/")
+  tab.click(role(:tab, "Order of play"))
+  enter(tab, "Players", "32")
+
+  // Two groups of 16 have 120 matches each, and the knockout has 4. A screen only draws some.
+  expect 0 < rows(tab, 6).size < 244
+  expect tab.is_visible("Print") and tab.is_visible("Screens: one more")
+
+  // These are about the widths of a sheet that's upright, and of one on its side.
+  tab.resize(each(720, 1050), 900)
+  tab.set_printing(true)
+  printed = rows(tab, 6)
+  expect printed.map(row => row.cut(' ').0.to_int()) == List.filled_by(244, at => some(at + 1))
+  expect printed[243].starts_with("244 | Winner of #241 v Winner of #242 |")
+  expect not tab.is_visible("Print") and not tab.is_visible("Screens: one more")
+
+  // Paper can't scroll, so every row has to be inside the table's frame.
+  frame = tab.bounding_box(css(".listing"))
+  last = tab.bounding_box(css(".listing td", text: "Winner of #241 v Winner of #242"))
+  expect last.y + last.height <= frame.y + frame.height
+  expect not tab.overflows_horizontally(css(".listing"))
+  expect not tab.overflows_horizontally(css("html"))
+}
