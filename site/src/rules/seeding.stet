@@ -3,9 +3,18 @@ import ./matches { Seat }
 
 // The group winners are seeded first, then the runners-up, and so on.
 pub fn qualifiers(group_of: [Size], groups: Size, from_each: Size) -> List<Seat> {
+  // Each place that goes through is seeded once, if its group has that many players.
+  claim every seat: Seat {
+    result.count_of(seat) == Int(is_place_before(group_of, groups, seat, from_each, 0))
+  }
+
   var seeds = List<Seat>()
   for rank in 0..from_each {
     for group in 0..groups {
+      invariant every seat: Seat {
+        seeds.count_of(seat) == Int(is_place_before(group_of, groups, seat, rank, group))
+      }
+
       if rank < group_of.count(it => it == group) { seeds.push(:place(group, rank)) }
     }
   }
@@ -13,19 +22,58 @@ pub fn qualifiers(group_of: [Size], groups: Size, from_each: Size) -> List<Seat>
   seeds
 }
 
+// Whether this is a place that someone will finish in, and is seeded above the one that's given.
+pub spec fn is_place_before(
+  group_of: [Size],
+  groups: Size,
+  seat: Seat,
+  rank: Int,
+  group: Int,
+) -> Bool {
+  :place(its_group, its_rank) = seat else return false
+  its_group < groups
+    and its_rank < group_of.count(it => it == its_group)
+    and (its_rank < rank or (its_rank == rank and its_group < group))
+}
+
 // Lines the seeds up so that neighbors play each other. The gaps, which are byes, fall beside the
 // top seeds.
 pub fn line_up(seeds: [Seat]) -> List<Seat?> {
-  var line: List<Seat?> = bracket_order(seeds.size).map(seed => seeds.get(seed))
-  for at in 1..line.size by 2 { avoid_rematch(edit line, at) }
+  // Nobody is left out, or put in twice.
+  claim every seat: Seat { result.count_of(some(seat)) == seeds.count_of(seat) }
+
+  order = bracket_order(seeds.size)
+  var line: List<Seat?> = order.map(seed => seeds.get(seed))
+  prove every seat: Seat { line.count_of(some(seat)) == seeds.count_of(seat) } by {
+    picks_each_once(order, seeds, seat)
+  }
+
+  spec seeded = line
+  for at in 1..line.size by 2 {
+    invariant is_permutation(line, seeded)
+
+    avoid_rematch(edit line, at)
+  }
+
   line
 }
 
 // In this order the best seed meets the worst, and the top two can meet only in the final.
 fn bracket_order(count: Size) -> List<Int> {
+  claim result.size >= count and has_each_once(result)
+
   var order: List<Int> = [0]
   while order.size < count {
+    invariant has_each_once(order)
+
     worst = order.size * 2 - 1
+    prove every n: Int {
+      order.flat_map(seed => [seed, worst - seed]).count_of(n)
+        == order.count_of(n) + order.count_of(worst - n)
+    } by {
+      pairing_adds_opponents(order, worst, n)
+    }
+
     order = order.flat_map(seed => [seed, worst - seed])
   }
 
@@ -35,6 +83,8 @@ fn bracket_order(count: Size) -> List<Int> {
 // If the underdog at `at` has just shared a group with their opponent, they trade places with the
 // underdog of the nearest rank for whom that makes no new rematch.
 fn avoid_rematch(edit line: List<Seat?>, at: Size) {
+  claim is_permutation(line, old line)
+
   if not is_rematch(line[at - 1], line[at]) { return }
   var trades = List<Size>()
   for other in 1..line.size by 2 {
@@ -54,4 +104,37 @@ fn is_rematch(home: Seat?, away: Seat?) -> Bool {
 
 fn rank_of(seat: Seat?) -> Int {
   if seat is some(:place(_, rank)) { rank } else { 0 }
+}
+
+// Whether it has the numbers from 0 up to its size, in any order.
+spec fn has_each_once(order: [Int]) -> Bool {
+  every seed: Int { order.count_of(seed) == Int(0 <= seed < order.size) }
+}
+
+proof fn pairing_adds_opponents(order: [Int], worst: Int, n: Int) {
+  claim order.flat_map(seed => [seed, worst - seed]).count_of(n)
+    == order.count_of(n) + order.count_of(worst - n)
+  claim order.flat_map(seed => [seed, worst - seed]).size == 2 * order.size
+}
+
+proof fn picks_each_once(order: [Int], seeds: [Seat], seat: Seat) {
+  require has_each_once(order) and order.size >= seeds.size
+  claim order.map(seed => seeds.get(seed)).count_of(some(seat)) == seeds.count_of(seat)
+
+  if seeds.size > 0 {
+    picks_each_once(order, seeds[..seeds.size - 1], seat)
+    picks_last(order, seeds, seat)
+  } else {
+    count_of_positive(order.map(seed => seeds.get(seed)), some(seat))
+  }
+}
+
+// Taking away the last seed leaves a gap wherever it was picked.
+proof fn picks_last(order: [Int], seeds: [Seat], seat: Seat) {
+  require seeds.size > 0
+
+  spec last = seeds.size - 1
+  claim order.map(seed => seeds.get(seed)).count_of(some(seat))
+    == order.map(seed => seeds[..last].get(seed)).count_of(some(seat))
+      + if seeds[last] == seat { order.count_of(last) } else { 0 }
 }
