@@ -2,8 +2,10 @@
 import ./format { Format, PlayerCount }
 import ./groups
 import ./knockout { Bracket, Round }
-import ./matches { Match, Seat }
+import ./matches { Match, Seat, seatings }
 import ./seeding
+
+part proofs/draw
 
 pub type Draw {
   pub readonly group_of: List<Size>,
@@ -26,8 +28,10 @@ pub fn Draw.new(players: PlayerCount, wanted: Format) -> Draw {
 
   group_matches = groups.round_robin(group_of, format.group_series)
   bracket = Bracket(seeds, format, group_matches.size)
+  spec first_stage = group_matches
+  spec second_stage = bracket
   matches = group_matches + bracket.matches
-  if not is_sound(group_of, matches) { panic("the knockout was wired up wrongly") }
+  proof stages_make_a_tournament(group_of, first_stage, seeds, second_stage, matches)
   Draw { group_of, matches, rounds: bracket.rounds }
 }
 
@@ -50,6 +54,7 @@ pub fn can_follow(group_of: [Size], matches: [Match], id: Size) -> Bool {
   if next.stage is :group(group) {
     is_member(group_of, next.home, group)
       and is_member(group_of, next.away, group)
+      and next.home != next.away
       and earlier.all(it => it.is_in_group())
   } else {
     can_be_filled(group_of, earlier, next.home)

@@ -26,7 +26,7 @@ test "a result that fills two seats, or comes too late, isn't sound" {
   expect not is_sound([], [opener, final, Match { ..final, away: :player(3) }])
 }
 
-// Making a draw checks its wiring, so this shows that the check never fails.
+// The proofs are about the draws that get made, so this shows that making one never panics.
 test "every shape of tournament can be drawn, and its byes fill the opening round" {
   set_time_limit(120s)
   players: PlayerCount = each(2..=32)
@@ -38,7 +38,9 @@ test "every shape of tournament can be drawn, and its byes fill the opening roun
           if format.for_players(players) != format { continue }
           entrants = format.knockout_size(players)
           full_size = [0, 2, 4, 8, 16, 32].first_where(size => size >= entrants)
-          expect full_size == entrants + Draw(players, format).byes().size
+          draw = Draw(players, format)
+          expect is_sound(draw.group_of, draw.matches)
+          expect full_size == entrants + draw.byes().size
         }
       }
     }

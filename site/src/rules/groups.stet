@@ -29,8 +29,16 @@ pub spec fn all_meet_once(group_of: [Size], matches: [Match]) -> Bool {
   }
 }
 
+pub spec fn is_within_group(group_of: [Size], next: Match) -> Bool {
+  (next.stage, next.home, next.away) is (:group(group), :player(a), :player(b))
+    and a != b
+    and group_of.get(a) == group
+    and group_of.get(b) == group
+}
+
 pub fn round_robin(group_of: [Size], series: Series) -> List<Match> {
   claim all_meet_once(group_of, result)
+  claim every next in result { is_within_group(group_of, next) }
 
   var matches = List<Match>()
   for away, group in group_of {

@@ -28,3 +28,8 @@ pub fn Seat.depends_on(self, id: Size, earlier: Match) -> Bool {
 pub fn Match.is_fed_by(self, id: Size, earlier: Match) -> Bool {
   @home.depends_on(id, earlier) or @away.depends_on(id, earlier)
 }
+
+// How many times a seat is filled, on either side of any of these matches.
+pub spec fn seatings(matches: [Match], seat: Seat) -> Int {
+  matches.count(it => it.home == seat) + matches.count(it => it.away == seat)
+}
