@@ -2,7 +2,7 @@
 import ./format { Format, PlayerCount }
 import ./groups
 import ./knockout { Bracket, Round }
-import ./matches { Match, Seat, seatings }
+import ./matches { Match, Seat, are_as_chosen, seatings }
 import ./seeding
 
 part proofs/draw
@@ -17,6 +17,7 @@ pub type Draw {
 
 pub fn Draw.new(players: PlayerCount, wanted: Format) -> Draw {
   claim result.group_of == groups.deal(players, wanted.for_players(players).groups)
+  claim are_as_chosen(result.matches, wanted)
 
   format = wanted.for_players(players)
   group_of = groups.deal(players, format.groups)

@@ -38,7 +38,7 @@ pub spec fn is_within_group(group_of: [Size], next: Match) -> Bool {
 
 pub fn round_robin(group_of: [Size], series: Series) -> List<Match> {
   claim all_meet_once(group_of, result)
-  claim every next in result { is_within_group(group_of, next) }
+  claim every next in result { is_within_group(group_of, next) and next.series == series }
 
   var matches = List<Match>()
   for away, group in group_of {

@@ -1,6 +1,6 @@
 // The knockout rounds, with their byes and second chances.
 import ./format { Format, Series }
-import ./matches { Match, Seat, Stage, seatings }
+import ./matches { Match, Seat, Stage, are_as_chosen, seatings }
 import ./seeding
 
 // One position in a round. It's `empty` where byes have left nobody to drop to the losers' bracket.
@@ -52,7 +52,7 @@ data Outcome { winners: List<Seat?> = [], losers: List<Seat?> = [] }
 
 pub fn Bracket.new(seeds: [Seat], format: Format, first_id: Size) -> Bracket {
   proved require every seat in seeds { seat is :player(_) | :place(_, _) }
-  claim result.first_id == first_id
+  claim result.first_id == first_id and are_as_chosen(result.matches, format)
 
   // No seed or result fills two seats.
   claim every seat: Seat { result.drawn(seat) <= seeds.count_of(seat) }
@@ -69,13 +69,13 @@ pub fn Bracket.new(seeds: [Seat], format: Format, first_id: Size) -> Bracket {
 }
 
 fn Bracket.add_single_elimination(edit self, line: [Seat?], format: Format) {
-  proved require @matches.is_empty() and @can_seat(line)
-  claim @first_id == old @first_id
+  proved require format.second_chance == :sudden_death and @matches.is_empty() and @can_seat(line)
+  claim @first_id == old @first_id and are_as_chosen(@matches, format)
   claim every seat: Seat { @drawn(seat) <= copies(line, seat) }
 
   var round = Outcome { winners: line }
   while round.winners.size > 2 {
-    invariant @first_id == old @first_id
+    invariant @first_id == old @first_id and are_as_chosen(@matches, format)
     invariant every seat: Seat {
       @drawn(seat) + copies(round.winners, seat) + copies(round.losers, seat) <= copies(line, seat)
     }
@@ -91,8 +91,8 @@ fn Bracket.add_single_elimination(edit self, line: [Seat?], format: Format) {
 }
 
 fn Bracket.add_double_elimination(edit self, line: [Seat?], format: Format) {
-  proved require @matches.is_empty() and @can_seat(line)
-  claim @first_id == old @first_id
+  proved require format.second_chance != :sudden_death and @matches.is_empty() and @can_seat(line)
+  claim @first_id == old @first_id and are_as_chosen(@matches, format)
   claim every seat: Seat { @drawn(seat) <= copies(line, seat) }
 
   series = format.knockout_series
@@ -100,6 +100,7 @@ fn Bracket.add_double_elimination(edit self, line: [Seat?], format: Format) {
   var upper = opening.winners, lower = opening.losers
   while upper.size > 1 {
     invariant @first_id == old @first_id and lower.size == upper.size
+    invariant are_as_chosen(@matches, format)
     invariant every seat: Seat {
       @drawn(seat) + copies(upper, seat) + copies(lower, seat) <= copies(line, seat)
     }
@@ -149,6 +150,10 @@ fn Bracket.play(edit self, line: [Seat?], stage: Stage, series: Series) -> Outco
   claim @first_id == old @first_id
     and @matches.size >= before
     and @matches[..before] == old @matches
+  claim every id in before..@matches.size {
+    @matches[id].stage == stage and @matches[id].series == series
+  }
+
   claim result.winners.size == line.size / 2 and result.losers.size == line.size / 2
 
   // Each seat in the line is either filled or passed on, and each new result comes out once.
@@ -160,6 +165,10 @@ fn Bracket.play(edit self, line: [Seat?], stage: Stage, series: Series) -> Outco
   var ties = List<Tie>()
   for at in 0..line.size / 2 {
     invariant ties.size == at
+    invariant every id in before..@matches.size {
+      @matches[id].stage == stage and @matches[id].series == series
+    }
+
     invariant @first_id == old @first_id
       and @matches.size >= before
       and @matches[..before] == old @matches

@@ -1,5 +1,5 @@
 // A match, and who sits down to play it.
-import ./format { Series }
+import ./format { Format, Series }
 
 // One side of a match. Players are counted in seeding order, and matches by their position in the
 // draw. Like groups and ranks, both count from 0.
@@ -32,4 +32,31 @@ pub fn Match.is_fed_by(self, id: Size, earlier: Match) -> Bool {
 // How many times a seat is filled, on either side of any of these matches.
 pub spec fn seatings(matches: [Match], seat: Seat) -> Int {
   matches.count(it => it.home == seat) + matches.count(it => it.away == seat)
+}
+
+// The length that the host chose for a stage. A playoff for third is as long as a semi-final, and
+// a replayed final is as long as the first.
+pub spec fn chosen_series(format: Format, stage: Stage) -> Series {
+  match stage {
+    :group(_) => format.group_series
+    :knockout | :second_chance | :third_place => format.knockout_series
+    :final | :decider => format.final_series
+  }
+}
+
+// Whether a format has this stage at all.
+pub spec fn is_chosen(format: Format, stage: Stage) -> Bool {
+  match stage {
+    :group(group) => group < format.groups
+    :knockout | :final => true
+    :second_chance => format.second_chance != :sudden_death
+    :third_place => format.has_third_place and format.second_chance == :sudden_death
+    :decider => format.second_chance == :two_lives
+  }
+}
+
+pub spec fn are_as_chosen(matches: [Match], format: Format) -> Bool {
+  every next in matches {
+    is_chosen(format, next.stage) and next.series == chosen_series(format, next.stage)
+  }
 }

@@ -2,6 +2,7 @@
 import ./draw { Draw }
 import ./evening { Evening }
 import ./format { Format, PlayerCount }
+import ./matches { are_as_chosen, chosen_series }
 import ./outlook { Outlook }
 import ./scheduler
 import ./timetable { Timetable }
@@ -20,6 +21,17 @@ pub type Plan {
   }
 
 pub fn Plan.new(players: PlayerCount, format: Format, evening: Evening) -> Plan {
+  claim result.timetable.draw == Draw(players, format) and result.timetable.evening == evening
+  claim are_as_chosen(result.timetable.draw.matches, format)
+  claim result.outlooks.size == players
+  claim every player, outlook in result.outlooks { outlook == Outlook(result.timetable, player) }
+
+  // It fits just when every match has time for all the games that the host chose for its stage.
+  claim result.timetable.fits() == every id, slot in result.timetable.slots {
+    series = chosen_series(format, result.timetable.draw.matches[id].stage)
+    slot.start + series.most_games * evening.game_minutes <= evening.length
+  }
+
   timetable = scheduler.schedule(Draw(players, format), evening)
   slots = timetable.slots
   outlooks = List.filled_by(players, player => Outlook(timetable, player))

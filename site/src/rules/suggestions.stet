@@ -2,6 +2,7 @@
 import ./draw { Draw }
 import ./evening { Evening }
 import ./format { Format, PlayerCount, SecondChance, Series, most_groups }
+import ./plan { Plan }
 import ./scheduler
 
 // These are lengths for the groups, the knockout and the final, with the most generous first.
@@ -55,4 +56,11 @@ pub fn stretch_to_fit(players: PlayerCount, shape: Format, evening: Evening) -> 
 
 fn fits(players: PlayerCount, format: Format, evening: Evening) -> Bool {
   scheduler.schedule(Draw(players, format), evening).fits()
+}
+
+// A suggestion is judged without making its whole plan, and the two have to agree.
+pub proof fn fitting_agrees_with_the_plan(players: PlayerCount, format: Format, evening: Evening) {
+  claim if Plan(players, format, evening) returns plan {
+    plan.timetable.fits() == fits(players, format, evening)
+  }
 }
