@@ -18,6 +18,9 @@ pub type Draw {
 pub fn Draw.new(players: PlayerCount, wanted: Format) -> Draw {
   claim result.group_of == groups.deal(players, wanted.for_players(players).groups)
   claim are_as_chosen(result.matches, wanted)
+  claim if wanted.second_chance != :sudden_death {
+    knockout.gives_second_chances(result.matches, 0)
+  }
 
   format = wanted.for_players(players)
   group_of = groups.deal(players, format.groups)
@@ -33,6 +36,7 @@ pub fn Draw.new(players: PlayerCount, wanted: Format) -> Draw {
   spec second_stage = bracket
   matches = group_matches + bracket.matches
   proof stages_make_a_tournament(group_of, first_stage, seeds, second_stage, matches)
+  proof groups_keep_second_chances(first_stage, second_stage.matches, matches)
   Draw { group_of, matches, rounds: bracket.rounds }
 }
 

@@ -3,6 +3,8 @@ import ./format { Format, Series }
 import ./matches { Match, Seat, Stage, are_as_chosen, seatings }
 import ./seeding
 
+part proofs/knockout
+
 // One position in a round. It's `empty` where byes have left nobody to drop to the losers' bracket.
 pub type Tie = played(Size) | bye(Seat) | empty
 
@@ -34,17 +36,41 @@ pub spec fn is_settled(seat: Seat, first_id: Int, count: Int) -> Bool {
   seat is :player(_) | :place(_, _) or is_result(seat, first_id, count)
 }
 
-spec fn copies(line: [Seat?], seat: Seat) -> Int { line.count_of(some(seat)) }
-
-spec fn Bracket.can_seat(self, line: [Seat?]) -> Bool {
-  every seat: Seat {
-    if copies(line, seat) > 0 { is_settled(seat, @first_id, @matches.size) }
-  }
-}
-
 // How many more times a seat has been filled than this bracket's own results account for.
 pub spec fn Bracket.drawn(self, seat: Seat) -> Int {
   seatings(@matches, seat) - Int(is_result(seat, @first_id, @matches.size))
+}
+
+// Before the final, each winner plays again, and so does each loser in the winners' bracket. Only
+// those who have been beaten are in the losers' bracket.
+pub spec fn gives_second_chances(matches: [Match], first_id: Int) -> Bool {
+  only_beaten_drop(matches, first_id) and every seat: Seat {
+    stage = stage_behind(matches, first_id, seat)
+    if stage == :knockout or (stage == :second_chance and seat is :winner(_)) {
+      seatings(matches, seat) > 0
+    }
+  }
+}
+
+pub spec fn only_beaten_drop(matches: [Match], first_id: Int) -> Bool {
+  every next in matches {
+    if next.stage == :second_chance {
+      is_beaten(matches, first_id, next.home) and is_beaten(matches, first_id, next.away)
+    }
+  }
+}
+
+pub spec fn is_beaten(matches: [Match], first_id: Int, seat: Seat) -> Bool {
+  seat is :loser(_) or stage_behind(matches, first_id, seat) == :second_chance
+}
+
+// The stage of the match whose result fills a seat.
+pub spec fn stage_behind(matches: [Match], first_id: Int, seat: Seat) -> Stage? {
+  match seat {
+    :winner(id) | :loser(id) if first_id <= id < first_id + matches.size =>
+      matches[id - first_id].stage
+    else => none
+  }
 }
 
 // Who comes out of a round. Both lists keep a gap where there's nobody, so that ties stay in line.
@@ -52,6 +78,9 @@ data Outcome { winners: List<Seat?> = [], losers: List<Seat?> = [] }
 
 pub fn Bracket.new(seeds: [Seat], format: Format, first_id: Size) -> Bracket {
   proved require every seat in seeds { seat is :player(_) | :place(_, _) }
+  proved require every seat: Seat { seeds.count_of(seat) <= 1 }
+  claim if format.second_chance != :sudden_death { gives_second_chances(result.matches, first_id) }
+  claim if seeds.is_empty() { result.matches.is_empty() }
   claim result.first_id == first_id and are_as_chosen(result.matches, format)
 
   // No seed or result fills two seats.
@@ -60,6 +89,7 @@ pub fn Bracket.new(seeds: [Seat], format: Format, first_id: Size) -> Bracket {
   var bracket = Bracket { first_id }
   if seeds.size < 2 { return bracket }
   line = seeding.line_up(seeds)
+  proof two_seeds_are_in_line(seeds, line)
   match format.second_chance {
     :sudden_death => bracket.add_single_elimination(line, format)
     :losers_bracket | :two_lives => bracket.add_double_elimination(line, format)
@@ -92,6 +122,8 @@ fn Bracket.add_single_elimination(edit self, line: [Seat?], format: Format) {
 
 fn Bracket.add_double_elimination(edit self, line: [Seat?], format: Format) {
   proved require format.second_chance != :sudden_death and @matches.is_empty() and @can_seat(line)
+  proved require people(line) >= 2
+  claim gives_second_chances(@matches, @first_id)
   claim @first_id == old @first_id and are_as_chosen(@matches, format)
   claim every seat: Seat { @drawn(seat) <= copies(line, seat) }
 
@@ -99,38 +131,65 @@ fn Bracket.add_double_elimination(edit self, line: [Seat?], format: Format) {
   opening = @play(line, :knockout, series)
   var upper = opening.winners, lower = opening.losers
   while upper.size > 1 {
-    invariant @first_id == old @first_id and lower.size == upper.size
-    invariant are_as_chosen(@matches, format)
-    invariant every seat: Seat {
-      @drawn(seat) + copies(upper, seat) + copies(lower, seat) <= copies(line, seat)
-    }
+    invariant @first_id == old @first_id and are_as_chosen(@matches, format)
+    invariant lower.size == upper.size and people(upper) >= 1 and people(upper) + people(lower) >= 2
+    invariant @accounts_for(line, upper, lower)
 
+    spec start = self
     round = @play(upper, :knockout, series)
-    upper = round.winners
-    lower = @play(lower, :second_chance, series).winners
+    proof winners_round(start, self, line, upper, lower, series, round)
+    spec middle = self
+    survivors = @play(lower, :second_chance, series)
+    proof losers_round(middle, self, line, round.winners, round.losers, lower, series, survivors)
 
     // Every other round's losers drop in upside down, which puts off rematches.
     is_flipped = @rounds.count(it => it.stage == :knockout) % 2 == 0
     dropped = if is_flipped { round.losers.reversed() } else { round.losers }
-    lower = @play(interleave(dropped, lower), :second_chance, series).winners
+    mixed = interleave(dropped, survivors.winners)
+    upper = round.winners
+    spec last = self
+    drop_in = @play(mixed, :second_chance, series)
+    proof losers_round(last, self, line, upper, [], mixed, series, drop_in)
+    lower = drop_in.winners
   }
 
-  final = @play(upper + lower, :final, format.final_series)
+  spec before_final = self
+  spec unbeaten = upper
+  spec beaten = lower
+  @add_final(upper + lower, format)
+  proof final_seats_the_rest(before_final, self, line, unbeaten, beaten)
+}
+
+fn Bracket.add_final(edit self, finalists: [Seat?], format: Format) {
+  proved require @can_seat(finalists) and people(finalists) == finalists.size
+  proved require are_as_chosen(@matches, format)
+  claim @extends(old self) and are_as_chosen(@matches, format)
+  claim every at in (old @matches.size)..@matches.size { @matches[at].stage is :final | :decider }
+  claim every seat: Seat {
+    seatings(@matches, seat) >= seatings(old @matches, seat) + copies(finalists, seat)
+      and @drawn(seat) <= (old self).drawn(seat) + copies(finalists, seat)
+  }
+
+  final = @play(finalists, :final, format.final_series)
+  proof round_fills_seats(old self, self, finalists, :final, format.final_series, final)
   if format.second_chance == :two_lives {
-    _ = @play(final.winners + final.losers, :decider, format.final_series)
+    spec before = self
+    again = final.winners + final.losers
+    decider = @play(again, :decider, format.final_series)
+    proof round_fills_seats(before, self, again, :decider, format.final_series, decider)
   }
 }
 
 fn interleave(homes: [Seat?], aways: [Seat?]) -> List<Seat?> {
   proved require homes.size == aways.size
-  claim result.size == 2 * homes.size
+  claim result.size == 2 * homes.size and people(result) == people(homes) + people(aways)
   claim every seat: Seat {
     copies(result, seat) == copies(homes, seat) + copies(aways, seat)
   }
 
   var line = List<Seat?>()
   for at, home in homes {
-    invariant line.size == 2 * at
+    invariant line.size == 2 * at and people(line) == people(homes[..at]) + people(aways[..at])
     invariant every seat: Seat {
       copies(line, seat) == copies(homes[..at], seat) + copies(aways[..at], seat)
     }
@@ -146,46 +205,21 @@ fn interleave(homes: [Seat?], aways: [Seat?]) -> List<Seat?> {
 fn Bracket.play(edit self, line: [Seat?], stage: Stage, series: Series) -> Outcome {
   require stage is not :group(_) and line.size % 2 == 0
   proved require @can_seat(line)
-  spec before = old @matches.size
-  claim @first_id == old @first_id
-    and @matches.size >= before
-    and @matches[..before] == old @matches
-  claim every id in before..@matches.size {
-    @matches[id].stage == stage and @matches[id].series == series
-  }
-
-  claim result.winners.size == line.size / 2 and result.losers.size == line.size / 2
-
-  // Each seat in the line is either filled or passed on, and each new result comes out once.
-  claim every seat: Seat {
-    @drawn(seat) + copies(result.winners, seat) + copies(result.losers, seat)
-      == (old self).drawn(seat) + copies(line, seat)
-  }
+  claim has_played(old self, self, line, stage, series, result.winners, result.losers)
 
   var ties = List<Tie>()
   for at in 0..line.size / 2 {
-    invariant ties.size == at
-    invariant every id in before..@matches.size {
-      @matches[id].stage == stage and @matches[id].series == series
-    }
+    invariant has_played(
+      old self,
+      self,
+      line[..2 * at],
+      stage,
+      series,
+      ties.map(winner_of),
+      ties.map(loser_of),
+    )
 
-    invariant @first_id == old @first_id
-      and @matches.size >= before
-      and @matches[..before] == old @matches
-    invariant every seat: Seat {
-      @drawn(seat) + copies(ties.map(winner_of), seat) + copies(ties.map(loser_of), seat)
-        == (old self).drawn(seat) + copies(line[..2 * at], seat)
-    }
-
-    prove if line[2 * at] is some(home) { copies(line, home) > 0 }
-    prove if line[2 * at + 1] is some(away) { copies(line, away) > 0 }
-    prove every seat: Seat {
-      copies(line[..2 * at + 2], seat)
-        == copies(line[..2 * at], seat)
-          + Int(line[2 * at] == some(seat))
-          + Int(line[2 * at + 1] == some(seat))
-    }
-
+    proof next_pair(line, at)
     match (line[2 * at], line[2 * at + 1]) {
       (some(home), some(away)) => {
         ties.push(:played(@first_id + @matches.size))

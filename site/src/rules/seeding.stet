@@ -8,6 +8,8 @@ pub fn qualifiers(group_of: [Size], groups: Size, from_each: Size) -> List<Seat>
     result.count_of(seat) == Int(is_place_before(group_of, groups, seat, from_each, 0))
   }
 
+  claim if from_each == 0 { result.is_empty() }
+
   var seeds = List<Seat>()
   for rank in 0..from_each {
     for group in 0..groups {

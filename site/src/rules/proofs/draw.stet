@@ -80,3 +80,22 @@ proof fn seated_once(matches: [Match], at: Size, seat: Seat) {
   prove seatings(matches, seat) == seatings(matches[..at], seat) + seatings(matches[at..], seat)
   prove seatings(matches[at..], seat) >= 1
 }
+
+proof fn groups_keep_second_chances(first_stage: [Match], second_stage: [Match], matches: [Match]) {
+  require matches == first_stage + second_stage and first_stage.all(it => it.is_in_group())
+  claim if knockout.gives_second_chances(second_stage, first_stage.size) {
+    knockout.gives_second_chances(matches, 0)
+  }
+
+  if not knockout.gives_second_chances(second_stage, first_stage.size) { return }
+  prove every seat: Seat {
+    (alone, joined) = (
+      knockout.stage_behind(second_stage, first_stage.size, seat),
+      knockout.stage_behind(matches, 0, seat),
+    )
+    alone == joined or (alone is none and joined is some(:group(_)))
+  }
+
+  prove every seat: Seat { seatings(matches, seat) >= seatings(second_stage, seat) }
+  prove knockout.only_beaten_drop(matches, 0)
+}
