@@ -37,6 +37,15 @@ pub fn Outlook.new(timetable: Timetable, player: Size) -> Outlook {
 fn extremes(nights: [Night]) -> Outlook {
   require not nights.is_empty()
 
+  // Each figure is that of one of the nights, and no night is worse.
+  claim any night in nights { night.games == result.fewest_games }
+  claim nights.has(result.earliest_exit) and nights.has(result.most_idle)
+  claim every night in nights {
+    night.games >= result.fewest_games
+      and night.over_at >= result.earliest_exit.over_at
+      and night.longest_wait.minutes() <= result.most_idle.longest_wait.minutes()
+  }
+
   first = nights[0]
   Outlook {
     fewest_games: nights.map(night => night.games).min() else first.games,
@@ -66,9 +75,17 @@ fn routes(draw: Draw, seat: Seat) -> List<List<Size>> {
 // The worst that anyone might have it, and everyone who might have it that bad.
 pub data Worst { amount: Int, players: List<Size> }
 
+pub spec fn Worst.names_each_once(self, party: Int) -> Bool {
+  every at, player in @players { player < party and (at == 0 or @players[at - 1] < player) }
+}
+
 pub fn fewest_games(outlooks: [Outlook]) -> Worst {
   claim every outlook in outlooks { result.amount <= outlook.fewest_games }
   claim outlooks.is_empty() or any outlook in outlooks { result.amount == outlook.fewest_games }
+  claim result.names_each_once(outlooks.size)
+  claim every player, outlook in outlooks {
+    result.players.has(player) == (outlook.fewest_games == result.amount)
+  }
 
   games = outlooks.map(it => it.fewest_games)
   who_has(games, games.min() else 0)
@@ -78,6 +95,10 @@ pub fn longest_wait(outlooks: [Outlook]) -> Worst {
   claim every outlook in outlooks { result.amount >= outlook.most_idle.longest_wait.minutes() }
   claim outlooks.is_empty()
     or any outlook in outlooks { result.amount == outlook.most_idle.longest_wait.minutes() }
+  claim result.names_each_once(outlooks.size)
+  claim every player, outlook in outlooks {
+    result.players.has(player) == (outlook.most_idle.longest_wait.minutes() == result.amount)
+  }
 
   waits = outlooks.map(it => it.most_idle.longest_wait.minutes())
   who_has(waits, waits.max() else 0)
@@ -87,14 +108,24 @@ pub fn first_out(outlooks: [Outlook]) -> Worst {
   claim every outlook in outlooks { result.amount <= outlook.earliest_exit.over_at }
   claim outlooks.is_empty()
     or any outlook in outlooks { result.amount == outlook.earliest_exit.over_at }
+  claim result.names_each_once(outlooks.size)
+  claim every player, outlook in outlooks {
+    result.players.has(player) == (outlook.earliest_exit.over_at == result.amount)
+  }
 
   exits = outlooks.map(it => it.earliest_exit.over_at)
   who_has(exits, exits.min() else 0)
 }
 
 fn who_has(amounts: [Int], amount: Int) -> Worst {
+  claim result.amount == amount and result.names_each_once(amounts.size)
+  claim every player, theirs in amounts { result.players.has(player) == (theirs == amount) }
+
   var players = List<Size>()
   for player, theirs in amounts {
+    invariant Worst { amount, players }.names_each_once(player)
+    invariant every other in 0..player { players.has(other) == (amounts[other] == amount) }
+
     if theirs == amount { players.push(player) }
   }
 

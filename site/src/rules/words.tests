@@ -15,3 +15,6 @@ expect round_names(Draw(9, Format { has_third_place: true }))
 
 expect round_names(Draw(4, Format { second_chance: :losers_bracket }))
   == ["Winners' round 1", "Winners' final", "Losers' round 1", "Losers' final", "Final"]
+
+expect who(["Ana", "Ben", "Cleo"], [0, 2]) == "At risk: Ana and Cleo"
+expect who(["Ana", "Ben", "Cleo"], [0, 1, 2]) == "Could be anyone"
