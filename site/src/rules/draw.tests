@@ -1,4 +1,4 @@
-import ./format { SecondChance, most_groups }
+import ./helpers { every_shape }
 
 test "seven players in two groups, with three from each going through" {
   draw = Draw(7, Format { groups: 2, qualifiers: 3 })
@@ -30,19 +30,11 @@ test "a result that fills two seats, or comes too late, isn't sound" {
 test "every shape of tournament can be drawn, and its byes fill the opening round" {
   set_time_limit(120s)
   players: PlayerCount = each(2..=32)
-  for group_count in 0..=most_groups(players) {
-    for qualifiers in 0..=(Format { groups: group_count }).largest_group(players) {
-      for second_chance in SecondChance.all {
-        for has_third_place in [false, true] {
-          format = Format { groups: group_count, qualifiers, second_chance, has_third_place }
-          if format.for_players(players) != format { continue }
-          entrants = format.knockout_size(players)
-          full_size = [0, 2, 4, 8, 16, 32].first_where(size => size >= entrants)
-          draw = Draw(players, format)
-          expect is_sound(draw.group_of, draw.matches)
-          expect full_size == entrants + draw.byes().size
-        }
-      }
-    }
+  for format in every_shape(players) {
+    entrants = format.knockout_size(players)
+    full_size = [0, 2, 4, 8, 16, 32].first_where(size => size >= entrants)
+    draw = Draw(players, format)
+    expect is_sound(draw.group_of, draw.matches)
+    expect full_size == entrants + draw.byes().size
   }
 }

@@ -1,6 +1,7 @@
 import sim
 import ./evening { Evening }
 import ./format { Format, PlayerCount }
+import ./helpers { every_shape }
 import ./plan { Plan }
 
 test "seven players in a straight knockout on two screens" {
@@ -45,6 +46,95 @@ fn play_through(draw: Draw, player: Size, rank: Size, results: Int) -> List<Size
   played
 }
 
+// The places that a player could finish in. With no groups, there's just one.
+fn places(draw: Draw, player: Size) -> Size {
+  max(draw.group_of.count(group => group == draw.group_of[player]), 1)
+}
+
+// Returns each list of matches that a player gets, under any results of the whole knockout.
+fn by_all_results(draw: Draw, player: Size) -> Set<List<Size>> {
+  var found = Set<List<Size>>()
+  for rank in 0..places(draw, player) {
+    for results in 0..2.pow(draw.matches.count(it => not it.is_in_group())) {
+      found.add(play_through(draw, player, rank, results))
+    }
+  }
+
+  found
+}
+
+// Returns the same, but only tries the results of the player's own matches, so it suits any size.
+fn by_own_results(draw: Draw, player: Size) -> Set<List<Size>> {
+  var found = Set<List<Size>>(), in_group = List<Size>(), runs = List<(Seat, List<Size>)>()
+  for rank in 0..places(draw, player) {
+    group = draw.group_of.get(player)
+    runs.push((if group is some(own) { :place(own, rank) } else { :player(player) }, []))
+  }
+
+  for id, next in draw.matches {
+    if next.is_in_group() {
+      if next.has(:player(player)) { in_group.push(id) }
+      continue
+    }
+
+    seated = runs.filter(run => next.has(run.0))
+    runs.retain(run => not next.has(run.0))
+    for (seat, before) in seated {
+      for wins in [true, false] {
+        if next.stage == :final and wins == (seat == next.home) {
+          found.add(in_group + before + [id])
+        } else {
+          runs.push((if wins { :winner(id) } else { :loser(id) }, before + [id]))
+        }
+      }
+    }
+  }
+
+  for (_, played) in runs { found.add(in_group + played) }
+  found
+}
+
+fn plain_wait(timetable: Timetable, played: [Size]) -> Int {
+  slots = played.map(id => timetable.slots[id])
+  ends = slots.map(slot => slot.end)
+  waits = slots.map(slot => slot.start - (ends.filter(end => end <= slot.start).max() else 0))
+  waits.max() else panic("everyone plays")
+}
+
+fn plain_exit(timetable: Timetable, played: [Size]) -> Int {
+  played.map(id => timetable.slots[id].end).max() else panic("everyone plays")
+}
+
+fn plain_games(timetable: Timetable, played: [Size]) -> Int {
+  played.sum(id => (timetable.draw.matches[id].series.most_games + 1) / 2)
+}
+
+fn expect_the_worst(plan: Plan, player: Size, possible: Set<List<Size>>) {
+  (timetable, outlook) = (plan.timetable, plan.outlooks[player])
+  var games = List<Int>(), exits = List<Int>(), waits = List<Int>()
+  for played in possible {
+    games.push(plain_games(timetable, played))
+    exits.push(plain_exit(timetable, played))
+    waits.push(plain_wait(timetable, played))
+  }
+
+  expect games.min() == outlook.fewest_games
+  expect exits.min() == outlook.earliest_exit.over_at
+  expect waits.max() == outlook.most_idle.longest_wait.minutes()
+
+  // Each evening that the page draws could really happen, and has the right figures.
+  for night in [outlook.earliest_exit, outlook.most_idle, outlook.unbeaten] {
+    expect possible.has(night.matches.sorted())
+    expect night.games == plain_games(timetable, night.matches)
+    expect night.over_at == plain_exit(timetable, night.matches)
+    expect night.longest_wait.minutes() == plain_wait(timetable, night.matches)
+  }
+
+  stages = outlook.unbeaten.matches.map(id => timetable.draw.matches[id].stage)
+  expect stages.all(stage => stage is :group(_) | :knockout | :final)
+  expect stages.has(:final) or timetable.draw.rounds.is_empty()
+}
+
 type FewPlayers = PlayerCount where it <= 5
 
 test "an outlook has the worst of all results" (
@@ -53,23 +143,53 @@ test "an outlook has the worst of all results" (
   evening: Evening,
 ) {
   plan = Plan(players, format, evening)
-  (draw, slots) = (plan.timetable.draw, plan.timetable.slots)
   player = Size(Sim.below(players))
-  ranks = draw.group_of.count(group => group == draw.group_of[player])
-  var games = List<Int>(), exits = List<Int>(), waits = List<Int>()
-  for rank in 0..max(ranks, 1) {
-    for results in 0..2.pow(draw.matches.count(it => not it.is_in_group())) {
-      played = play_through(draw, player, rank, results)
-      ends = played.map(id => slots[id].end)
-      games.push(played.sum(id => (draw.matches[id].series.most_games + 1) / 2))
-      exits.push(ends.max() else panic("everyone plays"))
-      for id in played {
-        waits.push(slots[id].start - (ends.filter(end => end <= slots[id].start).max() else 0))
-      }
+  expect_the_worst(plan, player, by_all_results(plan.timetable.draw, player))
+}
+
+// Each stage has a different length, so that mixing two up changes the figures.
+fn with_mixed_series(shape: Format) -> Format {
+  Format { ..shape, knockout_series: :best_of_3, final_series: :best_of_5 }
+}
+
+test "each of seven friends on two screens has the worst of all results, in every shape" {
+  set_time_limit(120s)
+  shapes = every_shape(7)
+  plan = Plan(7, with_mixed_series(shapes[each(0..shapes.size)]), Evening {})
+  for player in 0..7 {
+    possible = by_all_results(plan.timetable.draw, player)
+    expect by_own_results(plan.timetable.draw, player) == possible
+    expect_the_worst(plan, player, possible)
+  }
+}
+
+// Trying every shape for the larger parties too would take minutes.
+const large_shapes: List<Format> = [
+  Format { has_third_place: true },
+  Format { second_chance: :two_lives },
+  Format { groups: 3, qualifiers: 3, has_third_place: true },
+  Format { groups: 8, qualifiers: 3, second_chance: :losers_bracket },
+]
+
+test "everyone has the worst of their own results, in a party of every size" {
+  set_time_limit(120s)
+  players: PlayerCount = each(2..=32)
+  shapes = if players <= 16 { every_shape(players) } else { large_shapes }
+  for shape in shapes {
+    plan = Plan(players, with_mixed_series(shape), Evening { screens: 3 })
+    for player in 0..players {
+      expect_the_worst(plan, player, by_own_results(plan.timetable.draw, player))
     }
   }
+}
 
-  expect games.min() == plan.outlooks[player].fewest_games
-  expect exits.min() == plan.outlooks[player].earliest_exit.over_at
-  expect waits.max() == plan.outlooks[player].most_idle.longest_wait.minutes()
+test "an outlook has the worst of the player's own results, on any evening" (
+  players: PlayerCount,
+  format: Format,
+  evening: Evening,
+) {
+  set_time_limit(120s)
+  plan = Plan(players, format, evening)
+  player = Size(Sim.below(players))
+  expect_the_worst(plan, player, by_own_results(plan.timetable.draw, player))
 }
