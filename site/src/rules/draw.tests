@@ -38,3 +38,47 @@ test "every shape of tournament can be drawn, and its byes fill the opening roun
     expect full_size == entrants + draw.byes().size
   }
 }
+
+// Returns those who should be in the knockout, best first.
+fn entrants_of(draw: Draw, players: PlayerCount, format: Format) -> List<Seat> {
+  if format.groups == 0 {
+    return List.filled_by(players, player => Seat.player(player))
+  }
+
+  places = List.filled_by(players, player => {
+    group = draw.group_of[player]
+    (draw.group_of[..player].count(it => it == group), group)
+  })
+
+  places.sorted().filter(it => it.0 < format.qualifiers).map(it => Seat.place(it.1, it.0))
+}
+
+test "in every shape, the knockout has its qualifiers and its stages, with byes for the top seeds" {
+  set_time_limit(120s)
+  players: PlayerCount = each(2..=32)
+  for format in every_shape(players) {
+    draw = Draw(players, format)
+    knockout_matches = draw.matches.filter(it => not it.is_in_group())
+    seats = knockout_matches.flat_map(it => [it.home, it.away])
+    entrants = entrants_of(draw, players, format)
+    expect Set.of(seats.filter(it => it is :player(_) | :place(_, _))) == Set.of(entrants)
+    expect Set.of(draw.byes()) == Set.of(entrants[..draw.byes().size])
+
+    stages = knockout_matches.map(it => it.stage)
+    expect stages.count(it => it == :final) == Int(not entrants.is_empty())
+    expect stages.count(it => it == :third_place) == Int(format.has_third_place)
+    expect stages.count(it => it == :decider) == Int(format.second_chance == :two_lives)
+
+    // The bracket is drawn from the rounds, so they have to hold each match once, under its stage.
+    var next_id = draw.matches.size - knockout_matches.size
+    for round in draw.rounds {
+      for tie in round.ties {
+        :played(id) = tie else continue
+        expect id == next_id and draw.matches[id].stage == round.stage
+        next_id += 1
+      }
+    }
+
+    expect next_id == draw.matches.size
+  }
+}

@@ -22,3 +22,12 @@ test "with several groups, nobody meets a group-mate in the opening round" {
     }
   }
 }
+
+test "if the better seed always wins, the best who's left meets the worst in every round" {
+  var left = bracket_order(each(2..=32))
+  while left.size > 1 {
+    pairs = left.chunks(2).list().map(pair => (pair[0], pair[1]))
+    expect pairs.all(((home, away)) => home + away == left.size - 1)
+    left = pairs.map(((home, away)) => min(home, away))
+  }
+}
