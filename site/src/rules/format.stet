@@ -55,6 +55,21 @@ pub fn Format.for_players(self, players: PlayerCount) -> Format {
   claim result.knockout_size(players) >= 2 or (result.groups == 1 and result.qualifiers == 0)
   claim if result.has_third_place { result.allows_third_place(players) }
 
+  // A choice is only changed if it can't be played.
+  claim result.groups == min(@groups, players / 2)
+  claim if result.groups > 0
+      and result.groups * @qualifiers >= 2
+      and (@qualifiers - 1) * result.groups < players {
+    result.qualifiers == @qualifiers
+  }
+
+  claim if result.groups == 1 and @qualifiers == 0 { result.qualifiers == 0 }
+  claim if result.knockout_size(players) > 0 { result.second_chance == @second_chance }
+  claim if result.allows_third_place(players) { result.has_third_place == @has_third_place }
+  claim result.group_series == @group_series
+    and result.knockout_series == @knockout_series
+    and result.final_series == @final_series
+
   var format = Format { ..self, groups: min(@groups, most_groups(players)) }
   format.qualifiers = min(@qualifiers, format.largest_group(players))
   if format.groups == 1 and format.qualifiers == 1 { format.qualifiers = 2 }

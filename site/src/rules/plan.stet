@@ -40,4 +40,8 @@ pub fn Plan.new(players: PlayerCount, format: Format, evening: Evening) -> Plan 
   Plan { timetable, outlooks, order }
 }
 
-pub fn Plan.number(self, id: Size) -> Int { (@order.find(id) else panic("no such match")) + 1 }
+pub fn Plan.number(self, id: Size) -> Int {
+  claim 1 <= result <= @order.size and @order[result - 1] == id
+
+  (@order.find(id) else panic("no such match")) + 1
+}

@@ -77,6 +77,8 @@ pub fn Roster.resized(self, count: PlayerCount) -> Roster {
 }
 
 pub fn Roster.moving(self, from: Size, to: Size) -> Roster {
+  claim is_permutation(result.names, @names) and result.names.get(to) == @names.get(from)
+
   var names = @names
   moved = names.remove(from)
   names.insert(to, moved)

@@ -1,3 +1,5 @@
+import ./helpers { every_shape }
+
 test "three players have a knockout, a league, and a league with either of two knockouts" {
   expect shapes(3, true).size == 3 + 1 + 2 * 3
 }
@@ -22,4 +24,17 @@ test "the quick count rules out nothing that fits" (
 
   expect stretch_to_fit(players, shape, evening)
     == formats.first_where(it => fits(players, it, evening))
+}
+
+// Use keeps the host's wish for a playoff, and the page then adjusts the format to the party.
+test "a suggested shape is the one that's played once it's picked" {
+  (players, has_third_place) = (each(2..=32), each(false, true))
+  for shape in shapes(players, has_third_place) {
+    expect Format { ..shape, has_third_place }.for_players(players) == shape
+  }
+}
+
+test "every shape that can be played is tried" {
+  players: PlayerCount = each(2..=32)
+  expect shapes(players, false) == every_shape(players).filter(it => not it.has_third_place)
 }
