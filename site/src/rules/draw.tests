@@ -26,6 +26,15 @@ test "a result that fills two seats, or comes too late, isn't sound" {
   expect not is_sound([], [opener, final, Match { ..final, away: :player(3) }])
 }
 
+test "a group match with an outsider, or after the knockout has begun, isn't sound" {
+  meeting = Match { stage: :group(0), home: :player(0), away: :player(1), series: :single }
+  final = Match { ..meeting, stage: :final, home: :place(0, 0), away: :place(1, 0) }
+  expect is_sound([0, 0, 1], [meeting, final])
+  expect not is_sound([0, 0, 1], [final, meeting])
+  expect not is_sound([0, 0, 1], [Match { ..meeting, home: :player(each(1, 2)) }])
+  expect not is_sound([0, 0, 1], [Match { ..meeting, away: :player(2) }])
+}
+
 // The proofs are about the draws that get made, so this shows that making one never panics.
 test "every shape of tournament can be drawn, and its byes fill the opening round" {
   set_time_limit(120s)

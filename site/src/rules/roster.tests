@@ -5,6 +5,7 @@ expect pair().adding(" , ") fails Refusal.blank
 expect pair().adding("Cleo, ANA") fails Refusal.taken("Ana")
 expect pair().adding("é".repeat(20)).count() == 3
 expect pair().adding("é".repeat(21)) fails Refusal.too_long
+expect pair().resized(31).adding("Zed").count() == 32
 expect pair().resized(32).adding("Zed") fails Refusal.full
 
 expect pair().renaming("Ana", "ana").names == ["ana", "Ben"]

@@ -36,3 +36,32 @@ test "the timetable never has to move a proposed match" (
   draw = Draw(players, format)
   expect schedule(draw, evening).slots == propose(draw, evening)
 }
+
+// The longest that anyone in a league sits out, before any one of their matches.
+fn longest_wait(draw: Draw, slots: [Slot]) -> Int {
+  var longest = 0
+  for player in 0..draw.group_of.size {
+    var free_since = 0
+    for slot in draw
+        .ids_where(it => it.has(:player(player)))
+        .map(id => slots[id])
+        .sorted_by(it => it.start) {
+      longest = max(longest, slot.start - free_since)
+      free_since = slot.end
+    }
+  }
+
+  longest
+}
+
+test "of the orders that end a league equally early, the one with the shortest waits is taken" {
+  draw = Draw(each(3..=10), Format { groups: 1, qualifiers: 0 })
+  evening = Evening { screens: each(1..=3) }
+  chosen = schedule(draw, evening)
+  for tactic in Tactic.all {
+    slots = Attempt(draw, evening, priorities.rank_matches(draw), tactic).slots.filter_map(it => it)
+    finish = Timetable(draw, evening, slots).finish()
+    expect (chosen.finish(), longest_wait(draw, chosen.slots))
+      <= (finish, longest_wait(draw, slots))
+  }
+}

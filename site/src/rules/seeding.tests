@@ -17,7 +17,9 @@ test "with several groups, nobody meets a group-mate in the opening round" {
     for group_count in 2..=min(players / 2, 8) {
       for from_each in 1..=players.ceil_div(group_count) {
         line = line_up(qualifiers(deal(players, group_count), group_count, from_each))
-        for pair in line.chunks(2) { expect not is_rematch(pair[0], pair[1]) }
+        for pair in line.chunks(2) {
+          if pair is [some(:place(home, _)), some(:place(away, _))] { expect home != away }
+        }
       }
     }
   }
@@ -30,4 +32,10 @@ test "if the better seed always wins, the best who's left meets the worst in eve
     expect pairs.all(((home, away)) => home + away == left.size - 1)
     left = pairs.map(((home, away)) => min(home, away))
   }
+}
+
+test "seeds only trade places to avoid a rematch" {
+  (group_count, from_each) = (each(2, 4, 8), each(1, 2, 4))
+  seeds = qualifiers(deal(32, group_count), group_count, from_each)
+  expect line_up(seeds) == bracket_order(seeds.size).map(seed => seeds.get(seed))
 }
