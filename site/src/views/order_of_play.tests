@@ -55,10 +55,13 @@ test "a long order of play is printed whole, without the controls" {
   expect printed[243].starts_with("244 | Winner of #241 v Winner of #242 |")
   expect not tab.is_visible("Print") and not tab.is_visible("Screens: one more")
 
-  // Paper can't scroll, so every row has to be inside the table's frame.
-  frame = tab.bounding_box(css(".listing"))
+  // Paper can't scroll, so the last row has to be inside all that frames it.
   last = tab.bounding_box(css(".listing td", text: "Winner of #241 v Winner of #242"))
-  expect last.y + last.height <= frame.y + frame.height
-  expect not tab.overflows_horizontally(css(".listing"))
+  for selector in [".listing", ".order", ".page"] {
+    frame = tab.bounding_box(css(selector))
+    expect last.y + last.height <= frame.y + frame.height
+    expect not tab.overflows_horizontally(css(selector))
+  }
+
   expect not tab.overflows_horizontally(css("html"))
 }
