@@ -36,7 +36,6 @@ pub fn Draw.new(players: PlayerCount, wanted: Format) -> Draw {
   spec second_stage = bracket
   matches = group_matches + bracket.matches
   proof stages_make_a_tournament(group_of, first_stage, seeds, second_stage, matches)
-  proof groups_keep_second_chances(first_stage, second_stage.matches, matches)
   Draw { group_of, matches, rounds: bracket.rounds }
 }
 

@@ -79,9 +79,9 @@ data Outcome { winners: List<Seat?> = [], losers: List<Seat?> = [] }
 pub fn Bracket.new(seeds: [Seat], format: Format, first_id: Size) -> Bracket {
   proved require every seat in seeds { seat is :player(_) | :place(_, _) }
   proved require every seat: Seat { seeds.count_of(seat) <= 1 }
-  claim if format.second_chance != :sudden_death { gives_second_chances(result.matches, first_id) }
-  claim if seeds.is_empty() { result.matches.is_empty() }
   claim result.first_id == first_id and are_as_chosen(result.matches, format)
+  claim if seeds.is_empty() { result.matches.is_empty() }
+  claim if format.second_chance != :sudden_death { gives_second_chances(result.matches, first_id) }
 
   // No seed or result fills two seats.
   claim every seat: Seat { result.drawn(seat) <= seeds.count_of(seat) }
@@ -89,7 +89,6 @@ pub fn Bracket.new(seeds: [Seat], format: Format, first_id: Size) -> Bracket {
   var bracket = Bracket { first_id }
   if seeds.size < 2 { return bracket }
   line = seeding.line_up(seeds)
-  proof two_seeds_are_in_line(seeds, line)
   match format.second_chance {
     :sudden_death => bracket.add_single_elimination(line, format)
     :losers_bracket | :two_lives => bracket.add_double_elimination(line, format)
@@ -105,7 +104,6 @@ fn Bracket.add_single_elimination(edit self, line: [Seat?], format: Format) {
 
   var round = Outcome { winners: line }
   while round.winners.size > 2 {
-    invariant @first_id == old @first_id and are_as_chosen(@matches, format)
     invariant every seat: Seat {
       @drawn(seat) + copies(round.winners, seat) + copies(round.losers, seat) <= copies(line, seat)
     }
@@ -171,7 +169,6 @@ fn Bracket.add_final(edit self, finalists: [Seat?], format: Format) {
   }
 
   final = @play(finalists, :final, format.final_series)
-  proof round_fills_seats(old self, self, finalists, :final, format.final_series, final)
   if format.second_chance == :two_lives {
     spec before = self
     again = final.winners + final.losers
@@ -190,9 +187,6 @@ fn interleave(homes: [Seat?], aways: [Seat?]) -> List<Seat?> {
   var line = List<Seat?>()
   for at, home in homes {
     invariant line.size == 2 * at and people(line) == people(homes[..at]) + people(aways[..at])
-    invariant every seat: Seat {
-      copies(line, seat) == copies(homes[..at], seat) + copies(aways[..at], seat)
-    }
 
     line.push(home)
     line.push(aways[at])

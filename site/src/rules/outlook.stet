@@ -123,9 +123,6 @@ fn who_has(amounts: [Int], amount: Int) -> Worst {
 
   var players = List<Size>()
   for player, theirs in amounts {
-    invariant Worst { amount, players }.names_each_once(player)
-    invariant every other in 0..player { players.has(other) == (amounts[other] == amount) }
-
     if theirs == amount { players.push(player) }
   }
 

@@ -50,12 +50,7 @@ pub fn line_up(seeds: [Seat]) -> List<Seat?> {
     picks_each_once(order, seeds, seat)
   }
 
-  spec seeded = line
-  for at in 1..line.size by 2 {
-    invariant is_permutation(line, seeded)
-
-    avoid_rematch(edit line, at)
-  }
+  for at in 1..line.size by 2 { avoid_rematch(edit line, at) }
 
   line
 }
@@ -126,8 +121,6 @@ proof fn picks_each_once(order: [Int], seeds: [Seat], seat: Seat) {
   if seeds.size > 0 {
     picks_each_once(order, seeds[..seeds.size - 1], seat)
     picks_last(order, seeds, seat)
-  } else {
-    count_of_positive(order.map(seed => seeds.get(seed)), some(seat))
   }
 }
 

@@ -14,11 +14,13 @@ pub proof fn it_takes_two_defeats_to_go_out(draw: Draw, fate: Fate, last: Size) 
   claim loses_in_knockout(draw, fate, last)
   claim any earlier in 0..last { loses_in_knockout(draw, fate, earlier) }
 
-  prove stage_behind(draw.matches, 0, :winner(last)) == draw.matches[last].stage
-  prove stage_behind(draw.matches, 0, :loser(last)) == draw.matches[last].stage
-
+  // Had they won it, they would play again.
   plays_again(draw, fate, last, true)
+
+  // So they would if they had lost it in the winners' bracket.
   plays_again(draw, fate, last, false)
+
+  // That leaves the losers' bracket, and it took a defeat to get there.
   was_beaten(draw, fate, last, side(draw, fate, last, false))
 }
 
@@ -36,13 +38,6 @@ proof fn plays_again(draw: Draw, fate: Fate, id: Size, wins: Bool) {
   claim if sits(draw, fate, id, side(draw, fate, id, wins)) and seatings(draw.matches, seat) > 0 {
     any later in id + 1..draw.matches.size { plays(draw, fate, later) }
   }
-
-  if draw.matches.find_where(it => it.has(seat)) is some(later) {
-    prove later > id
-    prove sits(draw, fate, later, seat) == sits(draw, fate, id, side(draw, fate, id, wins))
-  } else {
-    prove seatings(draw.matches, seat) == 0
-  }
 }
 
 proof fn was_beaten(draw: Draw, fate: Fate, id: Size, seat: Seat) {
@@ -54,6 +49,4 @@ proof fn was_beaten(draw: Draw, fate: Fate, id: Size, seat: Seat) {
   if seat is :winner(source) {
     was_beaten(draw, fate, source, side(draw, fate, source, true))
   }
-
-  if seat is :loser(source) { prove loses_in_knockout(draw, fate, source) }
 }

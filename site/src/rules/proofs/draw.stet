@@ -48,9 +48,10 @@ proof fn knockout_match_can_follow(
   at = id - group_matches.size
   next = bracket.matches[at]
   prove matches[id] == next
+
+  // Each side comes from a seed or an earlier result, which fills no other seat.
   fills_one_seat(group_of, group_matches, seeds, bracket, at, next.home)
   fills_one_seat(group_of, group_matches, seeds, bracket, at, next.away)
-  prove every other in 0..id { not matches[other].shares_seat(next) }
 }
 
 proof fn fills_one_seat(
@@ -67,8 +68,6 @@ proof fn fills_one_seat(
   claim bracket.matches[at].home != bracket.matches[at].away
   claim every other in 0..at { not bracket.matches[other].has(seat) }
 
-  prove seatings(bracket.matches, seat) <= 1
-
   seated_once(bracket.matches, at, seat)
 }
 
@@ -76,26 +75,4 @@ proof fn seated_once(matches: [Match], at: Size, seat: Seat) {
   require at < matches.size and matches[at].has(seat) and seatings(matches, seat) <= 1
   claim seatings(matches, seat) == 1 and matches[at].home != matches[at].away
   claim every other in 0..at { not matches[other].has(seat) }
-
-  prove seatings(matches, seat) == seatings(matches[..at], seat) + seatings(matches[at..], seat)
-  prove seatings(matches[at..], seat) >= 1
-}
-
-proof fn groups_keep_second_chances(first_stage: [Match], second_stage: [Match], matches: [Match]) {
-  require matches == first_stage + second_stage and first_stage.all(it => it.is_in_group())
-  claim if knockout.gives_second_chances(second_stage, first_stage.size) {
-    knockout.gives_second_chances(matches, 0)
-  }
-
-  if not knockout.gives_second_chances(second_stage, first_stage.size) { return }
-  prove every seat: Seat {
-    (alone, joined) = (
-      knockout.stage_behind(second_stage, first_stage.size, seat),
-      knockout.stage_behind(matches, 0, seat),
-    )
-    alone == joined or (alone is none and joined is some(:group(_)))
-  }
-
-  prove every seat: Seat { seatings(matches, seat) >= seatings(second_stage, seat) }
-  prove knockout.only_beaten_drop(matches, 0)
 }

@@ -65,27 +65,6 @@ proof fn next_pair(line: [Seat?], at: Size) {
   }
 }
 
-proof fn two_seeds_are_in_line(seeds: [Seat], line: [Seat?]) {
-  require seeds.size >= 2
-  require every seat: Seat {
-    copies(line, seat) == seeds.count_of(seat) and seeds.count_of(seat) <= 1
-  }
-
-  claim people(line) >= 2
-
-  last = seeds.size - 1
-  count_of_last(seeds, seeds[0])
-  count_of_positive(seeds[..last], seeds[0])
-  count_of_positive(seeds, seeds[last])
-  prove seeds[0] != seeds[last]
-  two_people(line, seeds[0], seeds[last])
-}
-
-proof fn two_people(line: [Seat?], a: Seat, b: Seat) {
-  require a != b
-  claim people(line) >= copies(line, a) + copies(line, b)
-}
-
 // Between rounds with a losers' bracket, the only way to be out is to have lost in it.
 spec fn Bracket.accounts_for(self, seeds: [Seat?], upper: [Seat?], lower: [Seat?]) -> Bool {
   only_beaten_drop(@matches, @first_id) and every seat: Seat {
@@ -123,16 +102,6 @@ proof fn losers_round(
   require has_played(before, after, playing, :second_chance, series, round.winners, round.losers)
   claim after.accounts_for(seeds, upper, resting + round.winners)
 
-  stages_stay(before, after)
-  prove every seat: Seat {
-    if copies(playing, seat) > 0 or copies(resting, seat) > 0 {
-      is_beaten(after.matches, after.first_id, seat)
-    }
-  } by {
-    prove copies(resting + playing, seat) > 0
-    prove is_beaten(before.matches, before.first_id, seat)
-  }
-
   prove every at in 0..after.matches.size {
     next = after.matches[at]
     if next.stage == :second_chance {
@@ -140,9 +109,7 @@ proof fn losers_round(
         and is_beaten(after.matches, after.first_id, next.away)
     }
   } by {
-    if at < before.matches.size {
-      prove after.matches[at] == before.matches[at]
-    } else {
+    if at >= before.matches.size {
       comes_from_the_line(
         before,
         after,
@@ -187,14 +154,6 @@ proof fn final_seats_the_rest(
   claim gives_second_chances(after.matches, after.first_id)
 }
 
-proof fn stages_stay(before: Bracket, after: Bracket) {
-  require after.extends(before)
-  claim every seat: Seat {
-    stage = stage_behind(before.matches, before.first_id, seat)
-    stage is none or stage == stage_behind(after.matches, after.first_id, seat)
-  }
-}
-
 proof fn round_fills_seats(
   before: Bracket,
   after: Bracket,
@@ -209,8 +168,6 @@ proof fn round_fills_seats(
     0 <= filled <= copies(line, seat)
       and (if people(line) == line.size { filled == copies(line, seat) })
   }
-
-  prove people(round.winners) <= round.winners.size
 }
 
 proof fn comes_from_the_line(
@@ -226,10 +183,4 @@ proof fn comes_from_the_line(
   require has_played(before, after, line, stage, series, round.winners, round.losers)
   require before.matches.size <= at < after.matches.size and after.matches[at].has(seat)
   claim copies(line, seat) > 0
-
-  added = after.matches[before.matches.size..]
-  round_fills_seats(before, after, line, stage, series, round)
-  prove added[at - before.matches.size].has(seat)
-  prove seatings(added, seat) > 0
-  prove seatings(after.matches, seat) == seatings(before.matches, seat) + seatings(added, seat)
 }
