@@ -20,3 +20,15 @@ test "one minute either side of the evening's end changes the headline" {
   expect tab.texts(css(".verdict h2")) == [headline]
   expect tab.count(css(".verdict.overruns")) == warnings
 }
+
+test "a series that's over early counts toward the longest wait and the first one out" {
+  tab = open_tab("/")
+  enter(tab, "Players", "4")
+  enter(tab, "Groups", "0")
+  enter(tab, "Minutes to swap seats", "0")
+  tab.click("Playoff for third place")
+  tab.click("Knockout, best of 7")
+
+  // A semi-final that's won 4–0 is over at 19:40, and the other may go on until 20:10.
+  expect tab.texts(css(".amount")) == ["4", "30 min", "19:40", "0"]
+}
