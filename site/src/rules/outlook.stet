@@ -13,6 +13,22 @@ pub data Night { matches: List<Size>, games: Int, longest_wait: Wait, over_at: I
 
 // The wait for a first match counts, from the start of the evening. Time after the last doesn't.
 fn Night.new(timetable: Timetable, played: [Size]) -> Night {
+  claim is_permutation(result.matches, played)
+
+  // However many games each series takes, they wait no longer, and are out no sooner.
+  claim every at in 0..result.matches.size {
+    id = result.matches[at]
+    series = timetable.draw.matches[id].series
+    every games in series.fewest_games..=series.most_games {
+      end = timetable.slots[id].start + games * timetable.evening.game_minutes
+      if result.matches.get(at + 1) is some(next) {
+        timetable.slots[next].start - end <= result.longest_wait.to - result.longest_wait.from
+      } else {
+        result.over_at <= end
+      }
+    }
+  }
+
   matches = played.sorted_by(id => timetable.slots[id].start)
   var longest_wait = Wait { from: 0, to: 0 }, over_at = 0
   for id in matches {

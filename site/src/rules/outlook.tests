@@ -94,15 +94,26 @@ fn by_own_results(draw: Draw, player: Size) -> Set<List<Size>> {
   found
 }
 
+// Returns each time at which a match could end, if the loser wins from none to all they can.
+fn possible_ends(timetable: Timetable, id: Size) -> List<Int> {
+  to_win = (timetable.draw.matches[id].series.most_games + 1) / 2
+  start = timetable.slots[id].start
+  List.filled_by(to_win, lost => start + (to_win + lost) * timetable.evening.game_minutes)
+}
+
 fn plain_wait(timetable: Timetable, played: [Size]) -> Int {
-  slots = played.map(id => timetable.slots[id])
-  ends = slots.map(slot => slot.end)
-  waits = slots.map(slot => slot.start - (ends.filter(end => end <= slot.start).max() else 0))
-  waits.max() else panic("everyone plays")
+  var longest = 0, free_from: List<Int> = [0]
+  for id in played.sorted_by(id => timetable.slots[id].start) {
+    for since in free_from { longest = max(longest, timetable.slots[id].start - since) }
+    free_from = possible_ends(timetable, id)
+  }
+
+  longest
 }
 
 fn plain_exit(timetable: Timetable, played: [Size]) -> Int {
-  played.map(id => timetable.slots[id].end).max() else panic("everyone plays")
+  last = played.max_by(id => timetable.slots[id].start) else panic("everyone plays")
+  possible_ends(timetable, last).min() else panic("every match ends")
 }
 
 fn plain_games(timetable: Timetable, played: [Size]) -> Int {
