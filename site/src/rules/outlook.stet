@@ -7,8 +7,8 @@ pub data Wait { from: Int, to: Int }
 
 pub fn Wait.minutes(self) -> Int { @to - @from }
 
-// One way that someone's evening might go. Its times have every series going full length, but
-// `games` has each one ending as soon as it can, since that's all that they can count on.
+// One way that someone's evening might go. Every match starts on time, and each of their series
+// ends as soon as it can, which gives them the fewest games, longest waits and earliest exit.
 pub data Night { matches: List<Size>, games: Int, longest_wait: Wait, over_at: Int }
 
 // The wait for a first match counts, from the start of the evening. Time after the last doesn't.
@@ -31,10 +31,16 @@ fn Night.new(timetable: Timetable, played: [Size]) -> Night {
 
   matches = played.sorted_by(id => timetable.slots[id].start)
   var longest_wait = Wait { from: 0, to: 0 }, over_at = 0
-  for id in matches {
+  for at, id in matches {
+    invariant at == 0 or over_at == timetable.soonest_end(matches[at - 1])
+    invariant every later in 1..at {
+      timetable.slots[matches[later]].start - timetable.soonest_end(matches[later - 1])
+        <= longest_wait.minutes()
+    }
+
     wait = Wait { from: over_at, to: timetable.slots[id].start }
     if wait.minutes() > longest_wait.minutes() { longest_wait = wait }
-    over_at = timetable.slots[id].end
+    over_at = timetable.soonest_end(id)
   }
 
   games = matches.sum(id => timetable.draw.matches[id].series.fewest_games)

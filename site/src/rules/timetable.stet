@@ -88,6 +88,11 @@ fn can_book(matches: [Match], evening: Evening, booked: [Slot], slot: Slot) -> B
   true
 }
 
+// When a match is over if one side wins every game.
+pub fn Timetable.soonest_end(self, id: Size) -> Int {
+  @slots[id].start + @draw.matches[id].series.fewest_games * @evening.game_minutes
+}
+
 pub fn Timetable.finish(self) -> Int {
   claim every slot in @slots { slot.end <= result }
   claim @slots.is_empty() or any slot in @slots { slot.end == result }

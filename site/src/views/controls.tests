@@ -9,8 +9,9 @@ test "a straight knockout gives the top seed a bye" {
   expect tab.is_disabled("Groups: one fewer")
 
   // There are three turns of 35 minutes, and then a final of 50. Ana's semi-final is in the second.
+  // A best of 3 can be over in 20 minutes, which leaves 50 until the turn after next.
   expect tab.is_visible("Fits, with 25 min to spare")
-  expect tab.texts(css(".amount")) == ["2", "40 min", "19:30", "1"]
+  expect tab.texts(css(".amount")) == ["2", "50 min", "19:20", "1"]
   expect tab.is_visible("For Ana")
 }
 

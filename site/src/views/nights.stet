@@ -26,6 +26,7 @@ pub view Nights() {
       <hgroup>
         <h2>"Everyone's evening"</h2>
         <p class="hint">"Each row follows one player through {@scenario.meaning}."</p>
+        <p class="hint">"Matches start on time, and each series ends as soon as it can."</p>
       </hgroup>
       <div class="segmented" role="group" aria-label="Results to follow">
         for choice in Scenario.all {
@@ -44,23 +45,27 @@ pub view Nights() {
 
 view NightLane(name: Str, night: Night) {
   wait = night.longest_wait
-  finish = choices.planned.timetable.finish()
+  timetable = choices.planned.timetable
+  finish = timetable.finish()
 
   <Lane>
     view label() {
       <div class="lane-title">
         <strong>{name}</strong>
         <small>
-          "{words.games(choices.planned.timetable.draw, night)} · waits {words.duration(wait.minutes())} · done {words.clock(choices.tonight, night.over_at)}"
+          "{words.games(timetable.draw, night)} · waits {words.duration(wait.minutes())} · done {words.clock(choices.tonight, night.over_at)}"
         </small>
       </div>
     }
     <Stretch class="idle" from={wait.from} to={wait.to}>
       <span class="minutes">{words.duration(wait.minutes())}</span>
     </Stretch>
-    <Stretch class="gone" from={night.over_at} to={finish}>
-      <span class="early">"done {words.duration(finish - night.over_at)} before the end"</span>
-    </Stretch>
-    for id in night.matches { <MatchBlock id={id}/> }
+    // Whoever plays in the last match is there at the end, however soon that comes.
+    if night.matches.all(id => timetable.slots[id].end < finish) {
+      <Stretch class="gone" from={night.over_at} to={finish}>
+        <span class="early">"done {words.duration(finish - night.over_at)} before the end"</span>
+      </Stretch>
+    }
+    for id in night.matches { <MatchBlock id={id} end={timetable.soonest_end(id)}/> }
   </Lane>
 }

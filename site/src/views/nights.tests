@@ -20,9 +20,20 @@ test "each player's row shows their shortest evening" {
 test "Finn waits longest if he goes through, and plays most if he wins" {
   tab = open_tab("/")
   tab.click("Idle longest")
-  expect tab.texts(css(".nights small"))[5].ends_with("waits 35 min · done 21:20")
+  expect tab.texts(css(".nights small"))[5].ends_with("waits 35 min · done 21:10")
   tab.click("Winning it all")
-  expect tab.texts(css(".nights small"))[5] == "7–10 games · waits 35 min · done 21:40"
+  expect tab.texts(css(".nights small"))[5] == "7–10 games · waits 35 min · done 21:20"
+}
+
+test "a series is drawn as far as its soonest end, and no finalist is done before the end" {
+  tab = open_tab("/")
+  tab.resize(1440, 900)
+  expect tab.count(css(".nights .gone")) == 7
+  tab.click("Winning it all")
+  expect tab.count(css(".nights .gone")) == 0
+  track = tab.bounding_box(css(".nights .lane:nth-of-type(1) .track"))
+  final = tab.bounding_box(css(".nights .lane:nth-of-type(1) .block[data-tip^='#13 ']"))
+  expect (final.width / track.width * 180.0).round() == 30.0
 }
 
 test "a wait is drawn where it falls in the evening" {

@@ -64,6 +64,6 @@ view ScreenLane(screen: Size) {
         </small>
       </div>
     }
-    for id in booked { <MatchBlock id={id}/> }
+    for id in booked { <MatchBlock id={id} end={plan.timetable.slots[id].end}/> }
   </Lane>
 }

@@ -26,14 +26,13 @@ pub view Stretch(from: Int, to: Int, children: view(), ...div) {
   </div>
 }
 
-pub view MatchBlock(id: Size) {
+pub view MatchBlock(id: Size, end: Int) {
   plan = choices.planned
-  slot = plan.timetable.slots[id]
 
   <Stretch
     class="block"
-    from={slot.start}
-    to={slot.end}
+    from={plan.timetable.slots[id].start}
+    to={end}
     style.background-color={color_of(plan.timetable.draw.matches[id].stage)}
     data-tip={words.fixture(plan, choices.names, id)}
   >
