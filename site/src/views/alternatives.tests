@@ -46,3 +46,16 @@ test "the list follows the switch for third place" {
   expect tab.texts(css(".format strong"))
     == ["Straight knockout", "3 groups · Semi-finals: group winners"]
 }
+
+test "a format that only fits without the playoff is listed, and is played without it" {
+  tab = open_tab("/")
+  enter(tab, "Screens", "1")
+  tab.type("Time available", "1 h 30 min")
+  tab.click(role(:tab, "Formats that fit"))
+
+  // Six matches take 85 minutes, and a seventh would take 15 more.
+  expect tab.texts(css(".format strong")).has("Straight knockout")
+  tab.click("Use Straight knockout")
+  expect tab.is_visible("Fits, with 5 min to spare")
+  expect not tab.is_checked("Playoff for third place")
+}
