@@ -38,3 +38,27 @@ test "every shape that can be played is tried" {
   players: PlayerCount = each(2..=32)
   expect shapes(players, false) == every_shape(players).filter(it => not it.has_third_place)
 }
+
+fn outline(format: Format) -> (Int, Int, SecondChance) {
+  (format.groups, format.qualifiers, format.second_chance)
+}
+
+test "if the host could make a mix of groups, rounds and second chances fit, it's suggested" {
+  (players, wants_playoff) = (each(2..=8), each(false, true))
+
+  // Each step in length is room for one more turn.
+  evening = Evening {
+    screens: each(1, 2),
+    length: 15 * each(1..=12),
+    game_minutes: 10,
+    changeover: 5,
+  }
+
+  suggested = shapes(players, wants_playoff).filter_map(it => stretch_to_fit(players, it, evening))
+  for format in every_shape(players) {
+    if not fits(players, format, evening) { continue }
+    found = suggested.filter(it => outline(it) == outline(format))
+    expect found.size == 1
+    if format.has_third_place { expect found[0].has_third_place == wants_playoff }
+  }
+}
