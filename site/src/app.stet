@@ -5,6 +5,7 @@ import widgets/toasts
 import widgets/tooltips
 import ./choices
 import ./rules/format { Format }
+import ./rules/suggestions
 import ./views/alternatives { Alternatives }
 import ./views/bracket { Bracket }
 import ./views/controls { EveningControls, FormatControls }
@@ -27,8 +28,7 @@ table Part     | label: Str {
 var open_part = Part.overview
 
 fn try_format(format: Format) {
-  // The wish for a playoff is kept, even if this format has no room for one.
-  choices.set_format(Format { ..format, has_third_place: choices.wanted.has_third_place })
+  choices.set_format(suggestions.pick(choices.players, format, choices.wanted.has_third_place))
   @open_part = :overview
   Window.scroll_into_view("parts")
 }

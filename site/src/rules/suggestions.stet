@@ -34,8 +34,17 @@ pub fn shapes(players: PlayerCount, has_third_place: Bool) -> List<Format> {
   found
 }
 
-// Gives a shape the longest series that fit. Returns none if not even single games do.
+// Gives a shape the longest series that fit, and drops its playoff if that's the only way to fit.
 pub fn stretch_to_fit(players: PlayerCount, shape: Format, evening: Evening) -> Format? {
+  claim if result is some(format) { fits(players, format, evening) }
+
+  whole = with_longest_series(players, shape, evening)
+  if whole is not none or not shape.has_third_place { return whole }
+  with_longest_series(players, Format { ..shape, has_third_place: false }, evening)
+}
+
+// Returns none if not even single games fit.
+fn with_longest_series(players: PlayerCount, shape: Format, evening: Evening) -> Format? {
   claim if result is some(format) { fits(players, format, evening) }
 
   matches = Draw(players, shape).matches
@@ -52,6 +61,15 @@ pub fn stretch_to_fit(players: PlayerCount, shape: Format, evening: Evening) -> 
   }
 
   none
+}
+
+// What the host's format becomes when they pick a suggestion. If that has no room for a playoff,
+// their wish for one is kept for later.
+pub fn pick(players: PlayerCount, suggested: Format, wants_playoff: Bool) -> Format {
+  claim result.for_players(players) == suggested.for_players(players)
+
+  if suggested.for_players(players).allows_third_place(players) { return suggested }
+  Format { ..suggested, has_third_place: wants_playoff }
 }
 
 fn fits(players: PlayerCount, format: Format, evening: Evening) -> Bool {

@@ -22,7 +22,7 @@ test "the quick count rules out nothing that fits" (
     Format { ..shape, group_series, knockout_series, final_series }
   })
 
-  expect stretch_to_fit(players, shape, evening)
+  expect with_longest_series(players, shape, evening)
     == formats.first_where(it => fits(players, it, evening))
 }
 
@@ -30,7 +30,8 @@ test "the quick count rules out nothing that fits" (
 test "a suggested shape is the one that's played once it's picked" {
   (players, has_third_place) = (each(2..=32), each(false, true))
   for shape in shapes(players, has_third_place) {
-    expect Format { ..shape, has_third_place }.for_players(players) == shape
+    picked = pick(players, shape, has_third_place)
+    expect picked.for_players(players) == shape and picked.has_third_place == has_third_place
   }
 }
 
