@@ -51,3 +51,23 @@ test "a damaged code or link is refused, and changes nothing" {
   tab.click("Cancel")
   expect tab.is_disabled("Undo")
 }
+
+test "following a link in another tab doesn't cost the host their own evening" {
+  friend = open_tab("/", browser: "phone")
+  enter(friend, "Screens", "4")
+  friend.click("Share")
+
+  host = open_tab("/")
+  enter(host, "Rename Ana", "Zoë")
+  glance = open_tab("/#{friend.value("Code")}")
+  expect glance.value("Screens") == "4"
+  glance.close()
+
+  host.click("Open a code")
+  expect host.texts(css(".set-aside li")) == [
+    "Zoë, Ben, Cleo and 4 more 2 groups · Semi-finals: top 2 per group · Playoff for third 2 screens, for 3 h from 19:00 Bring back",
+  ]
+
+  host.click("Bring back")
+  expect host.is_visible("Rename Zoë") and host.value("Screens") == "2"
+}
