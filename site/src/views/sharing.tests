@@ -1,4 +1,5 @@
-import test_tabs { css, open_tab }
+import test_tabs { BrowserTab, css, open_tab }
+import ../rules/evening { Evening }
 import ./helpers { enter }
 
 with test_tabs
@@ -70,4 +71,54 @@ test "following a link in another tab doesn't cost the host their own evening" {
 
   host.click("Bring back")
   expect host.is_visible("Rename Zoë") and host.value("Screens") == "2"
+}
+
+type Step = change | follow_link | enter_code | bring_back | undo | reload
+
+// Each evening in this test is known by its minutes per game.
+fn code_with(game_minutes: Int) -> Text {
+  sample = Setup.sample()
+  Setup { ..sample, evening: Evening { ..sample.evening, game_minutes } }.code()
+}
+
+fn bring_back_oldest(tab: BrowserTab) {
+  tab.click("Open a code")
+  is_empty = tab.count(css(".set-aside li")) == 0
+  tab.click(if is_empty { "Cancel" } else { css(".set-aside li:last-child button") })
+}
+
+test "each evening that's been replaced can be brought back, after any steps" (steps: [Step; 6]) {
+  set_time_limit(120s)
+  tab = open_tab("/")
+  enter(tab, "Minutes per game", "20")
+  var replaced = Set<Text>()
+  for at, step in steps {
+    minutes = 21 + at
+    before = tab.value("Minutes per game")
+    match step {
+      :change => enter(tab, "Minutes per game", "{minutes}")
+      :follow_link => open_tab("/#{code_with(minutes)}").close()
+      :enter_code => {
+        tab.click("Open a code")
+        tab.type("Their code or link", code_with(minutes))
+        tab.click("Open")
+      }
+      :bring_back => bring_back_oldest(tab)
+      :undo => if tab.is_enabled("Undo") { tab.click("Undo") }
+      :reload => tab.reload()
+    }
+
+    is_replaced = tab.value("Minutes per game") != before and step is not :change | :undo
+    if is_replaced { replaced.add(before) }
+  }
+
+  // What's brought back trades places with what's showing, so this goes round them all.
+  tab.reload()
+  var found = Set.of([tab.value("Minutes per game")])
+  for _ in replaced {
+    bring_back_oldest(tab)
+    found.add(tab.value("Minutes per game"))
+  }
+
+  for evening in replaced { expect found.has(evening) }
 }
