@@ -12,6 +12,10 @@ var history = undo.History<Setup>.new()
 // The choices are saved as their code, so there's only one way to write them and to check them.
 live saved = storage.slot("game-night", "", on.outside_change: @history.clear())
 
+// The codes of the evenings that others have replaced, newest first. One stays here even after it's
+// brought back, since Undo could take it away again.
+live replaced = storage.slot("game-night-replaced", List<Text>())
+
 pub live chosen = Setup.from_code(@saved.value) else Setup.sample()
 pub live names = @chosen.roster.names
 pub live players = @chosen.roster.count()
@@ -22,8 +26,22 @@ pub live wanted = @chosen.format
 pub live played = @wanted.for_players(@players)
 pub live planned = Plan(@players, @played, @tonight)
 pub live can_undo = @history.can_undo()
+pub live set_aside = @replaced.value.filter_map(Setup.from_code).filter(it => it != @chosen)
 
-pub fn set(next: Setup) {
+// Changes to a whole other evening. Undo lasts no longer than its tab, so this keeps the old one.
+pub fn open(other: Setup) {
+  if not @saved.value.is_empty() {
+    own = @chosen.code()
+    @replaced.change(codes => {
+      codes.retain(code => code != own)
+      codes.insert(0, own)
+    })
+  }
+
+  set(other)
+}
+
+fn set(next: Setup) {
   if next == @chosen { return }
   @history.record(@chosen)
   @saved.set(next.code())

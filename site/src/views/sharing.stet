@@ -6,6 +6,7 @@ import widgets/dialog
 import widgets/toasts
 import ../choices
 import ../rules/setup { Setup }
+import ../rules/words
 import ./copying
 
 task follow_link {
@@ -28,8 +29,9 @@ fn open(shared: Setup) {
     return toasts.show("That's the evening that you already have.")
   }
 
-  choices.set(shared)
-  toasts.show("Opened the shared evening. Undo brings back your own.", kind: :success)
+  choices.open(shared)
+  hint = if choices.set_aside.is_empty() { "" } else { " Your last one is under “Open a code”." }
+  toasts.show("Opened that evening.{hint}", kind: :success)
 }
 
 pub view Sharing() {
@@ -72,13 +74,13 @@ view OpenDialog(on.close) {
   var pasted = ""
   var is_refused = false
 
+  fn choose(setup: Setup) {
+    open(setup)
+    on.close()
+  }
+
   fn submit() {
-    if Setup.from_code(@pasted) is some(shared) {
-      open(shared)
-      on.close()
-    } else {
-      @is_refused = true
-    }
+    if Setup.from_code(@pasted) is some(shared) { choose(shared) } else { @is_refused = true }
   }
 
   <dialog.Dialog aria-label="Open a friend's evening" on.close={on.close()}>
@@ -96,5 +98,29 @@ view OpenDialog(on.close) {
         <button class="primary" disabled={@pasted.is_blank()}>"Open"</button>
       </footer>
     </form>
+    if not choices.set_aside.is_empty() {
+      <h3>"Evenings that you had before"</h3>
+      <ul class="list set-aside">
+        for setup in choices.set_aside key setup.code() {
+          <EarlierEvening setup={setup} on.choose={choose(setup)}/>
+        }
+      </ul>
+    }
   </dialog.Dialog>
+}
+
+view EarlierEvening(setup: Setup, on.choose) {
+  (players, evening) = (setup.roster.count(), setup.evening)
+  screens = evening.screens.with_noun("screen", "screens")
+
+  <li>
+    <div>
+      "{words.listing(setup.roster.names)} "
+      <small>"{words.format_name(setup.format.for_players(players), players)} "</small>
+      <small>
+        "{screens}, for {words.duration(evening.length)} from {words.clock(evening, 0)} "
+      </small>
+    </div>
+    <button class="small" on.click={on.choose()}>"Bring back"</button>
+  </li>
 }

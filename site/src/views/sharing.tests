@@ -1,3 +1,4 @@
+import random
 import test_tabs { BrowserTab, css, open_tab }
 import ../rules/evening { Evening }
 import ./helpers { enter }
@@ -87,8 +88,12 @@ fn bring_back_oldest(tab: BrowserTab) {
   tab.click(if is_empty { "Cancel" } else { css(".set-aside li:last-child button") })
 }
 
-test "each evening that's been replaced can be brought back, after any steps" (steps: [Step; 6]) {
+test "each evening that's been replaced can be brought back, after any steps" {
   set_time_limit(120s)
+  var rng = random.new(each(1, 2, 3, 4, 5, 6)), steps = List<Step>()
+  for _ in 0..2 { steps.extend(Step.all) }
+  rng.shuffle(edit steps)
+
   tab = open_tab("/")
   enter(tab, "Minutes per game", "20")
   var replaced = Set<Text>()
