@@ -53,3 +53,11 @@ test "moving someone to the top gives them the bye" {
   expect tab.is_visible("For Cleo")
   expect tab.texts(css(".nights strong"))[..4] == ["Cleo", "Ana", "Ben", "Dev"]
 }
+
+test "trying the evening with one player fewer doesn't forget their name" {
+  tab = open_tab("/")
+  enter(tab, "Rename Gus", "Zoë")
+  tab.click("Players: one fewer")
+  tab.click("Players: one more")
+  expect tab.texts(css(".nights strong")).last() == "Zoë"
+}
