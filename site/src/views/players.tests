@@ -61,3 +61,15 @@ test "trying the evening with one player fewer doesn't forget their name" {
   tab.click("Players: one more")
   expect tab.texts(css(".nights strong")).last() == "Zoë"
 }
+
+test "whatever counts are tried on the way, each player comes back in their place" {
+  tab = open_tab("/")
+  enter(tab, "Rename Gus", "Zoë")
+  party = tab.texts(css(".nights strong")) + ["Player 8", "Player 9"]
+  for count in [each(2, 6, 9), each(3, 8), 7] {
+    enter(tab, "Players", "{count}")
+    expect tab.texts(css(".nights strong")) == party[..count]
+    tab.click("Screens: one more")
+    tab.reload()
+  }
+}
