@@ -2,7 +2,7 @@
 import storage
 import extra/undo
 import ./rules/evening { Evening }
-import ./rules/format { Format }
+import ./rules/format { Format, PlayerCount }
 import ./rules/plan { Plan }
 import ./rules/roster { Roster }
 import ./rules/setup { Setup }
@@ -15,6 +15,9 @@ live saved = storage.slot("game-night", "", on.outside_change: @history.clear())
 // The codes of the evenings that others have replaced, newest first. One stays here even after it's
 // brought back, since Undo could take it away again.
 live replaced = storage.slot("game-night-replaced", List<Text>())
+
+// The names as they were before the count was lowered, so that raising it brings them back.
+live full_party = storage.slot("game-night-party", List<Text>())
 
 pub live chosen = Setup.from_code(@saved.value) else Setup.sample()
 pub live names = @chosen.roster.names
@@ -48,6 +51,12 @@ fn set(next: Setup) {
 }
 
 pub fn set_roster(next: Roster) { set(Setup { ..@chosen, roster: next }) }
+
+pub fn set_players(count: PlayerCount) {
+  everyone = @chosen.roster.uncut(@full_party.value)
+  @full_party.set(everyone.names)
+  set_roster(everyone.resized(count))
+}
 
 pub fn set_format(next: Format) { set(Setup { ..@chosen, format: next }) }
 

@@ -61,6 +61,12 @@ pub fn Roster.without(self, leaver: Str) -> Roster {
   Roster(@names.map(name => name[..]).filter(name => name != leaver))
 }
 
+// If this is a longer roster that's been cut short, and has had no other change, returns that one.
+pub fn Roster.uncut(self, longer: [Text]) -> Roster {
+  if not longer.starts_with(@names) { return self }
+  Roster(longer.map(name => name[..])) catch _ { self }
+}
+
 // Drops the lowest seeds, or adds players who have no name yet.
 pub fn Roster.resized(self, count: PlayerCount) -> Roster {
   claim result.count() == count

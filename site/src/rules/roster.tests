@@ -17,3 +17,10 @@ expect pair().without("Ben") fails Refusal.too_few
 
 expect Roster.sample().resized(2) == pair()
 expect Roster(["Ana", "Player 3"]).resized(4).names == ["Ana", "Player 3", "Player 4", "Player 5"]
+
+expect pair().uncut(Roster.sample().names) == Roster.sample()
+expect Roster(["Ben", "Ana"]).uncut(Roster.sample().names).count() == 2
+expect pair().uncut([]) == pair()
+
+// What's saved may have been changed by hand.
+expect pair().uncut(["Ana", "Ben", "ana"]) == pair()

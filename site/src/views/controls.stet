@@ -16,7 +16,7 @@ pub view EveningControls() {
       number={choices.players}
       least={2}
       most={max_players}
-      on.change={choices.set_roster(choices.chosen.roster.resized(value))}
+      on.change={choices.set_players(value)}
     />
     <Stepper
       label="Screens"
