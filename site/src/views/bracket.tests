@@ -26,3 +26,12 @@ test "byes are drawn, and counted, in both brackets" {
   expect tab.texts(css(".bye .seat")) == ["Ana", "Loser of #1"]
   expect tab.is_visible("For Ana and Loser of #1")
 }
+
+test "two players whose names differ in their last letter can be told apart" {
+  tab = open_tab("/")
+  enter(tab, "Players", "2")
+  enter(tab, "Groups", "0")
+  enter(tab, "Rename Ana", "Mohammed Abdullah A")
+  enter(tab, "Rename Ben", "Mohammed Abdullah B")
+  expect tab.texts(css(".tie .seat")) == ["Mohammed Abdullah A", "Mohammed Abdullah B"]
+}
