@@ -51,3 +51,25 @@ test "nothing that someone clicks or types breaks the page" {
   set_time_limit(120s)
   open_tab("/").run_random_steps(120)
 }
+
+test "the longest names are drawn whole, in the groups, the bracket and the players' rows" {
+  names = ["Maximiliane Weissman", "MOHAMMED ABDULLAH AL", "山田".repeat(10)]
+  tab = open_tab("/")
+  tab.resize(each(360, 1280), 800)
+  if tab.is_visible("Players, screens and format") { tab.click("Players, screens and format") }
+  enter(tab, "Players", "3")
+  for at, old_name in ["Ana", "Ben", "Cleo"] { enter(tab, "Rename {old_name}", names[at]) }
+  for place in [".group thead th", ".group tbody th", ".nights strong"] {
+    expect tab.texts(css(place)) == names and not tab.overflows_horizontally(css(place))
+  }
+
+  enter(tab, "Groups", "0")
+  expect tab.texts(css(".bracket .seat"))[..4] == names[..] + [names[0]]
+  (seats, cards) = (tab.bounding_boxes(css(".tie .seat")), tab.bounding_boxes(css(".tie .body")))
+  for at, seat in seats {
+    expect seat.x + seat.width <= cards[at / 2].x + cards[at / 2].width
+  }
+
+  expect not tab.bounding_box(css(".bye .seat")).overlaps(tab.bounding_box(css(".bye .pass")))
+  expect not tab.overflows_horizontally(css("html"))
+}
