@@ -60,8 +60,8 @@ main, .part, .controls { display: grid; grid-template-columns: minmax(0, 1fr); g
 .stages { display: flex; flex-wrap: wrap; align-items: center; justify-content: space-evenly; gap: 1.25rem 2rem }
 
 .lane-title { display: grid; padding-bottom: 0.15rem; line-height: 1.2 }
-.lane-title > * { overflow: hidden; text-overflow: ellipsis; white-space: nowrap }
-.lane-title small { color: var(--muted-foreground); font-size: 0.74rem }
+.lane-title strong { overflow-wrap: anywhere }
+.lane-title small { overflow: hidden; color: var(--muted-foreground); font-size: 0.74rem; text-overflow: ellipsis; white-space: nowrap }
 
 .stage-badge { padding: 0.15rem 0.55rem; border-radius: 1rem; color: var(--ink); font-size: 0.82rem; font-weight: 600 }
 

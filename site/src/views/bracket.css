@@ -4,6 +4,7 @@ svg { display: block; width: 100%; padding-bottom: 2.75rem }
 text { fill: var(--foreground); font-size: 13.5px }
 
 .onward { fill: none; stroke: var(--line); stroke-width: 2; stroke-linejoin: round }
+.seat { font-size: calc(13.5px * var(--size) / 100) }
 .round { font-size: 12.5px; font-weight: 700 }
 .body { fill: var(--muted) }
 .when, .where { fill: var(--ink); font-size: 11px }

@@ -8,6 +8,7 @@ import ../rules/words
 import ./colors { color_of }
 
 const bye_height = 30
+const letter_width = 9
 
 pub view Bracket(plan: Plan, names: [Text]) {
   live drawing = Layout(plan.timetable.draw)
@@ -47,9 +48,7 @@ view TieCard(plan: Plan, names: [Text], card: Card, has_heading: Bool) {
     } else if card.tie is :bye(seat) {
       <g class="bye">
         <rect width={card_width} height={bye_height} rx="7"/>
-        <text class="seat" x="9" y="20">
-          {unicode.truncate(words.seat_name(plan, names, seat), 16)}
-        </text>
+        <SeatName name={words.seat_name(plan, names, seat)} y={20} room={card_width - 44}/>
         <text class="pass" x={card_width - 9} y="19" text-anchor="end">"BYE"</text>
       </g>
     }
@@ -69,11 +68,14 @@ view MatchCard(plan: Plan, names: [Text], id: Size) {
     <text class="where" x={card_width - 9} y="15" text-anchor="end">
       "Screen {slot.screen + 1}"
     </text>
-    <text class="seat" x="9" y="41">
-      {unicode.truncate(words.seat_name(plan, names, tie.home), 18)}
-    </text>
-    <text class="seat" x="9" y="62">
-      {unicode.truncate(words.seat_name(plan, names, tie.away), 18)}
-    </text>
+    <SeatName name={words.seat_name(plan, names, tie.home)} y={41} room={card_width - 18}/>
+    <SeatName name={words.seat_name(plan, names, tie.away)} y={62} room={card_width - 18}/>
   </g>
+}
+
+// A long name is set smaller and never cut, since its last letter may be all that sets it apart.
+view SeatName(name: Str, y: Int, room: Int) {
+  percent = 100 * room / max(room, unicode.display_width(name) * letter_width)
+
+  <text class="seat" x="9" y={y} style.--size="{percent}">{name}</text>
 }

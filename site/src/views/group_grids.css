@@ -3,8 +3,8 @@
 
 table { display: table; width: auto; border-collapse: separate; border-spacing: 3px; font-size: 0.85rem }
 th, td { height: 1.8rem; padding: 0 0.4rem; border: 0; text-align: center; vertical-align: middle; white-space: nowrap }
-th { max-width: 5.2rem; overflow: hidden; color: var(--muted-foreground); font-weight: 500; text-overflow: ellipsis }
-th[scope="row"] { max-width: 7rem; color: var(--foreground); font-weight: 600; text-align: left }
+th { color: var(--muted-foreground); font-weight: 500; white-space: normal }
+th[scope="row"] { color: var(--foreground); font-weight: 600; text-align: left }
 td { width: 4.2rem; border-radius: 6px }
 .title { width: 5.5rem; background: var(--stage); color: var(--ink); font-weight: 700; text-align: left }
 .meeting { background: color-mix(in srgb, var(--stage) 20%, var(--card)) }
