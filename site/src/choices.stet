@@ -1,4 +1,5 @@
 // What the host has chosen, and the plan that follows from it.
+import json { Json }
 import storage
 import extra/undo
 import ./rules/evening { Evening }
@@ -7,6 +8,12 @@ import ./rules/plan { Plan }
 import ./rules/roster { Roster }
 import ./rules/setup { Setup }
 
+data Replaced { codes: List<Text> = [] }
+Replaced is Json
+
+data Party { names: List<Text> = [] }
+Party is Json
+
 var history = undo.History<Setup>.new()
 
 // The choices are saved as their code, so there's only one way to write them and to check them.
@@ -14,10 +21,10 @@ live saved = storage.slot("game-night", "", on.outside_change: @history.clear())
 
 // The codes of the evenings that others have replaced, newest first. One stays here even after it's
 // brought back, since Undo could take it away again.
-live replaced = storage.slot("game-night-replaced", List<Text>())
+live replaced = storage.slot("game-night-replaced", Replaced {})
 
 // The names as they were before the count was lowered, so that raising it brings them back.
-live full_party = storage.slot("game-night-party", List<Text>())
+live full_party = storage.slot("game-night-party", Party {})
 
 pub live chosen = Setup.from_code(@saved.value) else Setup.sample()
 pub live names = @chosen.roster.names
@@ -29,15 +36,15 @@ pub live wanted = @chosen.format
 pub live played = @wanted.for_players(@players)
 pub live planned = Plan(@players, @played, @tonight)
 pub live can_undo = @history.can_undo()
-pub live set_aside = @replaced.value.filter_map(Setup.from_code).filter(it => it != @chosen)
+pub live set_aside = @replaced.value.codes.filter_map(Setup.from_code).filter(it => it != @chosen)
 
 // Changes to a whole other evening. Undo lasts no longer than its tab, so this keeps the old one.
 pub fn open(other: Setup) {
   if not @saved.value.is_empty() {
     own = @chosen.code()
-    @replaced.change(codes => {
-      codes.retain(code => code != own)
-      codes.insert(0, own)
+    @replaced.change(it => {
+      it.codes.retain(code => code != own)
+      it.codes.insert(0, own)
     })
   }
 
@@ -53,8 +60,8 @@ fn set(next: Setup) {
 pub fn set_roster(next: Roster) { set(Setup { ..@chosen, roster: next }) }
 
 pub fn set_players(count: PlayerCount) {
-  everyone = @chosen.roster.uncut(@full_party.value)
-  @full_party.set(everyone.names)
+  everyone = @chosen.roster.uncut(@full_party.value.names)
+  @full_party.set(Party { names: everyone.names })
   set_roster(everyone.resized(count))
 }
 
