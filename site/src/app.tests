@@ -73,3 +73,20 @@ test "the longest names are drawn whole, in the groups, the bracket and the play
   expect not tab.bounding_box(css(".bye .seat")).overlaps(tab.bounding_box(css(".bye .pass")))
   expect not tab.overflows_horizontally(css("html"))
 }
+
+test "nothing on any tab is too wide for the paper" {
+  set_time_limit(120s)
+  tab = open_tab("/")
+  enter(tab, "Players", each("12", "32"))
+  enter(tab, "Groups", "1")
+  enter(tab, "Rename Ana", "Maximiliane Weissman")
+  enter(tab, "Minutes per game", "5")
+  tab.resize(720, 900)
+  for part in Part.all {
+    tab.click(role(:tab, part.label))
+    tab.set_printing(true)
+    frames = if part == :overview { ".group, .group th, .group td, .bracket" } else { ".listing" }
+    expect not tab.overflows_horizontally(css("html, .panel, {frames}"))
+    tab.set_printing(false)
+  }
+}
