@@ -89,5 +89,9 @@ main, .part, .controls { display: grid; grid-template-columns: minmax(0, 1fr); g
 @media print {
   .controls, .screen-only { display: none }
   .page { padding: 0; print-color-adjust: exact }
+  /* Where a grid or a flex box breaks between sheets, Chromium can print its parts over each other. */
+  .page, main, .part, .stages { display: block }
+  .masthead, .verdict, .figures, .groups { margin-bottom: 0.75rem }
+  tr, .lane { break-inside: avoid }
   :root { --page: white }
 }

@@ -10,3 +10,10 @@ td { width: 4.2rem; border-radius: 6px }
 .meeting { background: color-mix(in srgb, var(--stage) 20%, var(--card)) }
 .on { background: var(--stage); box-shadow: 0 0 0 2px var(--foreground); color: var(--ink) }
 .over { opacity: 0.45; transition: opacity 0.2s }
+
+/* Paper can't scroll, so a large grid is set smaller, and names break where they have to. */
+@media print {
+  table { border-spacing: 1px; font-size: min(0.85rem, 27vw / (var(--members) + 2)) }
+  th, td { height: 2em; padding: 0 0.15em; font-size: inherit; white-space: normal }
+  th { overflow-wrap: anywhere }
+}

@@ -15,7 +15,7 @@ pub view GroupGrids(plan: Plan, names: [Text]) {
 view GroupGrid(plan: Plan, names: [Text], group: Size) {
   members = plan.timetable.draw.members(group)
 
-  <div class="group" style.--stage={color_of(:group(group))}>
+  <div class="group" style.--stage={color_of(:group(group))} style.--members="{members.size}">
     <table aria-label="When {words.group_name(group)} meet">
       <thead>
         <tr>
