@@ -1,3 +1,5 @@
+import ./format { PlayerCount }
+
 // Codes that people have already sent have to keep working, so this one must never change.
 const sample_code = "AQICAAEAAQICEwAMCgVBbmEKQmVuCkNsZW8KRGV2CkVtaQpGaW5uCkd1c0tU"
 
@@ -27,4 +29,16 @@ test "a setting that's out of range is refused, even under a good checksum" {
   bytes[each(0, 1, 2, 3, 5, 6, 7, 8, 9, 11, 12, 13)] = 200
   bytes.put_be16(checksum(bytes))
   expect Setup.from_code(codec.base64_url(bytes)) is none
+}
+
+const friends = "Ana, Ben, Cleo, Dev, Emi, Finn, Gus, Hana, Ivo, Jasmine, Karl, Leonie, Marta, Noor"
+
+fn party_of(players: PlayerCount) -> Setup {
+  Setup { ..Setup.sample(), roster: Roster(friends.split(',').list()).resized(players) }
+}
+
+test "one wrong letter can't merge two of fourteen players" {
+  code = party_of(14).code()
+  expect code[45] == 'Q'
+  expect Setup.from_code("{code[..45]}H{code[46..]}") is none
 }
