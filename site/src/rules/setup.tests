@@ -42,3 +42,21 @@ test "one wrong letter can't merge two of fourteen players" {
   expect code[45] == 'Q'
   expect Setup.from_code("{code[..45]}H{code[46..]}") is none
 }
+
+test "no wrong letter, and no swap of two, turns a code into another evening" {
+  set_time_limit(120s)
+  setup = party_of(each(2..=32))
+  code = setup.code()
+  for at in 0..code.size {
+    var typos = List<Text>()
+    for letter in "ABCDEFGHIJKLMNOPQRSTUVWXYZabcdefghijklmnopqrstuvwxyz0123456789-_".chars {
+      typos.push("{code[..at]}{letter}{code[at + 1..]}")
+    }
+
+    if at > 0 {
+      typos.push("{code[..at - 1]}{code[at..at + 1]}{code[at - 1..at]}{code[at + 1..]}")
+    }
+
+    for typo in typos { expect (Setup.from_code(typo) else setup) == setup }
+  }
+}
