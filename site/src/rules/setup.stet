@@ -8,10 +8,9 @@ import ./evening { Changeover, Evening, GameMinutes, Length, MinuteOfDay, Screen
 import ./format { Format, GroupCount, Qualifiers, SecondChance, Series }
 import ./roster { Roster }
 
-const version: u8 = 1
+const version: u8 = 2
 const format_size = 7
 const evening_size = 6
-const checksum_size = 2
 const names_at = 1 + format_size + evening_size
 
 pub data Setup { roster: Roster, format: Format, evening: Evening }
@@ -32,7 +31,7 @@ pub fn Setup.code(self) -> Text {
   bytes.extend(write_format(@format))
   bytes.extend(write_evening(@evening))
   bytes.extend(@roster.names.join("\n"))
-  bytes.put_be16(checksum(bytes))
+  bytes.put_be32(crc.crc32(0, bytes))
   codec.base64_url(bytes)
 }
 
@@ -40,9 +39,7 @@ pub fn Setup.code(self) -> Text {
 pub fn Setup.from_code(pasted: Str) -> Setup? {
   (start, fragment) = pasted.cut_last('#')
   bytes = try codec.from_base64(unicode.words(fragment else start).join(""))
-  if bytes.size < names_at + checksum_size { return none }
-  body = bytes[..bytes.size - checksum_size]
-  if body[0] != version or bytes.be16(body.size) != checksum(body) { return none }
+  body = try without_checksum(bytes)
   names = try body[names_at..].utf8()
   Setup {
     roster: Roster(names.lines()) catch _ { return none },
@@ -51,7 +48,20 @@ pub fn Setup.from_code(pasted: Str) -> Setup? {
   }
 }
 
-fn checksum(bytes: [u8]) -> u16 { u16.wrap(crc.crc32(0, bytes)) }
+// Returns none if the checksum is wrong. Version 1 is still read, and has only half of one.
+fn without_checksum(bytes: [u8]) -> [u8]? {
+  checksum_size = match try bytes.first() {
+    1 => 2
+    2 => 4
+    else => return none
+  }
+
+  if bytes.size < names_at + checksum_size { return none }
+  body = bytes[..bytes.size - checksum_size]
+  var checksum = List<u8>()
+  checksum.put_be32(crc.crc32(0, body))
+  if checksum.ends_with(bytes[body.size..]) { some(body) } else { none }
+}
 
 pub proof fn settings_read_back(format: Format, evening: Evening) {
   claim read_format(write_format(format)) == format

@@ -1,9 +1,11 @@
 import ./format { PlayerCount }
 
-// Codes that people have already sent have to keep working, so this one must never change.
-const sample_code = "AQICAAEAAQICEwAMCgVBbmEKQmVuCkNsZW8KRGV2CkVtaQpGaW5uCkd1c0tU"
+// Codes that people have already sent have to keep working, so these must never change.
+const sample_code = "AgICAAEAAQICEwAMCgVBbmEKQmVuCkNsZW8KRGV2CkVtaQpGaW5uCkd1c7sBUFk"
+const version_1_code = "AQICAAEAAQICEwAMCgVBbmEKQmVuCkNsZW8KRGV2CkVtaQpGaW5uCkd1c0tU"
 
 expect Setup.sample().code() == sample_code
+expect Setup.from_code(version_1_code) == Setup.sample()
 expect Setup.from_code(" https://example.com/night/#{sample_code}\n") == Setup.sample()
 expect Setup.from_code("{sample_code[..20]}\n {sample_code[20..]}") == Setup.sample()
 
@@ -18,16 +20,17 @@ test "a code carries every choice" (names: List<Text>, format: Format, evening: 
 }
 
 test "a code that's cut short or mistyped is refused" {
-  at = each(0..sample_code.size)
-  expect Setup.from_code(sample_code[..at]) is none
-  typo = if sample_code[at] == 'A' { "w" } else { "A" }
-  expect Setup.from_code("{sample_code[..at]}{typo}{sample_code[at + 1..]}") is none
+  code = each(sample_code, version_1_code)
+  at = each(0..code.size)
+  expect Setup.from_code(code[..at]) is none
+  typo = if code[at] == 'A' { "w" } else { "A" }
+  expect Setup.from_code("{code[..at]}{typo}{code[at + 1..]}") is none
 }
 
 test "a setting that's out of range is refused, even under a good checksum" {
-  var bytes: List<u8> = concat([[1, 2, 2, 0, 1, 0, 1, 2, 2, 19, 0, 12, 10, 5], "Ana\nBen"])
+  var bytes: List<u8> = concat([[2, 2, 2, 0, 1, 0, 1, 2, 2, 19, 0, 12, 10, 5], "Ana\nBen"])
   bytes[each(0, 1, 2, 3, 5, 6, 7, 8, 9, 11, 12, 13)] = 200
-  bytes.put_be16(checksum(bytes))
+  bytes.put_be32(crc.crc32(0, bytes))
   expect Setup.from_code(codec.base64_url(bytes)) is none
 }
 

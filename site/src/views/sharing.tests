@@ -1,5 +1,5 @@
 import random
-import test_tabs { BrowserTab, css, open_tab }
+import test_tabs { BrowserTab, css, open_blank_tab, open_tab }
 import ../rules/evening { Evening }
 import ./helpers { enter }
 
@@ -126,4 +126,11 @@ test "each evening that's been replaced can be brought back, after any steps" {
   }
 
   for evening in replaced { expect found.has(evening) }
+}
+
+test "choices that were saved as a version 1 code are still there" {
+  tab = open_blank_tab()
+  tab.store(:local, "game-night", `"AQICAAEAAQIDEwAMCgVab8OrCllhbm7D"`)
+  tab.visit("/")
+  expect tab.texts(css(".nights strong")) == ["Zoë", "Yan"] and tab.value("Screens") == "3"
 }
