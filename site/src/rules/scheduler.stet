@@ -30,8 +30,9 @@ pub fn schedule(draw: Draw, evening: Evening) -> Timetable {
 fn propose(draw: Draw, evening: Evening) -> List<Slot> {
   ranks = priorities.rank_matches(draw)
   attempts = Tactic.all.map(tactic => Attempt(draw, evening, ranks, tactic))
-  best = attempts.min_by(it => (it.screen_free_at.max() else 0, it.longest_wait)) else return []
-  best.slots.filter_map(slot => slot)
+  best = attempts.min_by(it => (it.screen_free_at.max() else 0, it.longest_wait))
+    else panic("there are no tactics")
+  best.slots.map(slot => slot else panic("every match gets booked"))
 }
 
 // Books the group stage and then the knockout, always taking a match that can start soonest.
