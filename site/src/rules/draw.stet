@@ -18,7 +18,9 @@ pub type Draw {
 pub fn Draw.new(players: PlayerCount, wanted: Format) -> Draw {
   claim result.group_of == groups.deal(players, wanted.for_players(players).groups)
   claim are_as_chosen(result.matches, wanted)
-  claim if wanted.second_chance != :sudden_death {
+  claim if wanted.second_chance == :two_lives
+      or (wanted.second_chance == :losers_bracket
+        and wanted.for_players(players).knockout_size(players) != 2) {
     knockout.gives_second_chances(result.matches, 0)
   }
 

@@ -47,6 +47,11 @@ pub fn Format.allows_third_place(self, players: PlayerCount) -> Bool {
   @second_chance == :sudden_death and @knockout_size(players) >= 4
 }
 
+// With only two in the knockout, a losers' bracket would make their first match count for nothing.
+pub fn Format.allows_losers_bracket(self, players: PlayerCount) -> Bool {
+  @knockout_size(players) >= 3
+}
+
 // Returns the nearest format that this many people can play.
 pub fn Format.for_players(self, players: PlayerCount) -> Format {
   claim result.groups * 2 <= players
@@ -54,6 +59,9 @@ pub fn Format.for_players(self, players: PlayerCount) -> Format {
   // Either one table or a knockout names the winner.
   claim result.knockout_size(players) >= 2 or (result.groups == 1 and result.qualifiers == 0)
   claim if result.has_third_place { result.allows_third_place(players) }
+  claim if result.knockout_size(players) == 2 and @second_chance == :losers_bracket {
+    result.second_chance == :sudden_death
+  }
 
   // A choice is only changed if it can't be played.
   claim result.groups == min(@groups, players / 2)
@@ -64,7 +72,11 @@ pub fn Format.for_players(self, players: PlayerCount) -> Format {
   }
 
   claim if result.groups == 1 and @qualifiers == 0 { result.qualifiers == 0 }
-  claim if result.knockout_size(players) > 0 { result.second_chance == @second_chance }
+  claim if result.knockout_size(players) > 2
+      or (result.knockout_size(players) == 2 and @second_chance != :losers_bracket) {
+    result.second_chance == @second_chance
+  }
+
   claim if result.allows_third_place(players) { result.has_third_place == @has_third_place }
   claim result.group_series == @group_series
     and result.knockout_series == @knockout_series
@@ -75,6 +87,10 @@ pub fn Format.for_players(self, players: PlayerCount) -> Format {
   if format.groups == 1 and format.qualifiers == 1 { format.qualifiers = 2 }
   if format.groups > 1 and format.qualifiers == 0 { format.qualifiers = 1 }
   if format.knockout_size(players) == 0 { format.second_chance = :sudden_death }
+  if format.second_chance == :losers_bracket and not format.allows_losers_bracket(players) {
+    format.second_chance = :sudden_death
+  }
+
   if not format.allows_third_place(players) { format.has_third_place = false }
   format
 }

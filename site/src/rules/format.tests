@@ -20,6 +20,22 @@ test "a playoff for third needs two semi-finals and no losers' bracket" {
   expect not Format { ..format, second_chance: :losers_bracket }.for_players(8).has_third_place
 }
 
+test "a knockout of two plays a losers' bracket as none, and keeps two lives each" {
+  (players, shape) = each(
+    (2, Format {}),
+    (7, Format { groups: 1, qualifiers: 2 }),
+    (7, Format { groups: 2, qualifiers: 1 }),
+  )
+  wanted = Format { ..shape, second_chance: :losers_bracket }
+  expect wanted.for_players(players) == shape.for_players(players)
+  expect Format { ..shape, second_chance: :two_lives }.for_players(players).second_chance
+    == :two_lives
+}
+
+test "a knockout of three has its losers' bracket" {
+  expect Format { second_chance: :losers_bracket }.for_players(3).second_chance == :losers_bracket
+}
+
 test "adjusting a format twice changes nothing more" (format: Format, players: PlayerCount) {
   adjusted = format.for_players(players)
   expect adjusted.for_players(players) == adjusted

@@ -1,7 +1,8 @@
 import ./helpers { every_shape }
 
 test "three players have a knockout, a league, and a league with either of two knockouts" {
-  expect shapes(3, true).size == 3 + 1 + 2 * 3
+  // The knockout of two has no losers' bracket.
+  expect shapes(3, true).size == 3 + 1 + 2 + 3
 }
 
 test "a knockout is stretched as far as the evening allows" {

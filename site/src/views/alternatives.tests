@@ -59,3 +59,13 @@ test "a format that only fits without the playoff is listed, and is played witho
   expect tab.is_visible("Fits, with 5 min to spare")
   expect not tab.is_checked("Playoff for third place")
 }
+
+test "a knockout of two is listed with and without two lives each, but not with a losers' bracket" {
+  tab = open_tab("/")
+  tab.type("Second chances", "Losers' bracket")
+  tab.type("Knockout rounds", "A final: group winners")
+  tab.click(role(:tab, "Formats that fit"))
+  final = "2 groups · A final: group winners"
+  expect tab.texts(css(".format strong")).filter(it => it.starts_with(final)).sorted()
+    == [final, "{final} · Two lives each"]
+}

@@ -104,6 +104,9 @@ view KnockoutControls(format: Format) {
     "Second chances"
     <select value={format.second_chance} on.change={change_format(it => it.second_chance = value)}>
       for choice in SecondChance.all {
+        if choice == :losers_bracket and not format.allows_losers_bracket(choices.players) {
+          continue
+        }
         <option value={choice.name}>{words.second_chance_name(choice)}</option>
       }
     </select>

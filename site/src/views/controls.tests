@@ -66,6 +66,23 @@ test "a losers' bracket takes the place of the playoff, which comes back without
   expect tab.is_checked("Playoff for third place")
 }
 
+test "a knockout of two has no losers' bracket, which comes back with more players" {
+  tab = open_tab("/")
+  offered = css("select:has(option[value='two_lives']) option")
+  tab.type("Second chances", "Losers' bracket")
+  tab.type("Knockout rounds", "A final: group winners")
+  expect tab.value("Second chances") == "sudden_death"
+  expect tab.texts(offered) == ["None", "Two lives each"]
+  expect tab.has_text(css(".verdict"), "10 matches, ending at 21:05")
+  tab.reload()
+  tab.type("Knockout rounds", "Semi-finals: top 2 per group")
+  expect tab.value("Second chances") == "losers_bracket"
+  expect tab.texts(offered) == ["None", "Losers' bracket", "Two lives each"]
+  tab.type("Knockout rounds", "A final: group winners")
+  tab.type("Knockout rounds", "Semi-finals: top 2 per group")
+  expect tab.value("Second chances") == "losers_bracket"
+}
+
 test "a number that's out of range becomes the nearest, and other text is ignored" {
   (typed, kept) = each(("99", "8"), ("-3", "1"), ("lots", "2"), ("", "2"))
   tab = open_tab("/")
