@@ -91,3 +91,27 @@ test "in every shape, the knockout has its qualifiers and its stages, with byes 
     expect next_id == draw.matches.size
   }
 }
+
+// Returns the places in the groups from which someone could come to a seat, by any results.
+fn places_behind(draw: Draw, seat: Seat) -> List<Seat> {
+  :winner(id) | :loser(id) = seat else return [seat]
+  places_behind(draw, draw.matches[id].home) + places_behind(draw, draw.matches[id].away)
+}
+
+test "with two through from each of several groups, group-mates can't meet again too soon" {
+  set_time_limit(120s)
+  players: PlayerCount = each(4..=32)
+  for format in every_shape(players).filter(it => it.groups >= 2 and it.qualifiers == 2) {
+    draw = Draw(players, format)
+    var early = draw.ids_where(it => it.stage == :knockout)
+
+    // With second chances, the last of those is the winners' final.
+    if format.second_chance != :sudden_death { _ = early.pop() }
+    for id in early {
+      places = places_behind(draw, :winner(id))
+      for group in 0..format.groups {
+        expect not (places.has(:place(group, 0)) and places.has(:place(group, 1)))
+      }
+    }
+  }
+}

@@ -50,7 +50,11 @@ pub fn line_up(seeds: [Seat]) -> List<Seat?> {
     picks_each_once(order, seeds, seat)
   }
 
-  for at in 1..line.size by 2 { avoid_rematch(edit line, at) }
+  if are_top_two_of_several_groups(seeds) {
+    for at in 0..line.size / 2 { part_from_winner(edit line, at) }
+  } else {
+    for at in 1..line.size by 2 { avoid_rematch(edit line, at) }
+  }
 
   line
 }
@@ -75,6 +79,30 @@ fn bracket_order(count: Size) -> List<Int> {
   }
 
   order
+}
+
+fn are_top_two_of_several_groups(seeds: [Seat]) -> Bool {
+  seeds.has(:place(1, 1)) and not seeds.any(seat => seat is :place(_, 2))
+}
+
+// If a runner-up in the top half shares it with their group's winner, they trade places with the
+// first in the bottom half who has the same trouble.
+fn part_from_winner(edit line: List<Seat?>, at: Size) {
+  claim is_permutation(line, old line)
+
+  if not shares_half_with_winner(line, at) { return }
+  for other in line.size / 2..line.size {
+    if shares_half_with_winner(line, other) { return line.swap(at, other) }
+  }
+
+  panic("each half has as many runners-up as the other has winners")
+}
+
+fn shares_half_with_winner(line: [Seat?], at: Size) -> Bool {
+  some(:place(group, 1)) = line[at] else return false
+  middle = line.size / 2
+  half = if at < middle { line[..middle] } else { line[middle..] }
+  half.has(some(:place(group, 0)))
 }
 
 // If the underdog at `at` has just shared a group with their opponent, they trade places with the

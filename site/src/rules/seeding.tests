@@ -35,7 +35,19 @@ test "if the better seed always wins, the best who's left meets the worst in eve
 }
 
 test "seeds only trade places to avoid a rematch" {
-  (group_count, from_each) = (each(2, 4, 8), each(1, 2, 4))
+  (group_count, from_each) = each((2, 1), (4, 1), (8, 1), (2, 2), (2, 4), (4, 4), (8, 4))
   seeds = qualifiers(deal(32, group_count), group_count, from_each)
   expect line_up(seeds) == bracket_order(seeds.size).map(seed => seeds.get(seed))
+}
+
+test "with the top two from each group, only runners-up move, and only out of their winner's half" {
+  group_count = each(2..=8)
+  seeds = qualifiers(deal(32, group_count), group_count, 2)
+  (line, by_seed) = (line_up(seeds), bracket_order(seeds.size).map(seed => seeds.get(seed)))
+  middle = line.size / 2
+  for at, seat in by_seed {
+    must_move = seat is some(:place(group, 1))
+      and by_seed[..middle].has(some(:place(group, 0))) == (at < middle)
+    expect (line[at] != seat) == must_move
+  }
 }

@@ -35,3 +35,29 @@ test "two players whose names differ in their last letter can be told apart" {
   enter(tab, "Rename Ben", "Mohammed Abdullah B")
   expect tab.texts(css(".tie .seat")) == ["Mohammed Abdullah A", "Mohammed Abdullah B"]
 }
+
+test "with the top two from four groups, each half has two winners and the others' runners-up" {
+  tab = open_tab("/")
+  enter(tab, "Players", "16")
+  enter(tab, "Groups", "4")
+  expect tab.texts(css(".tie .seat"))[..8].chunks(2).list().map(it => it.join(" v ")) == [
+    "1st in Group A v 2nd in Group C",
+    "1st in Group D v 2nd in Group B",
+    "1st in Group B v 2nd in Group D",
+    "1st in Group C v 2nd in Group A",
+  ]
+}
+
+test "with the top two from three groups, the top seeds' byes lead to the other groups' players" {
+  tab = open_tab("/")
+  enter(tab, "Players", "12")
+  enter(tab, "Groups", "3")
+  expect tab.texts(css(".bye .seat")) == ["1st in Group A", "1st in Group B"]
+  numbers = tab.texts(css(".tie .when")).map(it => it.cut(' ').0)
+  expect tab.texts(css(".tie .seat"))[..8].chunks(2).list().map(it => it.join(" v ")) == [
+    "2nd in Group C v 2nd in Group B",
+    "1st in Group C v 2nd in Group A",
+    "1st in Group A v Winner of {numbers[0]}",
+    "1st in Group B v Winner of {numbers[1]}",
+  ]
+}
