@@ -1,7 +1,7 @@
 // The sample evening starts at 19:00, with games of 10 minutes and 5 between matches. Its nine
 // group matches take five turns on two screens, so the semi-finals are at 20:15 and the final at
 // 20:50.
-import test_tabs { css, open_tab, role }
+import test_tabs { BrowserTab, css, open_blank_tab, open_tab, role, wait }
 import ./views/helpers { enter }
 
 with test_tabs
@@ -89,4 +89,23 @@ test "nothing on any tab is too wide for the paper" {
     expect not tab.overflows_horizontally(css("html, .panel, {frames}"))
     tab.set_printing(false)
   }
+}
+
+const unreadable = "Your saved evening couldn't be read, so the sample is showing."
+
+fn open_with_saved(text: Str) -> BrowserTab {
+  tab = open_blank_tab()
+  tab.store(:local, "game-night", text)
+  tab.visit("/")
+  tab
+}
+
+test "a saved code that's cut off gives the sample and a message, until a choice is changed" {
+  tab = open_with_saved(`"AQICAAEAAQ"`)
+  wait(1h)
+  expect tab.is_visible(unreadable) and tab.is_visible("Fits, with 20 min to spare")
+  enter(tab, "Screens", "3")
+  expect not tab.is_visible(unreadable)
+  tab.reload()
+  expect tab.value("Screens") == "3" and not tab.is_visible(unreadable)
 }
