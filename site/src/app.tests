@@ -2,6 +2,8 @@
 // group matches take five turns on two screens, so the semi-finals are at 20:15 and the final at
 // 20:50.
 import test_tabs { BrowserTab, css, open_blank_tab, open_tab, role, wait }
+import ./rules/evening { Evening }
+import ./rules/setup { Setup }
 import ./views/helpers { enter }
 
 with test_tabs
@@ -109,3 +111,22 @@ test "a saved code that's cut off gives the sample and a message, until a choice
   tab.reload()
   expect tab.value("Screens") == "3" and not tab.is_visible(unreadable)
 }
+
+test "whatever is saved, the page shows that evening or says that it can't" {
+  own = Setup { ..Setup.sample(), evening: Evening { screens: 5 } }.code()
+  whole = "\"{own}\""
+  at = each(0, 1, 2, 11, 21, own.size - 1)
+  (saved, is_readable) = each(
+    (whole, true),
+    ("\"{own[..at]}\"", false),
+    ("\"{own[..at]}_{own[at + 1..]}\"", false),
+    (whole[..at + 1], false),
+    (own[..at + 1], false),
+    ("[{whole}]", false),
+  )
+  tab = open_with_saved(saved)
+  expect tab.value("Screens") == if is_readable { "5" } else { "2" }
+  expect tab.is_visible(unreadable) == not is_readable
+}
+
+test "a first visit has no message" { expect not open_tab("/").is_visible(unreadable) }
