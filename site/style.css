@@ -40,6 +40,8 @@ main, .part, .controls { display: grid; grid-template-columns: minmax(0, 1fr); g
 }
 .logo svg { width: 1.7rem; height: 1.7rem }
 
+.unreadable { grid-column: 1 / -1; display: flex; align-items: center; justify-content: space-between; gap: 0.8rem; margin: 0 }
+
 .part { margin: 0; padding: 0 }
 .panel {
   display: grid;
@@ -75,7 +77,7 @@ main, .part, .controls { display: grid; grid-template-columns: minmax(0, 1fr); g
 
   /* The verdict stays in sight while the controls scroll under it. */
   main { display: contents }
-  .masthead { order: -2 }
+  .masthead, .unreadable { order: -2 }
   .verdict { order: -1; position: sticky; top: 0.25rem; z-index: 5 }
   :root { scroll-padding-top: 6rem }
 }

@@ -36,6 +36,7 @@ fn try_format(format: Format) {
 view Page() {
   <div class="page">
     <Masthead/>
+    if choices.is_unreadable { <UnreadableNotice/> }
     <Controls/>
     <main>
       <Verdict plan={choices.planned}/>
@@ -61,6 +62,17 @@ view Masthead() {
       <Sharing/>
     </div>
   </header>
+}
+
+view UnreadableNotice() {
+  var is_dismissed = false
+
+  if not @is_dismissed {
+    <div class="alert warning unreadable screen-only" role="alert">
+      <span>"Your saved evening couldn't be read, so the sample is showing."</span>
+      <button class="small" on.click={@is_dismissed = true}>"Dismiss"</button>
+    </div>
+  }
 }
 
 // On a phone these fold away, so that a friend who follows a link sees the plan first.

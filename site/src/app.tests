@@ -130,3 +130,26 @@ test "whatever is saved, the page shows that evening or says that it can't" {
 }
 
 test "a first visit has no message" { expect not open_tab("/").is_visible(unreadable) }
+
+test "the message can be dismissed, which leaves what was saved alone" {
+  tab = open_with_saved("AQICAAEAAQ")
+  tab.click(role(:tab, "Order of play"))
+  expect tab.is_visible(unreadable)
+  tab.click("Dismiss")
+  expect not tab.is_visible(unreadable) and tab.stored(:local, "game-night") == "AQICAAEAAQ"
+}
+
+test "a change ends the message for good, even if it's undone or can't be saved" {
+  tab = open_with_saved(`"AQICAAEAAQ"`)
+  tab.set_storage_full(each(false, true))
+  tab.click("Screens: one more")
+  expect not tab.is_visible(unreadable)
+  tab.click("Undo")
+  expect tab.value("Screens") == "2" and not tab.is_visible(unreadable)
+}
+
+test "a link doesn't set the sample aside as if it were the evening that couldn't be read" {
+  tab = open_with_saved(`"AQICAAEAAQ"`)
+  tab.visit("/#{Setup { ..Setup.sample(), evening: Evening { screens: 5 } }.code()}")
+  expect tab.is_visible("Opened that evening.") and not tab.is_visible(unreadable)
+}

@@ -17,7 +17,13 @@ Party is Json
 var history = undo.History<Setup>.new()
 
 // The choices are saved as their code, so there's only one way to write them and to check them.
-live saved = storage.slot("game-night", "", on.outside_change: @history.clear())
+live saved =
+  storage.slot("game-night", "", from_text: read_code, on.outside_change: @history.clear())
+
+fn read_code(text: Str) -> Text? {
+  code = try json.try_decode<Text>(text)
+  if Setup.from_code(code) is none { none } else { some(code) }
+}
 
 // The codes of the evenings that others have replaced, newest first. One stays here even after it's
 // brought back, since Undo could take it away again.
@@ -30,6 +36,9 @@ pub live chosen = Setup.from_code(@saved.value) else Setup.sample()
 pub live names = @chosen.roster.names
 pub live players = @chosen.roster.count()
 pub live tonight = @chosen.evening
+
+// If the browser can't save a change, the unreadable text stays, but the sample has gone.
+pub live is_unreadable = @saved.is_unreadable and @saved.value.is_empty()
 
 // The format that was asked for is kept, so that it comes back when there are players enough.
 pub live wanted = @chosen.format
