@@ -1,4 +1,4 @@
-import test_tabs { css, open_tab }
+import test_tabs { BrowserTab, css, open_tab }
 import ./helpers { enter }
 
 with test_tabs
@@ -31,4 +31,42 @@ test "a series that's over early counts toward the longest wait and the first on
 
   // A semi-final that's won 4–0 is over at 19:40, and the other may go on until 20:10.
   expect tab.texts(css(".amount")) == ["4", "30 min", "19:40", "0"]
+}
+
+test "the sample fits with three groups and everyone through" {
+  tab = open_tab("/")
+  enter(tab, "Groups", "3")
+  tab.type("Knockout rounds", "Quarter-finals: everyone")
+  expect tab.is_checked("Playoff for third place")
+  expect tab.is_visible("Fits, to the minute")
+  expect tab.has_text(css(".verdict"), "12 matches, ending at 22:00")
+}
+
+fn open_three_group_winners(players: Str) -> BrowserTab {
+  tab = open_tab("/")
+  enter(tab, "Players", players)
+  enter(tab, "Groups", "3")
+  tab.type("Knockout rounds", "Semi-finals: group winners")
+  tab.type("Second chances", "Two lives each")
+  tab.click("Final, best of 3")
+  tab
+}
+
+test "nine players fit with three group winners and two lives, in the same order when they don't" {
+  tab = open_three_group_winners("9")
+  tab.click("Knockout, best of 1")
+  expect tab.is_visible("Fits, with 10 min to spare")
+  expect tab.has_text(css(".verdict"), "14 matches, ending at 21:50")
+  times = tab.texts(css(".meeting, .tie"))
+  tab.type("Time available", "1 h")
+  expect tab.is_visible("Runs 1 h 50 min over")
+  expect tab.texts(css(".meeting, .tie")) == times
+}
+
+test "ten players fit on three screens, with three group winners and two lives" {
+  tab = open_three_group_winners("10")
+  enter(tab, "Screens", "3")
+  tab.type("Time available", "3 h 45 min")
+  expect tab.is_visible("Fits, with 10 min to spare")
+  expect tab.has_text(css(".verdict"), "17 matches, ending at 22:35")
 }
