@@ -1,4 +1,5 @@
-import ./format { Format, PlayerCount }
+import ./format { Format, PlayerCount, Series }
+import ./helpers { every_shape }
 
 // With these, every match takes one minute, so a finishing time is a count of turns.
 fn turns(players: PlayerCount, format: Format, screens: Int) -> Int {
@@ -63,5 +64,52 @@ test "of the orders that end a league equally early, the one with the shortest w
     finish = Timetable(draw, evening, slots).finish()
     expect (chosen.finish(), longest_wait(draw, chosen.slots))
       <= (finish, longest_wait(draw, slots))
+  }
+}
+
+// A slow model, which tries each match that could be the next to start. `busy_for` has how much
+// longer each match that has started keeps its screen and players, and `left` is the time left.
+fn can_end_within(
+  draw: Draw,
+  evening: Evening,
+  busy_for: List<Int?>,
+  left: Int,
+  edit dead_ends: Map<List<Int?>, Int>,
+) -> Bool {
+  if not busy_for.has(none) { return true }
+  if dead_ends.get(busy_for) is some(tried) and left <= tried { return false }
+  dead_ends[busy_for] = left
+  in_use = busy_for.filter_map(it => it).sorted().reversed()
+  for id, next in draw.matches {
+    if busy_for[id] is not none { continue }
+    var delay = in_use.get(evening.screens - 1) else 0
+    for other, earlier in draw.matches {
+      if next.is_fed_by(other, earlier) { delay = max(delay, busy_for[other] else left) }
+      if next.shares_seat(earlier) { delay = max(delay, busy_for[other] else 0) }
+    }
+
+    length = evening.full_length(next.series)
+    if delay + length > left { continue }
+    var later = busy_for.map(it => it.map(minutes => max(minutes - delay, 0)))
+    later[id] = length + evening.changeover
+    if can_end_within(draw, evening, later, left - delay, edit dead_ends) { return true }
+  }
+
+  false
+}
+
+test "with up to nine players and a dozen matches, no order of play at all ends sooner" {
+  set_time_limit(120s)
+  players: PlayerCount = each(2..=9)
+  evening = Evening { screens: each(2, 3), game_minutes: 10, changeover: 5 }
+  knockout_series = each(Series.single, Series.best_of_3)
+  for shape in every_shape(players) {
+    draw = Draw(players, Format { ..shape, knockout_series, final_series: :best_of_5 })
+    if draw.matches.size > 12 { continue }
+    finish = schedule(draw, evening).finish()
+    unplayed: List<Int?> = List.filled(draw.matches.size, none)
+    var dead_ends = Map<List<Int?>, Int>()
+    expect not can_end_within(draw, evening, unplayed, finish - 1, edit dead_ends)
+    expect can_end_within(draw, evening, unplayed, finish, edit dead_ends)
   }
 }
