@@ -82,6 +82,11 @@ fn can_be_filled(group_of: [Size], earlier: [Match], seat: Seat) -> Bool {
   }
 }
 
+pub fn Draw.player_count(self) -> Size {
+  if not @group_of.is_empty() { return @group_of.size }
+  @matches.count(it => it.home is :player(_)) + @matches.count(it => it.away is :player(_))
+}
+
 pub fn Draw.group_count(self) -> Size {
   if @group_of.max() is some(last) { last + 1 } else { 0 }
 }

@@ -4,7 +4,11 @@ import ./draw { Draw }
 import ./evening { Evening }
 import ./matches { Seat }
 import ./priorities
+import ./search
 import ./timetable { Slot, Timetable }
+
+// The search would keep a larger party's host waiting.
+const most_players_to_search = 12
 
 // How to choose among matches that could start at the same time. None is always the best.
 type Tactic = round_by_round | longest_rested | most_left_to_play
@@ -23,8 +27,30 @@ data Readiness { ready_at: Int, idle_since: Int }
 
 pub fn schedule(draw: Draw, evening: Evening) -> Timetable {
   claim result.draw == draw and result.evening == evening
+  claim result.finish() <= first_order(draw, evening).finish()
 
+  improved(first_order(draw, evening))
+}
+
+// The search never makes an order end later, so it's skipped if the first one fits.
+pub fn fits(draw: Draw, evening: Evening) -> Bool {
+  claim if schedule(draw, evening) returns timetable { result == timetable.fits() }
+
+  first = first_order(draw, evening)
+  first.fits() or improved(first).fits()
+}
+
+fn first_order(draw: Draw, evening: Evening) -> Timetable {
   Timetable(draw, evening, propose(draw, evening))
+}
+
+fn improved(take first: Timetable) -> Timetable {
+  claim result.draw == first.draw and result.evening == first.evening
+  claim result.finish() <= first.finish()
+
+  if first.draw.player_count() > most_players_to_search { return first }
+  found = Timetable(first.draw, first.evening, search.improve(first) else return first)
+  if found.finish() <= first.finish() { found } else { first }
 }
 
 fn propose(draw: Draw, evening: Evening) -> List<Slot> {

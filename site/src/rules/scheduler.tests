@@ -1,5 +1,7 @@
 import ./format { Format, PlayerCount, Series }
 import ./helpers { every_shape }
+import ./matches { Stage }
+import ./outlook { Outlook }
 
 // With these, every match takes one minute, so a finishing time is a count of turns.
 fn turns(players: PlayerCount, format: Format, screens: Int) -> Int {
@@ -35,7 +37,69 @@ test "the timetable never has to move a proposed match" (
   evening: Evening,
 ) {
   draw = Draw(players, format)
-  expect schedule(draw, evening).slots == propose(draw, evening)
+  first = first_order(draw, evening)
+  expect first.slots == propose(draw, evening)
+  if search.improve(first) is some(slots) { expect Timetable(draw, evening, slots).slots == slots }
+}
+
+// When it ends, and the Longest wait that the page would show.
+fn figures(players: PlayerCount, timetable: Timetable) -> (Int, Int) {
+  outlooks = List.filled_by(players, player => Outlook(timetable, player))
+  (timetable.finish(), outlook.longest_wait(outlooks).amount)
+}
+
+fn expect_kept_or_bettered(players: PlayerCount, format: Format, evening: Evening) {
+  draw = Draw(players, format)
+  (first, chosen) = (first_order(draw, evening), schedule(draw, evening))
+  expect chosen.slots == first.slots
+    or (players <= 12 and figures(players, chosen) < figures(players, first))
+
+  starts = [Stage.third_place, Stage.final]
+    .flat_map(stage => draw.ids_where(it => it.stage == stage))
+    .map(id => chosen.slots[id].start)
+  expect starts == starts.sorted()
+}
+
+test "the first order is only given up for a better one, which leaves the final until last" {
+  set_time_limit(120s)
+  players: PlayerCount = each(2..=13)
+  evening = Evening { screens: each(1, 2, 3) }
+  for shape in every_shape(players) {
+    expect_kept_or_bettered(players, Format { ..shape, knockout_series: :best_of_3 }, evening)
+  }
+}
+
+test "the first order is only given up for a better one, on any evening" (
+  players: SmallParty,
+  format: Format,
+  evening: Evening,
+) {
+  set_time_limit(120s)
+  expect_kept_or_bettered(players, format, evening)
+}
+
+test "a party of twelve is searched for too" {
+  format = Format {
+    groups: 3,
+    qualifiers: 1,
+    second_chance: :two_lives,
+    knockout_series: :best_of_3,
+  }
+
+  (draw, evening) = (Draw(12, format), Evening { screens: 3 })
+  expect schedule(draw, evening).finish() < first_order(draw, evening).finish()
+}
+
+test "the order doesn't depend on the start time or the time available" (
+  players: SmallParty,
+  format: Format,
+  evening: Evening,
+  other: Evening,
+) {
+  set_time_limit(120s)
+  draw = Draw(players, format)
+  moved = Evening { ..evening, starts_at: other.starts_at, length: other.length }
+  expect schedule(draw, moved).slots == schedule(draw, evening).slots
 }
 
 // The longest that anyone in a league sits out, before any one of their matches.

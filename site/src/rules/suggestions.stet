@@ -1,4 +1,5 @@
 // Other formats that would fit the same players and evening.
+import ./bound
 import ./draw { Draw }
 import ./evening { Evening }
 import ./format { Format, PlayerCount, SecondChance, Series, most_groups }
@@ -57,7 +58,11 @@ fn with_longest_series(players: PlayerCount, shape: Format, evening: Evening) ->
     if screen_time + changeovers > evening.screens * evening.length { continue }
 
     format = Format { ..shape, group_series, knockout_series, final_series }
-    if fits(players, format, evening) { return format }
+    draw = Draw(players, format)
+
+    // This rules out most of the rest, each of which would take a whole search.
+    if bound.soonest_finish(draw, evening) > evening.length { continue }
+    if scheduler.fits(draw, evening) { return format }
   }
 
   none
@@ -73,7 +78,7 @@ pub fn pick(players: PlayerCount, suggested: Format, wants_playoff: Bool) -> For
 }
 
 fn fits(players: PlayerCount, format: Format, evening: Evening) -> Bool {
-  scheduler.schedule(Draw(players, format), evening).fits()
+  scheduler.fits(Draw(players, format), evening)
 }
 
 // A suggestion is judged without making its whole plan, and the two have to agree.

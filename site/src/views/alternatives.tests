@@ -69,3 +69,14 @@ test "a knockout of two is listed with and without two lives each, but not with 
   expect tab.texts(css(".format strong")).filter(it => it.starts_with(final)).sorted()
     == [final, "{final} · Two lives each"]
 }
+
+test "a format that only fits after the search is listed, and ends when the headline says" {
+  tab = open_tab("/")
+  tab.click(role(:tab, "Formats that fit"))
+  name = "3 groups · Quarter-finals: everyone · Playoff for third"
+  row = rows(tab, 6).first_where(it => it.starts_with(name)) else panic("it isn't listed")
+  expect row.contains("With best-of-3 knockout and best-of-5 final")
+    and row.ends_with("22:00 | Use")
+  tab.click("Use {name}")
+  expect tab.is_visible("Fits, to the minute")
+}

@@ -23,8 +23,11 @@ test "byes are drawn, and counted, in both brackets" {
   tab = open_tab("/")
   enter(tab, "Groups", "0")
   tab.type("Second chances", "Losers' bracket")
-  expect tab.texts(css(".bye .seat")) == ["Ana", "Loser of #1"]
-  expect tab.is_visible("For Ana and Loser of #1")
+
+  // Dev and Emi's match is beside Ana's bye, so its loser has nobody to meet.
+  expect tab.texts(css(".tie text"))[..4] == ["#3 · 19:35", "Screen 1", "Dev", "Emi"]
+  expect tab.texts(css(".bye .seat")) == ["Ana", "Loser of #3"]
+  expect tab.is_visible("For Ana and Loser of #3")
 }
 
 test "two players whose names differ in their last letter can be told apart" {

@@ -1,6 +1,7 @@
 import random
 import test_tabs { BrowserTab, css, open_blank_tab, open_tab }
 import ../rules/evening { Evening }
+import ../rules/format { Format }
 import ./helpers { enter }
 
 with test_tabs
@@ -22,6 +23,17 @@ test "a friend who enters the code sees the same plan" {
   expect friend.texts(css("main")) == host.texts(css("main"))
   friend.click("Undo")
   expect friend.is_visible("Rename Ana")
+}
+
+// A code carries only the choices, so if these times change, so do those of codes that were sent.
+test "a code gives the same searched order of play to everyone who opens it" {
+  sample = Setup.sample()
+  setup = Setup { ..sample, format: Format { ..sample.format, groups: 3, qualifiers: 3 } }
+  friend = open_tab("/#{setup.code()}", browser: each("phone", "laptop"))
+  expect friend.texts(css(".meeting")).join(" ")
+    == "19:45 19:30 19:45 19:15 19:30 19:15 19:00 19:00 19:00 19:00"
+  expect friend.texts(css(".tie .when")).map(it => it.cut_last(' ').1 else "").sorted()
+    == ["19:15", "20:00", "20:00", "20:35", "20:35", "21:10", "21:10"]
 }
 
 test "a link opens the evening once, and later changes outlast a reload" {
