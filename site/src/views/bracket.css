@@ -3,6 +3,16 @@
 svg { display: block; width: 100%; padding-bottom: 2.75rem }
 text { fill: var(--foreground); font-size: 13.5px }
 
+@media screen {
+  .enlarged :global(.zoomable-frame) { height: var(--frame-height) }
+  .enlarged svg { padding-bottom: 0 }
+  /* While all of its height shows, a swipe up or down still scrolls the page. */
+  .sideways :global(.zoomable-frame) { touch-action: pan-y }
+}
+@media print {
+  .bracket :global(.zoomable-picture) { translate: none !important; scale: none !important; transition: none !important }
+}
+
 .onward { fill: none; stroke: var(--line); stroke-width: 2; stroke-linejoin: round }
 .seat { font-size: calc(13.5px * var(--size) / 100) }
 .round { font-size: 12.5px; font-weight: 700 }

@@ -1,6 +1,7 @@
 // The knockout, drawn as a bracket with a time and a screen on each match.
+import browser
 import unicode
-import extra/zoomable { Zoomable }
+import extra/zoomable { Zoom, Zoomable }
 import ../playback
 import ../rules/layout { Card, Layout, Link, card_height, card_width, gutter }
 import ../rules/plan { Plan }
@@ -10,23 +11,71 @@ import ./colors { color_of }
 const bye_height = 30
 const letter_width = 9
 
+// These are shares of the bracket's full size.
+const too_small = 0.75
+const readable = 0.9
+
+// A frame of its own height has this much room above and below, for the zoom buttons.
+const button_room = 44.0
+
 pub view Bracket(plan: Plan, names: [Text]) {
   live drawing = Layout(plan.timetable.draw)
+  (width, height) = (@drawing.width, @drawing.height)
+
+  <Frame width={width} height={height} key={(width, height)}>
+    <svg viewBox="0 0 {width} {height}">
+      for at, link in @drawing.links key at { <Line link={link}/> }
+      for at, card in @drawing.cards key at {
+        is_first = at == 0 or @drawing.cards[at - 1].round != card.round
+        <TieCard plan={plan} names={names} card={card} has_heading={is_first}/>
+      }
+    </svg>
+  </Frame>
+}
+
+// If a phone would make the bracket too small to read, it opens enlarged, at its first match.
+view Frame(width: Int, height: Int, children: view()) {
+  var zoom = Zoom()
+
+  // The share of its full size at which all of it shows. It's only measured on a phone.
+  var whole_size = 1.0
+
+  // Some of the window is left, to scroll the page by.
+  var tallest = 0.0
+  live is_enlarged = @whole_size < too_small
+  live frame_height = min(F64(height) * readable + 2.0 * button_room, @tallest)
+
+  fn opening_zoom() -> Zoom {
+    if not @is_enlarged { return Zoom() }
+    scale = readable / @whole_size
+    Zoom(scale, 0.5 / scale, 0.5 * min(@frame_height / (F64(height) * readable), 1.0))
+  }
+
+  fn follow_window(element: HTMLElement) {
+    loop {
+      is_phone = Window.matches_media("(width < 52rem)")
+      size = if is_phone { element.get_bounding_client_rect().width / F64(width) } else { 1.0 }
+
+      // A phone's window also resizes as it scrolls, which mustn't undo anyone's zooming.
+      if size != @whole_size {
+        (@whole_size, @tallest) = (size, F64(Window.size().1) * 0.75)
+        @zoom = opening_zoom()
+      }
+
+      await Window.wait_for(["resize"])
+    }
+  }
 
   <div
     class="bracket"
-    style.flex-basis="{@drawing.width}px"
-    style.max-width="{@drawing.width * 9 / 8}px"
+    class.enlarged={@is_enlarged}
+    class.sideways={@is_enlarged and F64(height) * @whole_size * @zoom.scale <= @frame_height}
+    style.flex-basis="{width}px"
+    style.max-width="{width * 9 / 8}px"
+    style.--frame-height="{@frame_height}px"
+    on.mount={await follow_window(element)}
   >
-    <Zoomable label="Knockout bracket" key={(@drawing.width, @drawing.height)}>
-      <svg viewBox="0 0 {@drawing.width} {@drawing.height}">
-        for at, link in @drawing.links key at { <Line link={link}/> }
-        for at, card in @drawing.cards key at {
-          is_first = at == 0 or @drawing.cards[at - 1].round != card.round
-          <TieCard plan={plan} names={names} card={card} has_heading={is_first}/>
-        }
-      </svg>
-    </Zoomable>
+    <Zoomable label="Knockout bracket" zoom={edit @zoom}>children()</Zoomable>
   </div>
 }
 

@@ -1,4 +1,4 @@
-import test_tabs { css, open_tab }
+import test_tabs { BrowserTab, css, open_tab, wait }
 import ./helpers { enter }
 
 with test_tabs
@@ -63,4 +63,46 @@ test "with the top two from three groups, the top seeds' byes lead to the other 
     "1st in Group A v Winner of {numbers[0]}",
     "1st in Group B v Winner of {numbers[1]}",
   ]
+}
+
+fn cards_in_frame(tab: BrowserTab) -> Int {
+  wait(1s)
+  frame = tab.bounding_box(css(".bracket"))
+  tab.bounding_boxes(css(".tie .body")).count(card => {
+    frame.x <= card.x <= frame.x + frame.width - card.width
+      and frame.y <= card.y <= frame.y + frame.height - card.height
+  })
+}
+
+test "on a phone a wide bracket opens readable, moves sideways, and is shown and printed whole" {
+  tab = open_tab("/")
+  tab.set_reduced_motion(true)
+  enter(tab, "Groups", "0")
+  tab.type("Second chances", "Losers' bracket")
+  tab.resize(390, 844)
+
+  // It opens at the two brackets' first rounds, which have four matches.
+  expect cards_in_frame(tab) == 4
+  expect tab.bounding_boxes(css(".tie .body")).all(card => card.width > 150.0)
+  expect not tab.overflows_horizontally(css("html"))
+  tab.set_printing(true)
+  expect cards_in_frame(tab) == 12
+  tab.set_printing(false)
+
+  // At the far side there's only the final.
+  for _ in 0..20 { tab.press_in("Knockout bracket", "right") }
+  expect cards_in_frame(tab) == 1
+  tab.click("Show all")
+  tab.resize(390, 760)
+  expect cards_in_frame(tab) == 12
+}
+
+test "a bracket that can be read whole opens whole" {
+  tab = open_tab("/")
+  tab.resize(390, 844)
+  expect cards_in_frame(tab) == 4
+  tab.resize(1280, 900)
+  enter(tab, "Groups", "0")
+  tab.type("Second chances", "Losers' bracket")
+  expect cards_in_frame(tab) == 12
 }
