@@ -53,3 +53,16 @@ test "the final is drawn from 20:50 to 21:40, over an axis that covers the eveni
   expect ((final.x - axis.x) / axis.width * 180.0).round() == 110.0
   expect (final.width / axis.width * 180.0).round() == 50.0
 }
+
+test "on a phone, each single game has its whole number, on the screens and in the players' rows" {
+  (control, choice, matches) =
+    each(("Groups", "2", 13), ("Groups", "1", 22), ("Second chances", "Two lives each", 16))
+  tab = open_tab("/")
+  enter(tab, control, choice)
+  tab.resize(390, 844)
+  numbers = tab.texts(css(".screens .block b")).filter_map(it => it.replace("#", "").to_int())
+  expect numbers.sorted() == List.filled_by(matches, at => at + 1)
+  (blocks, labels) = (tab.bounding_boxes(css(".block")), tab.bounding_boxes(css(".block b")))
+  expect labels.size == blocks.size
+  for at, label in labels { expect 0.0 < label.width <= blocks[at].width }
+}

@@ -22,7 +22,10 @@
 .now { position: absolute; inset-block: -0.45rem; width: 2px; translate: -50%; background: var(--foreground) }
 
 @container (max-width: 7.5rem) { .stage { display: none } }
-@container (max-width: 1.3rem) { b { display: none } }
+/* As a block narrows, its number loses the # and is set smaller, before it goes altogether. */
+@container (max-width: 1.3rem) { .tens .hash, .hundreds { display: none } }
+@container (max-width: 0.95rem) { .hash { display: none } b { font-size: 0.6rem } }
+@container (max-width: 0.68rem) { b { display: none } }
 
 .axis { position: relative; grid-column: -2; height: 1.1rem; color: var(--muted-foreground); font-size: 0.74rem }
 .axis span { position: absolute; translate: -50%; white-space: nowrap }

@@ -28,6 +28,7 @@ pub view Stretch(from: Int, to: Int, children: view(), ...div) {
 
 pub view MatchBlock(id: Size, end: Int) {
   plan = choices.planned
+  number = plan.number(id)
 
   <Stretch
     class="block"
@@ -36,7 +37,7 @@ pub view MatchBlock(id: Size, end: Int) {
     style.background-color={color_of(plan.timetable.draw.matches[id].stage)}
     data-tip={words.fixture(plan, choices.names, id)}
   >
-    <b>"#{plan.number(id)}"</b>
+    <b class.tens={number >= 10} class.hundreds={number >= 100}><span class="hash">"#"</span>"{number}"</b>
     <span class="stage">{words.match_name(plan.timetable.draw, id)}</span>
   </Stretch>
 }
