@@ -55,3 +55,18 @@ test "the rows follow the party as it shrinks, and mark the time that runs over"
   expect tab.texts(css(".nights strong")) == ["Ana", "Ben"]
   expect tab.count(css(".nights .overtime")) == 2
 }
+
+test "the clock's line passes behind the words that say how early someone is done" {
+  tab = open_tab("/")
+  tab.resize(1440, 900)
+
+  // Finn is gone from minute 40 to 160, so this is the middle of his words.
+  tab.type("Time in the evening", "100")
+  words = css(".nights .lane:nth-of-type(6) .early")
+  (box, line) =
+    (tab.bounding_box(words), tab.bounding_box(css(".nights .lane:nth-of-type(6) .now")))
+  expect box.overlaps(line)
+
+  // This fails if the pointer would hit something that's on top of them.
+  tab.point_at(words, line.x + 1.0 - box.x, box.height / 2.0)
+}
