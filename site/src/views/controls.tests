@@ -91,6 +91,21 @@ test "a number that's out of range becomes the nearest, and other text is ignore
   expect tab.value("Screens") == kept
 }
 
+test "each number field says what it takes, and keeps its number" {
+  (label, range, kept) = each(
+    ("Players", "2 to 32", "7"),
+    ("Screens", "1 to 8", "2"),
+    ("Minutes per game", "1 to 120", "10"),
+    ("Minutes to swap seats", "0 to 30", "5"),
+    ("Groups", "0 to 3", "2"),
+  )
+  tab = open_tab("/")
+  tab.type(label, "2.5")
+  tab.press(each("tab", "enter"))
+  expect tab.is_visible("Enter a whole number from {range}.") and tab.value(label) == kept
+  expect not tab.screen().contains("valid")
+}
+
 test "stepping straight after typing goes on from what was typed" {
   tab = open_tab("/")
   tab.type("Screens", "5")

@@ -1,9 +1,18 @@
 // The kinds of field that the controls are made of.
 import icons { Icon }
+import widgets/toasts
 import ../rules/format { Series }
+import ../rules/typing
 
 // A whole number to type or step through. One that's out of range becomes the nearest that isn't.
 pub view Stepper(label: Str, number: Int, least: Int, most: Int, on.change: Int) {
+  fn enter(typed: Str) {
+    entered = typing.whole_number(typed)
+      else return toasts.show("Enter a whole number from {least} to {most}.", kind: :error)
+
+    on.change(entered.clamp(least, most))
+  }
+
   <div class="setting">
     <span>{label}</span>
     <div class="stepper">
@@ -15,12 +24,7 @@ pub view Stepper(label: Str, number: Int, least: Int, most: Int, on.change: Int)
       >
         <Icon name={icons.minus}/>
       </button>
-      <input
-        inputmode="numeric"
-        aria-label={label}
-        value={number}
-        on.change={on.change(value.clamp(least, most))}
-      />
+      <input inputmode="numeric" aria-label={label} value="{number}" on.change={enter(value)}/>
       <button
         class="ghost icon"
         aria-label="{label}: one more"

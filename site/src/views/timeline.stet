@@ -37,7 +37,9 @@ pub view MatchBlock(id: Size, end: Int) {
     style.background-color={color_of(plan.timetable.draw.matches[id].stage)}
     data-tip={words.fixture(plan, choices.names, id)}
   >
-    <b class.tens={number >= 10} class.hundreds={number >= 100}><span class="hash">"#"</span>"{number}"</b>
+    <b class.tens={number >= 10} class.hundreds={number >= 100}>
+      <span class="hash">"#"</span>"{number}"
+    </b>
     <span class="stage">{words.match_name(plan.timetable.draw, id)}</span>
   </Stretch>
 }
