@@ -56,7 +56,7 @@ main, .part, .controls { display: grid; grid-template-columns: minmax(0, 1fr); g
 .setting { display: grid; grid-template-columns: 1fr 8rem; align-items: center; gap: 0.5rem; font-size: inherit; font-weight: 500 }
 .setting.switch { grid-template-columns: 1fr auto; width: auto; margin-top: 0.3rem }
 .setting > * { grid-column: auto }
-.controls select, .setting > input[type="time"] { border-color: var(--line); background-color: var(--muted) }
+.controls select, .setting:not(.switch) > input { border-color: var(--line); background-color: var(--muted) }
 .hint { margin: 0; font-weight: 400; font-size: 0.82rem; color: var(--muted-foreground) }
 
 .stages { display: flex; flex-wrap: wrap; align-items: center; justify-content: space-evenly; gap: 1.25rem 2rem }

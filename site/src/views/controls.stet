@@ -1,10 +1,18 @@
 // The host's choices about the evening and its format.
-import time { TimeOfDay }
+import widgets/toasts
 import ../choices { change_evening, change_format }
 import ../rules/evening { length_step, max_changeover, max_game_minutes, max_length, max_screens }
 import ../rules/format { Format, SecondChance, max_players, most_groups }
+import ../rules/typing
 import ../rules/words
 import ./fields { SeriesPicker, Stepper }
+
+fn set_start(typed: Str) {
+  starts_at = typing.time_of_day(typed)
+    else return toasts.show("Enter a time from 00:00 to 23:59, as in 19:30 or 1930.", kind: :error)
+
+  change_evening(it => it.starts_at = starts_at)
+}
 
 pub view EveningControls() {
   evening = choices.tonight
@@ -27,11 +35,8 @@ pub view EveningControls() {
     />
     <label class="setting">
       <span>"Starts at"</span>
-      <input
-        type="time"
-        value={TimeOfDay.from_ms_since_midnight(evening.starts_at * 60_000)}
-        on.change={change_evening(it => it.starts_at = value.hour * 60 + value.minute)}
-      />
+      // A browser's own time field would follow the device's language, and might say 07:00 PM.
+      <input inputmode="numeric" value={words.clock(evening, 0)} on.change={set_start(value)}/>
     </label>
     <label class="setting">
       <span>"Time available"</span>

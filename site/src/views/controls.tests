@@ -46,6 +46,17 @@ test "a late start runs past midnight" {
   expect tab.has_text(css(".verdict"), "ending at 01:25 if")
 }
 
+test "the start is shown like every other time, and says what it takes" {
+  (typed, shown, is_refused) =
+    each(("730", "07:30", false), ("19", "19:00", false), ("25:00", "19:00", true))
+  tab = open_tab("/")
+  expect tab.attribute("Starts at", "type") != "time"
+  tab.type("Starts at", typed)
+  tab.press("tab")
+  expect tab.value("Starts at") == shown and tab.texts(css(".time")) == [shown]
+  expect tab.is_visible("Enter a time from 00:00 to 23:59, as in 19:30 or 1930.") == is_refused
+}
+
 test "a league has no knockout to set up" {
   tab = open_tab("/")
   tab.click("Groups: one fewer")
