@@ -4,7 +4,7 @@ import ./evening { MinuteOfDay }
 
 pub fn whole_number(typed: Str) -> Int? { with_plain_digits(typed).to_int() }
 
-// Reads a time on the 24-hour clock. A phone's keypad has no colon, so 19.30, 1930 and 19 do too.
+// Reads a time on the 24-hour clock. A phone's keypad has no colon, so it takes 19.30, 1930 and 19.
 pub fn time_of_day(typed: Str) -> MinuteOfDay? {
   plain = with_plain_digits(typed).replace(".", ":")
   (hour, minute) = match plain.cut(':') {
