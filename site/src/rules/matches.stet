@@ -9,6 +9,10 @@ pub type Stage = group(Size) | knockout | second_chance | third_place | final | 
 
 pub data Match { stage: Stage, home: Seat, away: Seat, series: Series }
 
+// How a match ended. It names the players and not their sides, so it stays with them if they swap.
+// `won` and `lost` count the winner's games.
+pub data Score { winner: Size, loser: Size, won: Size, lost: Size }
+
 pub fn Match.is_in_group(self) -> Bool { @stage is :group(_) }
 
 pub fn Match.has(self, seat: Seat) -> Bool { @home == seat or @away == seat }
