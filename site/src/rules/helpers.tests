@@ -1,4 +1,8 @@
+import random
+import ./draw { Draw }
 import ./format { Format, PlayerCount, SecondChance, most_groups }
+import ./matches { Score }
+import ./scoresheet { Scoresheet }
 
 // Returns each mix of groups, qualifiers, second chances and a playoff that this many can play.
 pub fn every_shape(players: PlayerCount) -> List<Format> {
@@ -15,4 +19,23 @@ pub fn every_shape(players: PlayerCount) -> List<Format> {
   }
 
   found
+}
+
+// Returns any finished series between the two who are in a match, if it takes a score.
+pub fn any_score(sheet: Scoresheet, id: Size, edit rng: random.Rng) -> Score? {
+  (home, away) = try sheet.players(id)
+  (winner, loser) = if rng.below(2) == 0 { (home, away) } else { (away, home) }
+  won = sheet.draw.matches[id].series.fewest_games
+  Score { winner, loser, won, lost: rng.below(won) }
+}
+
+// Gives random scores to the matches before `end` that take one.
+pub fn played_up_to(draw: Draw, end: Size, edit rng: random.Rng) -> Scoresheet {
+  var sheet = Scoresheet(draw, Map())
+  for id in 0..end { sheet = sheet.with_score(id, any_score(sheet, id, edit rng)) }
+  sheet
+}
+
+pub fn with_mixed_series(shape: Format) -> Format {
+  Format { ..shape, group_series: :best_of_3, knockout_series: :best_of_5, final_series: :best_of_7 }
 }

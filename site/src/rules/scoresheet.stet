@@ -1,0 +1,156 @@
+// The scores so far, and who they put in each match.
+import ./draw { Draw }
+import ./matches { Score, Seat, Stage }
+import ./standings { Standings }
+
+pub type Scoresheet {
+  pub readonly draw: Draw,
+  // Each match's score is at the same position as the match is in the draw.
+  pub readonly scores: List<Score?>,
+}
+  claim @scores.size == @draw.matches.size
+  claim all_could_happen(@draw, @scores)
+
+spec fn all_could_happen(draw: Draw, scores: [Score?]) -> Bool {
+  require scores.size <= draw.matches.size
+
+  every id in 0..scores.size {
+    if scores[id] is some(score) { could_happen(draw, scores[..id], score) }
+  }
+}
+
+// Takes just those of the proposed scores that could have happened, given the ones taken before.
+pub fn Scoresheet.new(take draw: Draw, proposed: Map<Size, Score>) -> Scoresheet {
+  claim result.draw == draw
+  claim every id in 0..result.scores.size {
+    result.scores[id] == admitted(draw, result.scores[..id], proposed)
+  }
+
+  var scores = List<Score?>()
+  for id in 0..draw.matches.size {
+    invariant scores.size == id and all_could_happen(draw, scores)
+    invariant every at in 0..id { scores[at] == admitted(draw, scores[..at], proposed) }
+
+    scores.push(admitted(draw, scores, proposed))
+  }
+
+  Scoresheet { draw, scores }
+}
+
+// In these three, `earlier` has the scores of all the matches before the one that's asked about.
+fn admitted(draw: Draw, earlier: [Score?], proposed: Map<Size, Score>) -> Score? {
+  require earlier.size < draw.matches.size
+
+  score = try proposed.get(earlier.size)
+  if could_happen(draw, earlier, score) { some(score) } else { none }
+}
+
+fn could_happen(draw: Draw, earlier: [Score?], score: Score) -> Bool {
+  require earlier.size < draw.matches.size
+
+  next = draw.matches[earlier.size]
+  home = occupant(draw, earlier, next.home) else return false
+  away = occupant(draw, earlier, next.away) else return false
+  ((score.winner, score.loser) == (home, away) or (score.winner, score.loser) == (away, home))
+    and score.lost < score.won
+    and score.won == next.series.fewest_games
+    and is_needed(draw, earlier)
+}
+
+// Only a decider can turn out not to be needed. The unbeaten finalist has the final's home seat.
+fn is_needed(draw: Draw, earlier: [Score?]) -> Bool {
+  require earlier.size < draw.matches.size
+
+  next = draw.matches[earlier.size]
+  (:decider, :winner(final)) = (next.stage, next.home) else return true
+  score = earlier[final] else return true
+  occupant(draw, earlier, draw.matches[final].home) != score.winner
+}
+
+// Returns none until these scores settle who takes the seat.
+fn occupant(draw: Draw, scores: [Score?], seat: Seat) -> Size? {
+  match seat {
+    :player(player) => player
+    :winner(id) => (try (try scores.get(id))).winner
+    :loser(id) => (try (try scores.get(id))).loser
+    :place(group, rank) if is_complete(draw, scores, group) =>
+      standings(draw, scores, group).rows[rank].player
+    :place(_, _) => none
+  }
+}
+
+fn is_complete(draw: Draw, scores: [Score?], group: Size) -> Bool {
+  for id, next in draw.matches {
+    if next.stage == :group(group) and scores.get(id) is not some(some(_)) { return false }
+  }
+
+  true
+}
+
+fn standings(draw: Draw, scores: [Score?], group: Size) -> Standings {
+  ids = draw.ids_where(it => it.stage == :group(group))
+  Standings(draw.members(group), ids.filter_map(id => scores[id]))
+}
+
+pub fn Scoresheet.occupant(self, seat: Seat) -> Size? { occupant(@draw, @scores, seat) }
+
+pub fn Scoresheet.standings(self, group: Size) -> Standings { standings(@draw, @scores, group) }
+
+pub fn Scoresheet.is_complete(self, group: Size) -> Bool { is_complete(@draw, @scores, group) }
+
+pub fn Scoresheet.is_needed(self, id: Size) -> Bool { is_needed(@draw, @scores[..id]) }
+
+pub fn Scoresheet.is_unplayed(self, id: Size) -> Bool { @scores[id] is none and @is_needed(id) }
+
+pub fn Scoresheet.count(self) -> Size { @scores.count(score => score is not none) }
+
+// Returns the home player and the away one, if the match takes a score.
+pub fn Scoresheet.players(self, id: Size) -> (Size, Size)? {
+  if not @is_needed(id) { return none }
+  (next, earlier) = (@draw.matches[id], @scores[..id])
+  (try occupant(@draw, earlier, next.home), try occupant(@draw, earlier, next.away))
+}
+
+pub fn Scoresheet.by_match(self) -> Map<Size, Score> {
+  var found = Map<Size, Score>()
+  for id, score in @scores {
+    if score is some(entered) { found[id] = entered }
+  }
+
+  found
+}
+
+// Enters, changes or clears one score. Any later one that couldn't have happened now is dropped.
+pub fn Scoresheet.with_score(self, id: Size, score: Score?) -> Scoresheet {
+  var proposed = @by_match()
+  if score is some(entered) { proposed[id] = entered } else { _ = proposed.swap_remove(id) }
+  Scoresheet(@draw, proposed)
+}
+
+pub data Podium { champion: Size, runner_up: Size, third: Size? }
+
+// Returns none until every match that's needed has a score.
+pub fn Scoresheet.podium(self) -> Podium? {
+  claim (result is none) == any id in 0..@scores.size { @is_unplayed(id) }
+
+  for id in 0..@scores.size {
+    if @is_unplayed(id) { return none }
+  }
+
+  if @draw.rounds.is_empty() {
+    rows = @standings(0).rows
+    return Podium {
+      champion: rows[0].player,
+      runner_up: rows[1].player,
+      third: rows.get(2)?.player,
+    }
+  }
+
+  final = @last_score(:decider) else @last_score(:final) else panic("a knockout has a final")
+  third = @last_score(:third_place)?.winner else @last_score(:second_chance)?.loser
+  Podium { champion: final.winner, runner_up: final.loser, third }
+}
+
+fn Scoresheet.last_score(self, stage: Stage) -> Score? {
+  @scores[try @draw.matches.find_last_where(it => it.stage == stage)]
+}
