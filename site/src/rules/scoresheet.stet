@@ -104,6 +104,12 @@ pub fn Scoresheet.is_unplayed(self, id: Size) -> Bool { @scores[id] is none and 
 
 pub fn Scoresheet.count(self) -> Size { @scores.count(score => score is not none) }
 
+// How many games a match took, or has to have room for.
+pub fn Scoresheet.games(self, id: Size) -> Int {
+  if @scores[id] is some(score) { return score.won + score.lost }
+  if @is_needed(id) { @draw.matches[id].series.most_games } else { 0 }
+}
+
 // Returns the home player and the away one, if the match takes a score.
 pub fn Scoresheet.players(self, id: Size) -> (Size, Size)? {
   if not @is_needed(id) { return none }

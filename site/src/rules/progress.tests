@@ -1,0 +1,96 @@
+import random
+import ./evening { Evening }
+import ./format { Format }
+import ./helpers { any_score, every_shape, with_mixed_series }
+import ./matches { Seat }
+
+// Goes through the order of play with a clock for each screen and each known player. It also
+// expects that each match's feeders have had their turn.
+fn model_slots(plan: Plan, sheet: Scoresheet) -> List<Slot?> {
+  (draw, evening) = (sheet.draw, plan.timetable.evening)
+  var slots: List<Slot?> = List.filled(draw.matches.size, none)
+  var screen_free_at = List.filled(evening.screens, 0)
+  var player_free_at = List.filled(draw.player_count(), 0)
+  for id in plan.order {
+    if not sheet.is_needed(id) { continue }
+    (next, screen) = (draw.matches[id], plan.timetable.slots[id].screen)
+    players = [next.home, next.away].filter_map(seat => sheet.occupant(seat))
+    var start = screen_free_at[screen]
+    for player in players { start = max(start, player_free_at[player]) }
+    for feeder in feeders(sheet, next.home) + feeders(sheet, next.away) {
+      start =
+        max(start, (slots[feeder] else panic("a feeder comes later")).end + evening.changeover)
+    }
+
+    games = sheet.scores[id].map(score => score.won + score.lost) else next.series.most_games
+    end = start + games * evening.game_minutes
+    slots[id] = Slot { screen, start, end }
+    screen_free_at[screen] = end + evening.changeover
+    for player in players { player_free_at[player] = end + evening.changeover }
+  }
+
+  slots
+}
+
+fn feeders(sheet: Scoresheet, seat: Seat) -> List<Size> {
+  match seat {
+    :player(_) => []
+    :place(group, _) => sheet.draw.ids_where(it => it.stage == :group(group))
+    :winner(id) | :loser(id) => [id]
+  }
+}
+
+fn expect_as_model(progress: Progress) {
+  model = model_slots(progress.plan, progress.sheet)
+  for id, slot in progress.slots {
+    if model[id] is some(modeled) { expect slot == modeled } else { expect slot.end == slot.start }
+  }
+
+  expect progress.finish() == model.filter_map(slot => slot?.end).max()
+  for screen in 0..progress.plan.timetable.evening.screens {
+    waiting = progress.sheet.draw
+      .ids_where(_ => true)
+      .filter(id => model[id]?.screen == screen and progress.sheet.scores[id] is none)
+    expect progress.next_on(screen) == waiting.min_by(id => progress.slots[id].start)
+  }
+}
+
+// Enters all the scores in a random order, and compares the times after each one.
+fn play_through(plan: Plan, edit rng: random.Rng) {
+  var progress = Progress(plan, Map())
+  loop {
+    expect_as_model(progress)
+    sheet = copy progress.sheet
+    open = plan.order.filter(id => sheet.scores[id] is none and sheet.players(id) is not none)
+    if open.is_empty() { break }
+    id = open[rng.below(open.size)]
+    progress = Progress(plan, sheet.with_score(id, any_score(sheet, id, edit rng)).by_match())
+  }
+
+  expect progress.sheet.podium() is not none
+}
+
+test "in every shape, the times agree with a plain model from before the first score to the last" {
+  set_time_limit(120s)
+  (players, screens, changeover) =
+    each((2, 1, 5), (3, 2, 0), (4, 2, 5), (5, 1, 2), (6, 3, 0), (7, 2, 5), (8, 3, 30), (13, 4, 3))
+  var rng = random.new(1)
+  for at, shape in every_shape(players) {
+    // A larger party has too many shapes to play them all.
+    if players > 8 and at % 9 != 0 { continue }
+    play_through(Plan(players, with_mixed_series(shape), Evening { screens, changeover }), edit rng)
+  }
+}
+
+type SmallParty = Int where 2 <= it <= 9
+
+test "the times agree with the model for any evening" (
+  players: SmallParty,
+  format: Format,
+  evening: Evening,
+  seed: u8,
+) {
+  set_time_limit(120s)
+  var rng = random.new(seed)
+  play_through(Plan(players, format, evening), edit rng)
+}
