@@ -1,4 +1,6 @@
+import random
 import ./format { PlayerCount }
+import ./helpers { every_shape, played_up_to, with_mixed_series }
 
 // Codes that people have already sent have to keep working, so these must never change.
 const sample_code = "AgICAAEAAQICEwAMCgVBbmEKQmVuCkNsZW8KRGV2CkVtaQpGaW5uCkd1c7sBUFk"
@@ -61,5 +63,83 @@ test "no wrong letter, and no swap of two, turns a code into another evening" {
     }
 
     for typo in typos { expect (Setup.from_code(typo) else setup) == setup }
+  }
+}
+
+// In the sample, match 1 is Ana v Dev, 2 is Ana v Emi, 5 is Cleo v Finn, and 9 is a semi-final.
+fn sample_with(scores: [(Size, Score)]) -> Setup {
+  Setup { ..Setup.sample(), scores: Map.of(scores, it => it) }
+}
+
+const dev_beats_ana = Score { winner: 3, loser: 0, won: 1, lost: 0 }
+const finn_beats_cleo = Score { winner: 5, loser: 2, won: 1, lost: 0 }
+
+const scored_code =
+  "AwICAAEAAQICEwAMCgUABgAAGQAAAAAAAAApEEFuYQpCZW4KQ2xlbwpEZXYKRW1pCkZpbm4KR3VzLxKm7A"
+
+expect sample_with([(1, dev_beats_ana), (5, finn_beats_cleo)]).code() == scored_code
+expect Setup.from_code(scored_code) == sample_with([(5, finn_beats_cleo), (1, dev_beats_ana)])
+
+test "a code carries the scores, in every shape and however far the evening has got" {
+  set_time_limit(120s)
+  players = each(2..=8)
+  var rng = random.new(1)
+  for shape in every_shape(players).map(with_mixed_series) {
+    draw = Draw(players, shape)
+    for end in [1, rng.below(draw.matches.size), draw.matches.size] {
+      scores = played_up_to(draw, end, edit rng).by_match()
+      setup = Setup { ..party_of(players), format: shape, scores }
+      expect Setup.from_code(setup.code()) == setup
+    }
+  }
+}
+
+test "a code carries all the scores of the largest tournament" {
+  set_time_limit(120s)
+  format = with_mixed_series(Format { groups: 1, qualifiers: 32, second_chance: :two_lives })
+  var rng = random.new(1)
+  scores = played_up_to(Draw(32, format), 559, edit rng).by_match()
+  setup = Setup { ..party_of(32), format, scores }
+  expect scores.size >= 558 and Setup.from_code(setup.code()) == setup
+}
+
+test "scores that couldn't have happened are refused, even under a good checksum" {
+  possible = (2, Score { winner: 4, loser: 0, won: 1, lost: 0 })
+  expect Setup.from_code(sample_with([(1, dev_beats_ana), possible]).code()) is not none
+  impossible = each(
+    (2, dev_beats_ana),
+    (2, Score { winner: 4, loser: 4, won: 1, lost: 0 }),
+    (2, Score { winner: 31, loser: 0, won: 1, lost: 0 }),
+    (2, Score { winner: 4, loser: 0, won: 2, lost: 0 }),
+    (2, Score { winner: 4, loser: 0, won: 1, lost: 1 }),
+    (2, Score { winner: 4, loser: 0, won: 0, lost: 0 }),
+    (9, Score { winner: 0, loser: 2, won: 2, lost: 0 }),
+    (13, dev_beats_ana),
+  )
+  expect Setup.from_code(sample_with([(1, dev_beats_ana), impossible]).code()) is none
+}
+
+test "a score for a decider that isn't needed is refused" {
+  (ana, ben) =
+    (Score { winner: 0, loser: 1, won: 1, lost: 0 }, Score { winner: 1, loser: 0, won: 1, lost: 0 })
+  final = each(ana, ben)
+  var setup = Setup { ..party_of(2), format: Format { second_chance: :two_lives } }
+  for id, score in [ana, final, ana] { setup.scores[id] = score }
+  expect (Setup.from_code(setup.code()) is none) == (final == ana)
+}
+
+test "a scored code that's cut short or mistyped is refused" {
+  at = each(0..scored_code.size)
+  expect Setup.from_code(scored_code[..at]) is none
+  typo = if scored_code[at] == 'A' { "w" } else { "A" }
+  expect Setup.from_code("{scored_code[..at]}{typo}{scored_code[at + 1..]}") is none
+}
+
+test "any bytes in place of the scores are read or refused" (count: u8, scores: List<u8>) {
+  var bytes: List<u8> =
+    concat([[3, 2, 2, 0, 1, 0, 1, 2, 2, 19, 0, 12, 10, 5, 0, count], scores, "Ana\nBen"])
+  bytes.put_be32(crc.crc32(0, bytes))
+  if Setup.from_code(codec.base64_url(bytes)) is some(setup) {
+    expect Setup.from_code(setup.code()) == setup
   }
 }
