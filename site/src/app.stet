@@ -1,5 +1,6 @@
 import icons { Icon }
 import site
+import widgets/dialog
 import widgets/tabs
 import widgets/toasts
 import widgets/tooltips
@@ -28,7 +29,8 @@ table Part     | label: Str {
 var open_part = Part.overview
 
 fn try_format(format: Format) {
-  choices.set_format(suggestions.pick(choices.players, format, choices.wanted.has_third_place))
+  picked = suggestions.pick(choices.players, format, choices.wanted.has_third_place)
+  if not await choices.set_format(picked) { return }
   @open_part = :overview
   Window.scroll_into_view("parts")
 }
@@ -43,6 +45,7 @@ view Page() {
       <Figures plan={choices.planned} names={choices.names}/>
       <Parts/>
     </main>
+    <dialog.ConfirmDialog/>
     <tooltips.Tooltips/>
     <toasts.ToastList/>
   </div>
@@ -105,7 +108,7 @@ view Parts() {
     match @open_part {
       :overview => <Overview/>
       :order => <OrderOfPlay/>
-      :alternatives => <Alternatives on.pick={try_format(value)}/>
+      :alternatives => <Alternatives on.pick={await try_format(value)}/>
     }
   </tabs.Panel>
 }

@@ -2,6 +2,8 @@
 import json { Json }
 import storage
 import extra/undo
+import widgets/dialog
+import widgets/toasts
 import ./rules/evening { Evening }
 import ./rules/format { Format, PlayerCount }
 import ./rules/plan { Plan }
@@ -66,26 +68,56 @@ fn set(next: Setup) {
   @saved.set(next.code())
 }
 
-pub fn set_roster(next: Roster) { set(Setup { ..@chosen, roster: next }) }
+// Asks first if the change would clear the scores. Returns false if it isn't made.
+fn change(take next: Setup) -> Bool {
+  if not @chosen.scores.is_empty() and not @chosen.keeps_scores_in(next) {
+    if not await may_clear("That change starts the evening over. Undo takes it all back.") {
+      return false
+    }
+
+    next.scores.clear()
+  }
+
+  set(next)
+  true
+}
+
+fn may_clear(detail: Str) -> Bool {
+  asked_about = copy @chosen
+  question = "Clear {asked_about.scores.size.with_noun("score", "scores")}?"
+  if not await dialog.confirm(question, detail: detail, accept: "Clear", is_destructive: true) {
+    return false
+  }
+
+  // Another tab, or a link, may have changed the evening while the question was up.
+  if @chosen == asked_about { return true }
+  toasts.show("The evening changed while you were asked, so nothing was cleared.", kind: :warning)
+  false
+}
+
+pub fn set_roster(next: Roster) -> ignorable Bool {
+  await change(Setup { ..@chosen, roster: next })
+}
 
 pub fn set_players(count: PlayerCount) {
   everyone = @chosen.roster.uncut(@full_party.value.names)
-  @full_party.set(Party { names: everyone.names })
-  set_roster(everyone.resized(count))
+  if await set_roster(everyone.resized(count)) { @full_party.set(Party { names: everyone.names }) }
 }
 
-pub fn set_format(next: Format) { set(Setup { ..@chosen, format: next }) }
+pub fn set_format(next: Format) -> ignorable Bool {
+  await change(Setup { ..@chosen, format: next })
+}
 
-pub fn change_format(change: fn(edit Format)) {
+pub fn change_format(adjust: fn(edit Format)) {
   var next = copy @wanted
-  change(edit next)
-  set_format(next)
+  adjust(edit next)
+  await set_format(next)
 }
 
-pub fn change_evening(change: fn(edit Evening)) {
+pub fn change_evening(adjust: fn(edit Evening)) {
   var next = @tonight
-  change(edit next)
-  set(Setup { ..@chosen, evening: next })
+  adjust(edit next)
+  _ = await change(Setup { ..@chosen, evening: next })
 }
 
 pub fn undo_change() {

@@ -37,5 +37,10 @@ pub fn played_up_to(draw: Draw, end: Size, edit rng: random.Rng) -> Scoresheet {
 }
 
 pub fn with_mixed_series(shape: Format) -> Format {
-  Format { ..shape, group_series: :best_of_3, knockout_series: :best_of_5, final_series: :best_of_7 }
+  Format {
+    ..shape,
+    group_series: :best_of_3,
+    knockout_series: :best_of_5,
+    final_series: :best_of_7,
+  }
 }

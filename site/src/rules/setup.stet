@@ -37,6 +37,21 @@ pub fn Setup.sample() -> Setup {
   Setup { roster: Roster.sample(), format, evening: Evening { game_minutes: 10, changeover: 5 } }
 }
 
+// Whether the scores outlast a change, which they do if it's to one name, the start or the time
+// available. Moving a player changes the names in at least two places.
+pub fn Setup.keeps_scores_in(self, next: Setup) -> Bool {
+  claim if result {
+    Draw(next.roster.count(), next.format) == Draw(@roster.count(), @format)
+  }
+
+  if next.roster.count() != @roster.count() { return false }
+  renamed = List.filled_by(@roster.count(), at => next.roster.names[at] != @roster.names[at])
+  renamed.count(it => it) <= 1
+    and next.format == @format
+    and Evening { ..next.evening, starts_at: @evening.starts_at, length: @evening.length }
+      == @evening
+}
+
 pub fn Setup.code(self) -> Text {
   var bytes: List<u8> = [if @scores.is_empty() { plain_version } else { scored_version }]
   bytes.extend(write_format(@format))

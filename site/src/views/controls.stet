@@ -11,7 +11,7 @@ fn set_start(typed: Str) {
   starts_at = typing.time_of_day(typed)
     else return toasts.show("Enter a time from 00:00 to 23:59, as in 19:30 or 1930.", kind: :error)
 
-  change_evening(it => it.starts_at = starts_at)
+  await change_evening(it => it.starts_at = starts_at)
 }
 
 pub view EveningControls() {
@@ -24,23 +24,27 @@ pub view EveningControls() {
       number={choices.players}
       least={2}
       most={max_players}
-      on.change={choices.set_players(value)}
+      on.change={await choices.set_players(value)}
     />
     <Stepper
       label="Screens"
       number={evening.screens}
       least={1}
       most={max_screens}
-      on.change={change_evening(it => it.screens = value)}
+      on.change={await change_evening(it => it.screens = value)}
     />
     <label class="setting">
       <span>"Starts at"</span>
       // A browser's own time field would follow the device's language, and might say 07:00 PM.
-      <input inputmode="numeric" value={words.clock(evening, 0)} on.change={set_start(value)}/>
+      <input
+        inputmode="numeric"
+        value={words.clock(evening, 0)}
+        on.change={await set_start(value)}
+      />
     </label>
     <label class="setting">
       <span>"Time available"</span>
-      <select value={evening.length} on.change={change_evening(it => it.length = value)}>
+      <select value={evening.length} on.change={await change_evening(it => it.length = value)}>
         for length in length_step..=max_length by length_step {
           <option value="{length}">{words.duration(length)}</option>
         }
@@ -51,14 +55,14 @@ pub view EveningControls() {
       number={evening.game_minutes}
       least={1}
       most={max_game_minutes}
-      on.change={change_evening(it => it.game_minutes = value)}
+      on.change={await change_evening(it => it.game_minutes = value)}
     />
     <Stepper
       label="Minutes to swap seats"
       number={evening.changeover}
       least={0}
       most={max_changeover}
-      on.change={change_evening(it => it.changeover = value)}
+      on.change={await change_evening(it => it.changeover = value)}
     />
   </section>
 }
@@ -73,13 +77,13 @@ pub view FormatControls() {
       number={format.groups}
       least={0}
       most={most_groups(choices.players)}
-      on.change={change_format(it => it.groups = value)}
+      on.change={await change_format(it => it.groups = value)}
     />
     if format.groups > 0 {
       <SeriesPicker
         label="Groups"
         chosen={format.group_series}
-        on.change={change_format(it => it.group_series = value)}
+        on.change={await change_format(it => it.group_series = value)}
       />
       <QualifierPicker format={format}/>
     } else {
@@ -92,7 +96,7 @@ pub view FormatControls() {
 view QualifierPicker(format: Format) {
   <label>
     "Knockout rounds"
-    <select value={format.qualifiers} on.change={change_format(it => it.qualifiers = value)}>
+    <select value={format.qualifiers} on.change={await change_format(it => it.qualifiers = value)}>
       for qualifiers in format.qualifier_choices(choices.players) {
         <option value="{qualifiers}">
           {words.knockout_choice(Format { ..format, qualifiers }, choices.players)}
@@ -107,7 +111,10 @@ view KnockoutControls(format: Format) {
 
   <label>
     "Second chances"
-    <select value={format.second_chance} on.change={change_format(it => it.second_chance = value)}>
+    <select
+      value={format.second_chance}
+      on.change={await change_format(it => it.second_chance = value)}
+    >
       for choice in SecondChance.all {
         if choice == :losers_bracket and not format.allows_losers_bracket(choices.players) {
           continue
@@ -121,13 +128,13 @@ view KnockoutControls(format: Format) {
     <SeriesPicker
       label="Knockout"
       chosen={format.knockout_series}
-      on.change={change_format(it => it.knockout_series = value)}
+      on.change={await change_format(it => it.knockout_series = value)}
     />
   }
   <SeriesPicker
     label="Final"
     chosen={format.final_series}
-    on.change={change_format(it => it.final_series = value)}
+    on.change={await change_format(it => it.final_series = value)}
   />
   <label class="setting switch">
     <span>"Playoff for third place"</span>
@@ -136,7 +143,7 @@ view KnockoutControls(format: Format) {
       role="switch"
       checked={format.has_third_place}
       disabled={not allows_third_place}
-      on.change={change_format(it => it.has_third_place = checked)}
+      on.change={await change_format(it => it.has_third_place = checked)}
     />
   </label>
   if format.second_chance != :sudden_death {

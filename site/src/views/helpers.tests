@@ -1,4 +1,8 @@
-import test_tabs { BrowserTab, css }
+import test_tabs { BrowserTab, css, open_blank_tab }
+import ../rules/matches { Score }
+import ../rules/plan { Plan }
+import ../rules/scoresheet { Scoresheet }
+import ../rules/setup { Setup }
 
 // Types into a field and leaves it, which is when the page takes the entry.
 pub fn enter(tab: BrowserTab, label: Str, text: Str) {
@@ -12,4 +16,42 @@ pub fn rows(tab: BrowserTab, columns: Size) -> List<Text> {
     .chunks(columns)
     .list()
     .map(row => row.join(" | "))
+}
+
+// Each match's winner and games, in the order of play, for the ticket's first two cases.
+pub const sample_results: List<(Text, Size, Size)> = [
+  ("Gus", 1, 0),
+  ("Emi", 1, 0),
+  ("Finn", 1, 0),
+  ("Dev", 1, 0),
+  ("Ana", 1, 0),
+  ("Ben", 1, 0),
+  ("Gus", 1, 0),
+  ("Cleo", 1, 0),
+  ("Ana", 1, 0),
+  ("Gus", 2, 0),
+  ("Ana", 2, 0),
+  ("Ben", 2, 1),
+  ("Ana", 3, 1),
+]
+
+// Opens the page on a saved evening, whose first matches have these results.
+pub fn open_scored(setup: Setup, results: [(Text, Size, Size)]) -> BrowserTab {
+  plan = Plan(setup.roster.count(), setup.format, setup.evening)
+  var sheet = Scoresheet(plan.timetable.draw, Map())
+  for at, (name, won, lost) in results {
+    (home, away) = sheet.players(plan.order[at]) else panic("that match takes no score")
+    winner = setup.roster.names.find(name) else panic("there's no such player")
+    score = Score { winner, loser: home + away - winner, won, lost }
+    sheet = sheet.with_score(plan.order[at], score)
+  }
+
+  tab = open_blank_tab()
+  tab.store(:local, "game-night", "\"{Setup { ..setup, scores: sheet.by_match() }.code()}\"")
+  tab.visit("/")
+  tab
+}
+
+pub fn sample_after(matches: Size) -> BrowserTab {
+  open_scored(Setup.sample(), sample_results[..matches])
 }

@@ -16,15 +16,14 @@ task clear_problem {
   @problem = ""
 }
 
-// Returns false, and says why, if the change is refused.
+// Returns false if the change is canceled, or if it's refused, and then says why.
 fn change_roster(change: fn(Roster) -> Roster fails Refusal) -> ignorable Bool {
   next = change(choices.chosen.roster) catch refusal {
     @problem = refusal.message()
     return false
   }
 
-  choices.set_roster(next)
-  true
+  await choices.set_roster(next)
 }
 
 pub view Players() {
@@ -34,9 +33,9 @@ pub view Players() {
     List.filled_by(choices.players, at => Entry { id: @ids[at], name: choices.names[at] })
 
   fn move(from: Size, to: Size) {
+    if not await choices.set_roster(choices.chosen.roster.moving(from, to)) { return }
     id = @ids.remove(from)
     @ids.insert(to, id)
-    choices.set_roster(choices.chosen.roster.moving(from, to))
   }
 
   <section class="panel" tabindex="-1">
@@ -48,7 +47,7 @@ pub view Players() {
       name={entry => entry.name}
       label="Seeding"
       by_handle_only
-      on.move={move(value.from.index, value.to.index)}
+      on.move={await move(value.from.index, value.to.index)}
     >
       view row(entry) { <PlayerRow name={entry.name}/> }
     </Sortable>
@@ -62,13 +61,13 @@ view PlayerRow(name: Str) {
     <input
       aria-label="Rename {name}"
       value={name}
-      on.change={change_roster(it => it.renaming(name, value))}
+      on.change={await change_roster(it => it.renaming(name, value))}
     />
     <button
       class="ghost icon small"
       aria-label="Remove {name}"
       disabled={choices.players == 2}
-      on.click={change_roster(it => it.without(name))}
+      on.click={await change_roster(it => it.without(name))}
     >
       <Icon name={icons.x}/>
     </button>
@@ -78,7 +77,7 @@ view PlayerRow(name: Str) {
 view AddPlayers() {
   var typed = ""
 
-  <form on.submit={if change_roster(it => it.adding(@typed)) { @typed = "" }}>
+  <form on.submit={if await change_roster(it => it.adding(@typed)) { @typed = "" }}>
     <input aria-label="Names to add" placeholder="Hana, Ivo, …" value={edit @typed}/>
     <button disabled={@typed.is_blank()}>"Add"</button>
   </form>
