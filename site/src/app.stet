@@ -118,9 +118,9 @@ view Overview() {
   <section class="panel stages" aria-label="Bracket">
     draw = choices.planned.timetable.draw
     if draw.group_count() > 0 {
-      <GroupGrids plan={choices.planned} names={choices.names}/>
+      <GroupGrids progress={choices.so_far} names={choices.names}/>
     }
-    if not draw.rounds.is_empty() { <Bracket plan={choices.planned} names={choices.names}/> }
+    if not draw.rounds.is_empty() { <Bracket progress={choices.so_far} names={choices.names}/> }
   </section>
   <Nights/>
 }

@@ -1,4 +1,4 @@
-// What the host has chosen, and the plan that follows from it.
+// What the host has chosen and scored, and the plan and the times that follow from it.
 import json { Json }
 import storage
 import extra/undo
@@ -7,6 +7,7 @@ import widgets/toasts
 import ./rules/evening { Evening }
 import ./rules/format { Format, PlayerCount }
 import ./rules/plan { Plan }
+import ./rules/progress { Progress }
 import ./rules/roster { Roster }
 import ./rules/setup { Setup }
 
@@ -46,6 +47,9 @@ pub live is_unreadable = @saved.is_unreadable and @saved.value.is_empty()
 pub live wanted = @chosen.format
 pub live played = @wanted.for_players(@players)
 pub live planned = Plan(@players, @played, @tonight)
+pub live so_far = Progress(@planned, @chosen.scores)
+pub live before_scores = Progress(@planned, Map())
+pub live has_scores = not @chosen.scores.is_empty()
 pub live can_undo = @history.can_undo()
 pub live set_aside = @replaced.value.codes.filter_map(Setup.from_code).filter(it => it != @chosen)
 
@@ -70,7 +74,7 @@ fn set(next: Setup) {
 
 // Asks first if the change would clear the scores. Returns false if it isn't made.
 fn change(take next: Setup) -> Bool {
-  if not @chosen.scores.is_empty() and not @chosen.keeps_scores_in(next) {
+  if @has_scores and not @chosen.keeps_scores_in(next) {
     if not await may_clear("That change starts the evening over. Undo takes it all back.") {
       return false
     }

@@ -34,10 +34,10 @@ pub fn move_to(target: Int?) {
 }
 
 pub fn is_on(id: Size) -> Bool {
-  slot = choices.planned.timetable.slots[id]
+  slot = choices.so_far.slots[id]
   @minute is some(minute) and slot.start <= minute < slot.end
 }
 
 pub fn is_over(id: Size) -> Bool {
-  @minute is some(minute) and choices.planned.timetable.slots[id].end <= minute
+  @minute is some(minute) and choices.so_far.slots[id].end <= minute
 }

@@ -13,6 +13,8 @@ pub data Match { stage: Stage, home: Seat, away: Seat, series: Series }
 // `won` and `lost` count the winner's games.
 pub data Score { winner: Size, loser: Size, won: Size, lost: Size }
 
+pub fn Score.games_of(self, player: Size) -> Size { if player == @winner { @won } else { @lost } }
+
 pub fn Match.is_in_group(self) -> Bool { @stage is :group(_) }
 
 pub fn Match.has(self, seat: Seat) -> Bool { @home == seat or @away == seat }

@@ -2,9 +2,10 @@
 import ./draw { Draw }
 import ./evening { Evening, minutes_in_day }
 import ./format { Format, PlayerCount, SecondChance }
-import ./matches { Seat }
+import ./matches { Score, Seat }
 import ./outlook { Night }
 import ./plan { Plan }
+import ./progress { Progress }
 import ./timetable { Timetable }
 
 pub fn clock(evening: Evening, minutes_in: Int) -> Text {
@@ -56,6 +57,12 @@ pub fn seat_name(plan: Plan, names: [Text], seat: Seat) -> Text {
     :winner(id) => "Winner of #{plan.number(id)}"
     :loser(id) => "Loser of #{plan.number(id)}"
   }
+}
+
+// The player's own name, once it's known who takes the seat.
+pub fn occupant_name(progress: Progress, names: [Text], seat: Seat) -> Text {
+  player = progress.sheet.occupant(seat) else return seat_name(progress.plan, names, seat)
+  names[player]
 }
 
 pub fn listing(items: [Text]) -> Text {
@@ -155,19 +162,33 @@ pub fn series_lengths(format: Format, players: PlayerCount) -> Text {
   if parts.is_empty() { "Single games throughout" } else { "With {listing(parts)}" }
 }
 
-pub fn pairing(plan: Plan, names: [Text], id: Size) -> Text {
-  played = plan.timetable.draw.matches[id]
-  "{seat_name(plan, names, played.home)} v {seat_name(plan, names, played.away)}"
+pub const not_needed = "Not needed"
+
+pub fn pairing(progress: Progress, names: [Text], id: Size) -> Text {
+  if not progress.sheet.is_needed(id) { return not_needed }
+  played = progress.sheet.draw.matches[id]
+  "{occupant_name(progress, names, played.home)} v {occupant_name(progress, names, played.away)}"
+}
+
+pub fn who_won(names: [Text], score: Score) -> Text {
+  "{names[score.winner]} won {score.won}–{score.lost}"
+}
+
+// A match's round, and its length if that's more than a game.
+pub fn match_kind(draw: Draw, id: Size) -> Text {
+  series = draw.matches[id].series
+  length = if series == :single { "" } else { ", best of {series.most_games}" }
+  "{match_name(draw, id)}{length}"
 }
 
 // One line that says all about a match.
-pub fn fixture(plan: Plan, names: [Text], id: Size) -> Text {
-  (draw, slot) = (plan.timetable.draw, plan.timetable.slots[id])
-  series = draw.matches[id].series
-  length = if series == :single { "" } else { ", best of {series.most_games}" }
-  when =
-    "#{plan.number(id)} at {clock(plan.timetable.evening, slot.start)}, screen {slot.screen + 1}"
-  "{when}: {pairing(plan, names, id)} ({match_name(draw, id)}{length})"
+pub fn fixture(progress: Progress, names: [Text], id: Size) -> Text {
+  (plan, sheet, slot) = (progress.plan, progress.sheet, progress.slots[id])
+  (number, screen) = (plan.number(id), slot.screen + 1)
+  if not sheet.is_needed(id) { return "#{number}, screen {screen}: {not_needed} (Decider)" }
+  when = "#{number} at {clock(plan.timetable.evening, slot.start)}, screen {screen}"
+  ending = if sheet.scores[id] is some(score) { ". {who_won(names, score)}" } else { "" }
+  "{when}: {pairing(progress, names, id)} ({match_kind(sheet.draw, id)}){ending}"
 }
 
 pub fn games(draw: Draw, night: Night) -> Text {
@@ -175,8 +196,8 @@ pub fn games(draw: Draw, night: Night) -> Text {
   if most == night.games { most.with_noun("game", "games") } else { "{night.games}–{most} games" }
 }
 
-pub fn order_of_play(plan: Plan, names: [Text]) -> Text {
-  (evening, finish) = (plan.timetable.evening, plan.timetable.finish())
-  fixtures = plan.order.map(id => fixture(plan, names, id)).join("\n")
+pub fn order_of_play(progress: Progress, names: [Text]) -> Text {
+  (evening, finish) = (progress.plan.timetable.evening, progress.finish())
+  fixtures = progress.plan.order.map(id => fixture(progress, names, id)).join("\n")
   "Game night: from {clock(evening, 0)}, and over by {clock(evening, finish)}\n{fixtures}"
 }

@@ -15,6 +15,8 @@ text { fill: var(--foreground); font-size: 13.5px }
 
 .onward { fill: none; stroke: var(--line); stroke-width: 2; stroke-linejoin: round }
 .seat { font-size: calc(13.5px * var(--size) / 100) }
+.won { font-weight: 700 }
+.unneeded { fill: var(--muted-foreground); font-style: italic }
 .round { font-size: 12.5px; font-weight: 700 }
 .body { fill: var(--muted) }
 .when, .where { fill: var(--ink); font-size: 11px }

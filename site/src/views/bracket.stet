@@ -1,10 +1,11 @@
-// The knockout, drawn as a bracket with a time and a screen on each match.
+// The knockout, drawn as a bracket with a time, a screen and any score on each match.
 import browser
 import unicode
 import extra/zoomable { Zoom, Zoomable }
 import ../playback
 import ../rules/layout { Card, Layout, Link, card_height, card_width, gutter }
-import ../rules/plan { Plan }
+import ../rules/matches { Seat }
+import ../rules/progress { Progress }
 import ../rules/words
 import ./colors { color_of }
 
@@ -18,8 +19,8 @@ const readable = 0.9
 // A frame of its own height has this much room above and below, for the zoom buttons.
 const button_room = 44.0
 
-pub view Bracket(plan: Plan, names: [Text]) {
-  live drawing = Layout(plan.timetable.draw)
+pub view Bracket(progress: Progress, names: [Text]) {
+  live drawing = Layout(progress.sheet.draw)
   (width, height) = (@drawing.width, @drawing.height)
 
   <Frame width={width} height={height} key={(width, height)}>
@@ -27,7 +28,7 @@ pub view Bracket(plan: Plan, names: [Text]) {
       for at, link in @drawing.links key at { <Line link={link}/> }
       for at, card in @drawing.cards key at {
         is_first = at == 0 or @drawing.cards[at - 1].round != card.round
-        <TieCard plan={plan} names={names} card={card} has_heading={is_first}/>
+        <TieCard progress={progress} names={names} card={card} has_heading={is_first}/>
       }
     </svg>
   </Frame>
@@ -85,41 +86,59 @@ view Line(link: Link) {
   <path class="onward" d="M{from.x + card_width} {from.y} H{to.x - gutter / 2} V{to.y} H{to.x}"/>
 }
 
-view TieCard(plan: Plan, names: [Text], card: Card, has_heading: Bool) {
+view TieCard(progress: Progress, names: [Text], card: Card, has_heading: Bool) {
   height = if card.tie is :bye(_) { bye_height } else { card_height }
 
   <g transform="translate({card.x} {card.y - height / 2})">
     if has_heading {
-      <text class="round" x="2" y="-9">{words.round_name(plan.timetable.draw, card.round)}</text>
+      <text class="round" x="2" y="-9">{words.round_name(progress.sheet.draw, card.round)}</text>
     }
     if card.tie is :played(id) {
-      <MatchCard plan={plan} names={names} id={id}/>
+      <MatchCard progress={progress} names={names} id={id}/>
     } else if card.tie is :bye(seat) {
       <g class="bye">
         <rect width={card_width} height={bye_height} rx="7"/>
-        <SeatName name={words.seat_name(plan, names, seat)} y={20} room={card_width - 44}/>
+        <SeatName name={words.occupant_name(progress, names, seat)} y={20} room={card_width - 44}/>
         <text class="pass" x={card_width - 9} y="19" text-anchor="end">"BYE"</text>
       </g>
     }
   </g>
 }
 
-view MatchCard(plan: Plan, names: [Text], id: Size) {
-  timetable = plan.timetable
-  (tie, slot) = (timetable.draw.matches[id], timetable.slots[id])
+view MatchCard(progress: Progress, names: [Text], id: Size) {
+  (plan, is_needed) = (progress.plan, progress.sheet.is_needed(id))
+  (tie, slot) = (progress.sheet.draw.matches[id], progress.slots[id])
 
   <g class="tie" class.on={playback.is_on(id)} class.over={playback.is_over(id)}>
     <rect class="body" width={card_width} height={card_height} rx="7"/>
     <path d="M0 21 V7 q0 -7 7 -7 H{card_width - 7} q7 0 7 7 V21 Z" fill={color_of(tie.stage)}/>
     <text class="when" x="9" y="15">
-      "#{plan.number(id)} · {words.clock(timetable.evening, slot.start)}"
+      "#{plan.number(id)}"
+      if is_needed { " · {words.clock(plan.timetable.evening, slot.start)}" }
     </text>
     <text class="where" x={card_width - 9} y="15" text-anchor="end">
       "Screen {slot.screen + 1}"
     </text>
-    <SeatName name={words.seat_name(plan, names, tie.home)} y={41} room={card_width - 18}/>
-    <SeatName name={words.seat_name(plan, names, tie.away)} y={62} room={card_width - 18}/>
+    if is_needed {
+      <Side progress={progress} names={names} id={id} seat={tie.home} y={41}/>
+      <Side progress={progress} names={names} id={id} seat={tie.away} y={62}/>
+    } else {
+      <text class="unneeded" x="9" y="51">{words.not_needed}</text>
+    }
   </g>
+}
+
+view Side(progress: Progress, names: [Text], id: Size, seat: Seat, y: Int) {
+  name = words.occupant_name(progress, names, seat)
+
+  if progress.sheet.scores[id] is some(score) and progress.sheet.occupant(seat) is some(player) {
+    <g class.won={score.winner == player}>
+      <SeatName name={name} y={y} room={card_width - 44}/>
+      <text x={card_width - 9} y={y} text-anchor="end">"{score.games_of(player)}"</text>
+    </g>
+  } else {
+    <SeatName name={name} y={y} room={card_width - 18}/>
+  }
 }
 
 // A long name is set smaller and never cut, since its last letter may be all that sets it apart.

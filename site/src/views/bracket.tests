@@ -1,5 +1,7 @@
 import test_tabs { BrowserTab, css, open_tab, wait }
-import ./helpers { enter }
+import ../rules/format { Format }
+import ../rules/setup { Setup }
+import ./helpers { enter, open_scored, sample_after, two_lives_won_by_ana }
 
 with test_tabs
 
@@ -105,4 +107,35 @@ test "a bracket that can be read whole opens whole" {
   enter(tab, "Groups", "0")
   tab.type("Second chances", "Losers' bracket")
   expect cards_in_frame(tab) == 12
+}
+
+test "a group's places are named once all its matches have scores, and not before" {
+  expect sample_after(8).texts(css(".tie .seat"))[..4]
+    == ["1st in Group A", "Cleo", "Ben", "2nd in Group A"]
+}
+
+test "each card has its players, their games and its new time" {
+  tab = sample_after(11)
+  expect tab.texts(css(".tie text")).join(", ").split('#').list()[1..] == [
+    "10 · 20:15, Screen 1, Gus, 2, Cleo, 0, ",
+    "11 · 20:15, Screen 2, Ben, 0, Ana, 2, ",
+    "12 · 20:40, Screen 1, Cleo, Ben, ",
+    "13 · 20:40, Screen 2, Gus, Ana",
+  ]
+
+  expect tab.texts(css(".tie .won .seat")) == ["Gus", "Ana"]
+}
+
+test "a bye is named in the bracket, while the figure still describes the plan" {
+  setup = Setup { ..Setup.sample(), format: Format { second_chance: :losers_bracket } }
+  tab = open_scored(setup, [("Ben", 1, 0), ("Cleo", 1, 0), ("Emi", 1, 0)])
+  expect tab.texts(css(".bye .seat")) == ["Ana", "Dev"]
+  expect tab.is_visible("For Ana and Loser of #3")
+}
+
+test "a decider that isn't needed says so" {
+  expect two_lives_won_by_ana()
+    .texts(css(".tie text"))
+    .join(", ")
+    .ends_with("#7, Screen 1, Not needed")
 }

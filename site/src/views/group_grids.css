@@ -8,6 +8,9 @@ th[scope="row"] { color: var(--foreground); font-weight: 600; text-align: left }
 td { width: 4.2rem; border-radius: 6px }
 .title { width: 5.5rem; background: var(--stage); color: var(--ink); font-weight: 700; text-align: left }
 .meeting { background: color-mix(in srgb, var(--stage) 20%, var(--card)) }
+.meeting:has(.games) { font-size: 0.8em; line-height: 1.15 }
+.games { display: block; font-size: 1.25em }
+.won { font-weight: 800 }
 .on { background: var(--stage); box-shadow: 0 0 0 2px var(--foreground); color: var(--ink) }
 .over { opacity: 0.45; transition: opacity 0.2s }
 
@@ -15,5 +18,6 @@ td { width: 4.2rem; border-radius: 6px }
 @media print {
   table { border-spacing: 1px; font-size: min(0.85rem, 27vw / (var(--members) + 2)) }
   th, td { height: 2em; padding: 0 0.15em; font-size: inherit; white-space: normal }
+  .games { font-size: inherit }
   th { overflow-wrap: anywhere }
 }

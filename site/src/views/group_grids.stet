@@ -1,19 +1,19 @@
-// Each group as a grid, which says when any two of its players meet.
+// Each group as a grid, which says when any two of its players meet, and how that went.
 import ../playback
-import ../rules/plan { Plan }
+import ../rules/progress { Progress }
 import ../rules/words
 import ./colors { color_of }
 
-pub view GroupGrids(plan: Plan, names: [Text]) {
+pub view GroupGrids(progress: Progress, names: [Text]) {
   <div class="groups">
-    for group in 0..plan.timetable.draw.group_count() {
-      <GroupGrid plan={plan} names={names} group={group}/>
+    for group in 0..progress.sheet.draw.group_count() {
+      <GroupGrid progress={progress} names={names} group={group}/>
     }
   </div>
 }
 
-view GroupGrid(plan: Plan, names: [Text], group: Size) {
-  members = plan.timetable.draw.members(group)
+view GroupGrid(progress: Progress, names: [Text], group: Size) {
+  members = progress.sheet.draw.members(group)
 
   <div class="group" style.--stage={color_of(:group(group))} style.--members="{members.size}">
     <table aria-label="When {words.group_name(group)} meet">
@@ -25,15 +25,15 @@ view GroupGrid(plan: Plan, names: [Text], group: Size) {
       </thead>
       <tbody>
         for player in members {
-          <Row plan={plan} name={names[player]} player={player} members={members}/>
+          <Row progress={progress} name={names[player]} player={player} members={members}/>
         }
       </tbody>
     </table>
   </div>
 }
 
-view Row(plan: Plan, name: Str, player: Size, members: [Size]) {
-  timetable = plan.timetable
+view Row(progress: Progress, name: Str, player: Size, members: [Size]) {
+  timetable = progress.plan.timetable
   own = timetable.draw.ids_where(it => it.has(:player(player)))
 
   <tr>
@@ -41,13 +41,18 @@ view Row(plan: Plan, name: Str, player: Size, members: [Size]) {
     for other in members {
       if other != player
           and own.first_where(id => timetable.draw.matches[id].has(:player(other))) is some(id) {
-        slot = timetable.slots[id]
+        slot = progress.slots[id]
         <td
           class="meeting"
           class.on={playback.is_on(id)}
           class.over={playback.is_over(id)}
-          data-tip="#{plan.number(id)}, on screen {slot.screen + 1}"
+          data-tip="#{progress.plan.number(id)}, on screen {slot.screen + 1}"
         >
+          if progress.sheet.scores[id] is some(score) {
+            <span class="games" class.won={score.winner == player}>
+              "{score.games_of(player)}–{score.games_of(other)} "
+            </span>
+          }
           {words.clock(timetable.evening, slot.start)}
         </td>
       } else {

@@ -1,4 +1,6 @@
 import test_tabs { BrowserTab, css, open_blank_tab }
+import ../rules/evening { Evening }
+import ../rules/format { Format }
 import ../rules/matches { Score }
 import ../rules/plan { Plan }
 import ../rules/scoresheet { Scoresheet }
@@ -54,4 +56,19 @@ pub fn open_scored(setup: Setup, results: [(Text, Size, Size)]) -> BrowserTab {
 
 pub fn sample_after(matches: Size) -> BrowserTab {
   open_scored(Setup.sample(), sample_results[..matches])
+}
+
+// The ticket's fifth case: Ana wins the final unbeaten, so #7 isn't needed.
+pub fn two_lives_won_by_ana() -> BrowserTab {
+  sample = Setup.sample()
+  setup = Setup {
+    roster: sample.roster.resized(4),
+    format: Format { second_chance: :two_lives, final_series: :best_of_3 },
+    evening: Evening { ..sample.evening, length: 90 },
+  }
+
+  open_scored(
+    setup,
+    [("Ana", 1, 0), ("Cleo", 1, 0), ("Ana", 1, 0), ("Ben", 1, 0), ("Ben", 1, 0), ("Ana", 2, 0)],
+  )
 }

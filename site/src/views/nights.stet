@@ -66,6 +66,8 @@ view NightLane(name: Str, night: Night) {
         <span class="early">"done {words.duration(finish - night.over_at)} before the end"</span>
       </Stretch>
     }
-    for id in night.matches { <MatchBlock id={id} end={timetable.soonest_end(id)}/> }
+    for id in night.matches {
+      <MatchBlock progress={choices.before_scores} id={id} end={timetable.soonest_end(id)}/>
+    }
   </Lane>
 }

@@ -1,5 +1,5 @@
 import test_tabs { css, open_tab }
-import ./helpers { enter }
+import ./helpers { enter, sample_after }
 
 with test_tabs
 
@@ -69,4 +69,14 @@ test "the clock's line passes behind the words that say how early someone is don
 
   // This fails if the pointer would hit something that's on top of them.
   tab.point_at(words, line.x + 1.0 - box.x, box.height / 2.0)
+}
+
+test "scores change nothing in the players' rows" {
+  (planned, scored) = (open_tab("/", browser: "phone"), sample_after(13))
+  for tab in [planned, scored] { tab.click("Winning it all") }
+  expect scored.texts(css(".nights .lane")) == planned.texts(css(".nights .lane"))
+  final = css(".nights .lane:nth-of-type(1) .block[data-tip^='#13 ']")
+  expect scored.attribute(final, "data-tip")
+    == "#13 at 20:50, screen 2: Winner of #10 v Winner of #11 (Final, best of 5)"
+  expect scored.attribute(final, "style") == planned.attribute(final, "style")
 }

@@ -3,7 +3,7 @@ import fields
 import icons { Icon }
 import extra/data_table
 import ../choices
-import ../rules/plan { Plan }
+import ../rules/progress { Progress }
 import ../rules/words
 import ./colors { color_of }
 import ./copying
@@ -20,21 +20,24 @@ pub data Fixture {
 
 pub Fixture is fields.Fields
 
-fn Fixture.new(plan: Plan, names: [Text], id: Size) -> Fixture {
-  (draw, evening, slot) = (plan.timetable.draw, plan.timetable.evening, plan.timetable.slots[id])
+fn Fixture.new(progress: Progress, names: [Text], id: Size) -> Fixture {
+  (plan, sheet, slot) = (progress.plan, progress.sheet, progress.slots[id])
+  (draw, evening) = (sheet.draw, plan.timetable.evening)
+  time = "{words.clock(evening, slot.start)}–{words.clock(evening, slot.end)}"
+  ending = if sheet.scores[id] is some(score) { " · {words.who_won(names, score)}" } else { "" }
   Fixture {
     id,
     number: plan.number(id),
-    time: "{words.clock(evening, slot.start)}–{words.clock(evening, slot.end)}",
+    time: if sheet.is_needed(id) { time } else { "–" },
     screen: slot.screen + 1,
     round: words.match_name(draw, id),
-    pairing: words.pairing(plan, names, id),
+    pairing: "{words.pairing(progress, names, id)}{ending}",
     best_of: draw.matches[id].series.most_games,
   }
 }
 
 pub view OrderOfPlay() {
-  live fixtures = choices.planned.order.map(id => Fixture(choices.planned, choices.names, id))
+  live fixtures = choices.planned.order.map(id => Fixture(choices.so_far, choices.names, id))
   live columns = [
     data_table.column("number", "#", sortable: false, width: 56),
     data_table.column("pairing", "Match", sortable: false, cell_class: "wrap card-top"),
@@ -49,13 +52,19 @@ pub view OrderOfPlay() {
     <header>
       <hgroup>
         <h2>"Order of play"</h2>
-        <p class="hint">"Each slot leaves room for the whole series."</p>
+        <p class="hint">
+          if choices.has_scores {
+            "A match with a score lasts for its games, and the others have room for the whole series."
+          } else {
+            "Each slot leaves room for the whole series."
+          }
+        </p>
       </hgroup>
       <div class="row screen-only">
         <button
           on.click={copying.copy_text(
             "The order of play",
-            words.order_of_play(choices.planned, choices.names),
+            words.order_of_play(choices.so_far, choices.names),
           )}
         >
           <Icon name={icons.clipboard_copy}/>"Copy as text"

@@ -1,5 +1,5 @@
 import test_tabs { css, open_tab, role }
-import ./helpers { enter, rows }
+import ./helpers { enter, rows, sample_after, two_lives_won_by_ana }
 
 with test_tabs
 
@@ -64,4 +64,36 @@ test "a long order of play is printed whole, without the controls" {
   }
 
   expect not tab.overflows_horizontally(css("html"))
+}
+
+test "names, scores and new times are in the order of play, as it's shown, printed and copied" {
+  tab = sample_after(11)
+  tab.click(role(:tab, "Order of play"))
+  tab.click("Copy as text")
+  lines = (tab.copied() else "").lines()
+  expect lines[0] == "Game night: from 19:00, and over by 21:30"
+  expect lines[9..] == [
+    "#9 at 20:00, screen 1: Ana v Dev (Group A). Ana won 1–0",
+    "#10 at 20:15, screen 1: Gus v Cleo (Semi-final, best of 3). Gus won 2–0",
+    "#11 at 20:15, screen 2: Ben v Ana (Semi-final, best of 3). Ana won 2–0",
+    "#12 at 20:40, screen 1: Cleo v Ben (Third place, best of 3)",
+    "#13 at 20:40, screen 2: Gus v Ana (Final, best of 5)",
+  ]
+
+  tab.set_printing(each(false, true))
+  expect rows(tab, 6)[9..] == [
+    "10 | Gus v Cleo · Gus won 2–0 | 20:15–20:35 | 1 | Semi-final | 3",
+    "11 | Ben v Ana · Ana won 2–0 | 20:15–20:35 | 2 | Semi-final | 3",
+    "12 | Cleo v Ben | 20:40–21:10 | 1 | Third place | 3",
+    "13 | Gus v Ana | 20:40–21:30 | 2 | Final | 5",
+  ]
+}
+
+test "a decider that isn't needed keeps its number and its screen, and has no time" {
+  tab = two_lives_won_by_ana()
+  tab.click(role(:tab, "Order of play"))
+  expect rows(tab, 6)[6] == "7 | Not needed | – | 1 | Decider, if needed | 3"
+  tab.click("Copy as text")
+  expect (tab.copied() else "").lines()[0] == "Game night: from 19:00, and over by 20:05"
+  expect (tab.copied() else "").lines()[7] == "#7, screen 1: Not needed (Decider)"
 }

@@ -46,8 +46,8 @@ view ClockControls() {
 }
 
 view ScreenLane(screen: Size) {
-  plan = choices.planned
-  booked = plan.order.filter(id => plan.timetable.slots[id].screen == screen)
+  progress = choices.so_far
+  booked = progress.on_screen(screen)
 
   <Lane>
     view label() {
@@ -57,13 +57,18 @@ view ScreenLane(screen: Size) {
           if playback.minute is none {
             {booked.size.with_noun("match", "matches")}
           } else if booked.first_where(id => playback.is_on(id)) is some(id) {
-            {words.pairing(plan, choices.names, id)}
+            {words.pairing(progress, choices.names, id)}
+            if progress.sheet.scores[id] is some(score) {
+              " · {words.who_won(choices.names, score)}"
+            }
           } else {
             "Free"
           }
         </small>
       </div>
     }
-    for id in booked { <MatchBlock id={id} end={plan.timetable.slots[id].end}/> }
+    for id in booked {
+      <MatchBlock progress={progress} id={id} end={progress.slots[id].end}/>
+    }
   </Lane>
 }

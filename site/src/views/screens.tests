@@ -1,5 +1,5 @@
 import test_tabs { css, open_tab, wait }
-import ./helpers { enter }
+import ./helpers { enter, sample_after, two_lives_won_by_ana }
 
 with test_tabs
 
@@ -65,4 +65,29 @@ test "on a phone, each single game has its whole number, on the screens and in t
   (blocks, labels) = (tab.bounding_boxes(css(".block")), tab.bounding_boxes(css(".block b")))
   expect labels.size == blocks.size
   for at, label in labels { expect 0.0 < label.width <= blocks[at].width }
+}
+
+test "the timelines and the clock follow the scores" {
+  tab = sample_after(11)
+  expect tab.texts(css(".screens .caption")).join(", ").ends_with("Ana 2–0, Gus v Ana")
+  expect tab.attribute(css(".screens .block[data-tip^='#10 ']"), "data-tip")
+    == "#10 at 20:15, screen 1: Gus v Cleo (Semi-final, best of 3). Gus won 2–0"
+  axis = tab.bounding_box(css(".screens .axis"))
+  for (number, start, minutes) in [(10, 75.0, 20.0), (13, 100.0, 50.0)] {
+    block = tab.bounding_box(css(".screens .block[data-tip^='#{number} ']"))
+    expect ((block.x - axis.x) / axis.width * 180.0).round() == start
+    expect (block.width / axis.width * 180.0).round() == minutes
+  }
+
+  tab.type("Time in the evening", "94")
+  expect tab.texts(css(".screens small")) == ["Gus v Cleo · Gus won 2–0", "Ben v Ana · Ana won 2–0"]
+  tab.type("Time in the evening", "100")
+  expect tab.texts(css(".screens small")) == ["Cleo v Ben", "Gus v Ana"]
+  expect tab.texts(css(".tie.over .when")) == ["#10 · 20:15", "#11 · 20:15"]
+}
+
+test "a decider that isn't needed is on no screen" {
+  tab = two_lives_won_by_ana()
+  expect tab.texts(css(".screens small")) == ["4 matches", "2 matches"]
+  expect tab.count(css(".screens .block")) == 6
 }

@@ -1,6 +1,7 @@
 // The parts of a chart that has a lane for each player or screen, and time running across it.
 import ../choices
 import ../playback
+import ../rules/progress { Progress }
 import ../rules/scale
 import ../rules/words
 import ./colors { color_of }
@@ -26,21 +27,27 @@ pub view Stretch(from: Int, to: Int, children: view(), ...div) {
   </div>
 }
 
-pub view MatchBlock(id: Size, end: Int) {
-  plan = choices.planned
-  number = plan.number(id)
+pub view MatchBlock(progress: Progress, id: Size, end: Int) {
+  (sheet, number) = (progress.sheet, progress.plan.number(id))
 
   <Stretch
     class="block"
-    from={plan.timetable.slots[id].start}
+    from={progress.slots[id].start}
     to={end}
-    style.background-color={color_of(plan.timetable.draw.matches[id].stage)}
-    data-tip={words.fixture(plan, choices.names, id)}
+    style.background-color={color_of(sheet.draw.matches[id].stage)}
+    data-tip={words.fixture(progress, choices.names, id)}
   >
     <b class.tens={number >= 10} class.hundreds={number >= 100}>
       <span class="hash">"#"</span>"{number}"
     </b>
-    <span class="stage">{words.match_name(plan.timetable.draw, id)}</span>
+    <span class="stage">{words.match_name(sheet.draw, id)}</span>
+    if sheet.scores[id] is some(score) {
+      <span class="caption">
+        <span class="who">{choices.names[score.winner]}</span>" {score.won}–{score.lost}"
+      </span>
+    } else if sheet.count() > 0 and sheet.players(id) is not none {
+      <span class="caption"><span class="who">{words.pairing(progress, choices.names, id)}</span></span>
+    }
   </Stretch>
 }
 
