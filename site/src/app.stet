@@ -14,6 +14,7 @@ import ./views/group_grids { GroupGrids }
 import ./views/nights { Nights }
 import ./views/order_of_play { OrderOfPlay }
 import ./views/players { Players }
+import ./views/scores { Scores }
 import ./views/screens { Screens }
 import ./views/sharing { Sharing }
 import ./views/verdict { Figures, Verdict }
@@ -22,6 +23,7 @@ const config = site.Config { base: "./" }
 
 table Part     | label: Str {
   overview     | "Bracket and clock"
+  scores       | "Scores"
   order        | "Order of play"
   alternatives | "Formats that fit"
 }
@@ -107,6 +109,7 @@ view Parts() {
   <tabs.Panel id="parts" class="part">
     match @open_part {
       :overview => <Overview/>
+      :scores => <Scores/>
       :order => <OrderOfPlay/>
       :alternatives => <Alternatives on.pick={await try_format(value)}/>
     }

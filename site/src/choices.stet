@@ -6,6 +6,7 @@ import widgets/dialog
 import widgets/toasts
 import ./rules/evening { Evening }
 import ./rules/format { Format, PlayerCount }
+import ./rules/matches { Score }
 import ./rules/plan { Plan }
 import ./rules/progress { Progress }
 import ./rules/roster { Roster }
@@ -122,6 +123,20 @@ pub fn change_evening(adjust: fn(edit Evening)) {
   var next = @tonight
   adjust(edit next)
   _ = await change(Setup { ..@chosen, evening: next })
+}
+
+// Enters, changes or clears a score. Returns the other matches whose scores had to go, in order.
+pub fn set_score(id: Size, score: Score?) -> List<Size> {
+  before = copy @so_far.sheet
+  after = before.with_score(id, score)
+  set(Setup { ..@chosen, scores: after.by_match() })
+  @planned.order.filter(it => it != id and before.scores[it] != after.scores[it])
+}
+
+pub fn clear_scores() {
+  if await may_clear("The players and the format stay, to play again.") {
+    set(Setup { ..@chosen, scores: Map() })
+  }
 }
 
 pub fn undo_change() {

@@ -66,11 +66,13 @@ pub fn occupant_name(progress: Progress, names: [Text], seat: Seat) -> Text {
 }
 
 pub fn listing(items: [Text]) -> Text {
-  match items.size {
-    0 | 1 => items.join("")
-    2..=4 => "{items[..items.size - 1].join(", ")} and {items[items.size - 1]}"
-    else => "{items[..3].join(", ")} and {items.size - 3} more"
-  }
+  if items.size <= 4 { return whole_listing(items) }
+  "{items[..3].join(", ")} and {items.size - 3} more"
+}
+
+fn whole_listing(items: [Text]) -> Text {
+  if items.size <= 1 { return items.join("") }
+  "{items[..items.size - 1].join(", ")} and {items[items.size - 1]}"
 }
 
 pub fn who(names: [Text], players: [Size]) -> Text {
@@ -200,4 +202,21 @@ pub fn order_of_play(progress: Progress, names: [Text]) -> Text {
   (evening, finish) = (progress.plan.timetable.evening, progress.finish())
   fixtures = progress.plan.order.map(id => fixture(progress, names, id)).join("\n")
   "Game night: from {clock(evening, 0)}, and over by {clock(evening, finish)}\n{fixtures}"
+}
+
+pub fn ending(progress: Progress) -> Text {
+  "The evening now ends by {clock(progress.plan.timetable.evening, progress.finish())}."
+}
+
+// What entering or clearing a score did. `cleared` has the other matches that lost theirs.
+pub fn receipt(plan: Plan, names: [Text], id: Size, score: Score?, cleared: [Size]) -> Text {
+  own = if score is some(entered) {
+    "#{plan.number(id)}: {who_won(names, entered)}."
+  } else {
+    "#{plan.number(id)} has no score now."
+  }
+
+  if cleared.is_empty() { return own }
+  others = whole_listing(cleared.map(it => "#{plan.number(it)}"))
+  "{own} {others} {if cleared.size == 1 { "was" } else { "were" }} cleared."
 }

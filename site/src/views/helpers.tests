@@ -1,4 +1,4 @@
-import test_tabs { BrowserTab, css, open_blank_tab }
+import test_tabs { BrowserTab, css, open_blank_tab, role }
 import ../rules/evening { Evening }
 import ../rules/format { Format }
 import ../rules/matches { Score }
@@ -71,4 +71,14 @@ pub fn two_lives_won_by_ana() -> BrowserTab {
     setup,
     [("Ana", 1, 0), ("Cleo", 1, 0), ("Ana", 1, 0), ("Ben", 1, 0), ("Ben", 1, 0), ("Ana", 2, 0)],
   )
+}
+
+pub fn on_scores(tab: BrowserTab) -> BrowserTab {
+  tab.click(role(:tab, "Scores"))
+  tab
+}
+
+// Taps a score in the list of all matches, as in `score(tab, 10, "Gus won 2–0")`.
+pub fn score(tab: BrowserTab, number: Int, result: Str) {
+  tab.click(css(".matches [aria-label='#{number}: {result}']"))
 }

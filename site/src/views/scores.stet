@@ -1,0 +1,146 @@
+// Where the host keeps score: what's next on each screen, and a card for every match.
+import widgets/toasts
+import ../choices
+import ../rules/matches { Score }
+import ../rules/setup { Setup }
+import ../rules/words
+import ./colors { color_of }
+
+// What the latest entry did, and the evening that it left.
+data Receipt { text: Text, cleared_others: Bool, left: Setup }
+
+var receipt: Receipt? = none
+
+// On a phone the page's own Undo is far away, so this offers one. It goes at the next change, which
+// it would take back instead.
+task show_receipt {
+  restart on @receipt, choices.chosen
+
+  latest = @receipt else return
+  if latest.left == choices.chosen {
+    (kind, duration) = if latest.cleared_others {
+      (toasts.Kind.warning, 0s)
+    } else {
+      (toasts.Kind.info, 5s)
+    }
+
+    if await toasts.show_with_button(latest.text, "Undo", kind: kind, duration: duration) {
+      choices.undo_change()
+    }
+  }
+
+  @receipt = none
+}
+
+fn enter(id: Size, score: Score?) {
+  if score == choices.so_far.sheet.scores[id] { return }
+  cleared = choices.set_score(id, score)
+  @receipt = Receipt {
+    text: words.receipt(choices.planned, choices.names, id, score, cleared),
+    cleared_others: not cleared.is_empty(),
+    left: choices.chosen,
+  }
+}
+
+pub view Scores() {
+  <UpNext/>
+  <AllMatches/>
+}
+
+view UpNext() {
+  progress = choices.so_far
+
+  <section class="panel next" tabindex="-1">
+    <header>
+      <hgroup>
+        <h2>"Next on each screen"</h2>
+        <p class="hint">"Tap the score beside the winner's name."</p>
+      </hgroup>
+      <strong class="ending">{words.ending(progress)}</strong>
+    </header>
+    <ul class="cards">
+      for screen in 0..choices.tonight.screens {
+        if progress.next_on(screen) is some(id) {
+          <ScoreCard id={id} is_next={true} key={id}/>
+        } else {
+          <li class="free">"Screen {screen + 1} has no match to come."</li>
+        }
+      }
+    </ul>
+  </section>
+}
+
+view AllMatches() {
+  <section class="panel matches" tabindex="-1">
+    <header>
+      <hgroup>
+        <h2>"All matches"</h2>
+        <p class="hint">"Scores can come in any order. To change one, tap another."</p>
+      </hgroup>
+      <button
+        class="screen-only"
+        disabled={not choices.has_scores}
+        on.click={await choices.clear_scores()}
+      >
+        "Clear all scores"
+      </button>
+    </header>
+    <ul class="cards">
+      for id in choices.planned.order { <ScoreCard id={id} is_next={false}/> }
+    </ul>
+  </section>
+}
+
+view ScoreCard(id: Size, is_next: Bool) {
+  live number = choices.planned.number(id)
+  live is_needed = choices.so_far.sheet.is_needed(id)
+  live slot = choices.so_far.slots[id]
+  live score = choices.so_far.sheet.scores[id]
+  live players = choices.so_far.sheet.players(id)
+  draw = choices.planned.timetable.draw
+  tie = draw.matches[id]
+
+  <li class="score-card" data-number="{@number}" style.--stage={color_of(tie.stage)}>
+    <div class="when">
+      <strong>
+        "#{@number}" if @is_needed { " · {words.clock(choices.tonight, @slot.start)}" }
+      </strong>
+      " "<span>"Screen {@slot.screen + 1}"</span>
+    </div>
+    <div class="kind">
+      <span class="hint">{words.match_kind(draw, id)}</span>
+      if @score is not none {
+        <button class="link screen-only" aria-label="Clear #{@number}" on.click={enter(id, none)}>
+          "Clear"
+        </button>
+      }
+    </div>
+    if not @is_needed {
+      <p class="unneeded">{words.not_needed}</p>
+    } else if @players is some((home, away)) {
+      for at, (winner, loser) in [(home, away), (away, home)] key at {
+        <div class="side" class.won={@score?.winner == winner}>
+          <span class="name">{choices.names[winner]}</span>
+          for lost in 0..tie.series.fewest_games {
+            offered = Score { winner, loser, won: tie.series.fewest_games, lost }
+
+            // The next match takes this card's place, and a double tap mustn't score that too.
+            <button
+              aria-label="#{@number}: {words.who_won(choices.names, offered)}"
+              aria-pressed={@score == offered}
+              on.click={if not is_next or event.click_count <= 1 { enter(id, offered) }}
+            >
+              "{offered.won}–{offered.lost}"
+            </button>
+          }
+        </div>
+      }
+    } else {
+      for at, seat in [tie.home, tie.away] key at {
+        <div class="side waiting">
+          <span class="name">{words.occupant_name(choices.so_far, choices.names, seat)}</span>
+        </div>
+      }
+    }
+  </li>
+}
