@@ -96,8 +96,6 @@ pub fn Scoresheet.occupant(self, seat: Seat) -> Size? { occupant(@draw, @scores,
 
 pub fn Scoresheet.standings(self, group: Size) -> Standings { standings(@draw, @scores, group) }
 
-pub fn Scoresheet.is_complete(self, group: Size) -> Bool { is_complete(@draw, @scores, group) }
-
 pub fn Scoresheet.is_needed(self, id: Size) -> Bool { is_needed(@draw, @scores[..id]) }
 
 pub fn Scoresheet.is_unplayed(self, id: Size) -> Bool { @scores[id] is none and @is_needed(id) }

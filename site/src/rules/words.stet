@@ -6,6 +6,7 @@ import ./matches { Score, Seat }
 import ./outlook { Night }
 import ./plan { Plan }
 import ./progress { Progress }
+import ./standings { Standings, Tiebreak }
 import ./timetable { Timetable }
 
 pub fn clock(evening: Evening, minutes_in: Int) -> Text {
@@ -219,4 +220,26 @@ pub fn receipt(plan: Plan, names: [Text], id: Size, score: Score?, cleared: [Siz
   if cleared.is_empty() { return own }
   others = whole_listing(cleared.map(it => "#{plan.number(it)}"))
   "{own} {others} {if cleared.size == 1 { "was" } else { "were" }} cleared."
+}
+
+// A sentence for each tie in a table, which says what settled it.
+pub fn tie_notes(standings: Standings, names: [Text]) -> List<Text> {
+  var notes = List<Text>()
+  for at, tie in standings.ties {
+    first = tie.players[0]
+    row = standings.rows.first_where(it => it.player == first) else panic("a tie is in its table")
+    is_again = standings.ties[..at].any(earlier => earlier.players.has(first))
+    level = if is_again { "are still level" } else { "have {row.won.with_noun("win", "wins")} each" }
+    players = whole_listing(tie.players.map(player => names[player]))
+    notes.push("{players} {level}, and are ranked by {tiebreak(tie.settled_by, tie.players.size)}.")
+  }
+
+  notes
+}
+
+table tiebreak(step: Tiebreak, players: Int) -> Str {
+  :between_them | 2 => "their own match"
+  :between_them | _ => "wins in the matches between them"
+  :games        | _ => "games won minus games lost"
+  :seed         | _ => "seed"
 }

@@ -82,3 +82,13 @@ pub fn on_scores(tab: BrowserTab) -> BrowserTab {
 pub fn score(tab: BrowserTab, number: Int, result: Str) {
   tab.click(css(".matches [aria-label='#{number}: {result}']"))
 }
+
+// The ticket's fourth case: a league of four, in which three have two wins.
+pub fn league_won_by_dev() -> BrowserTab {
+  sample = Setup.sample()
+  format = Format { groups: 1, qualifiers: 0, group_series: :best_of_3 }
+  open_scored(
+    Setup { ..sample, roster: sample.roster.resized(4), format },
+    [("Dev", 2, 0), ("Cleo", 2, 0), ("Ben", 2, 1), ("Cleo", 2, 1), ("Dev", 2, 0), ("Ben", 2, 0)],
+  )
+}

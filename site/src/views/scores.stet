@@ -5,6 +5,7 @@ import ../rules/matches { Score }
 import ../rules/setup { Setup }
 import ../rules/words
 import ./colors { color_of }
+import ./group_tables { GroupTables }
 
 // What the latest entry did, and the evening that it left.
 data Receipt { text: Text, cleared_others: Bool, left: Setup }
@@ -44,6 +45,7 @@ fn enter(id: Size, score: Score?) {
 
 pub view Scores() {
   <UpNext/>
+  <GroupTables/>
   <AllMatches/>
 }
 

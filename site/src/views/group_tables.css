@@ -1,0 +1,4 @@
+.tables { display: grid; grid-template-columns: repeat(auto-fill, minmax(min(21rem, 100%), 1fr)); gap: 1rem 1.5rem }
+.group-table { display: grid; grid-template-columns: minmax(0, 1fr); gap: 0.35rem; align-content: start }
+h3 { margin: 0; font-size: 1rem }
+.tie-note { overflow-wrap: anywhere }

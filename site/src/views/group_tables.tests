@@ -1,0 +1,58 @@
+import test_tabs { BrowserTab, css, open_tab }
+import ./helpers { enter, league_won_by_dev, on_scores, sample_after, score }
+
+with test_tabs
+
+fn standings(tab: BrowserTab) -> List<Text> {
+  tab.texts(css(".group-table tbody td:not([colspan])")).chunks(4).list().map(row => row.join(" "))
+}
+
+test "the sample's tables say what settled each tie" {
+  tab = on_scores(sample_after(8))
+  expect tab.texts(css(".group-table h3"))
+    == ["Group A So far, with 5 of 6 played", "Group B Finished"]
+  score(tab, 9, "Ana won 1–0")
+  expect standings(tab) == [
+    "1 Gus 2–1 2–1",
+    "2 Ana 2–1 2–1",
+    "3 Emi 1–2 1–2",
+    "4 Dev 1–2 1–2",
+    "1 Ben 1–1 1–1",
+    "2 Cleo 1–1 1–1",
+    "3 Finn 1–1 1–1",
+  ]
+
+  expect tab.texts(css(".tie-note")) == [
+    "Gus and Ana have 2 wins each, and are ranked by their own match.",
+    "Emi and Dev have 1 win each, and are ranked by their own match.",
+    "Ben, Cleo and Finn have 1 win each, and are ranked by seed.",
+  ]
+
+  score(tab, 8, "Ben won 1–0")
+  expect standings(tab)[4..] == ["1 Ben 2–0 2–0", "2 Finn 1–1 1–1", "3 Cleo 0–2 0–2"]
+  expect tab.count(css(".tie-note")) == 2
+}
+
+test "a tie that takes two steps has a sentence for each" {
+  tab = on_scores(league_won_by_dev())
+  expect standings(tab) == ["1 Dev 2–1 5–2", "2 Cleo 2–1 4–3", "3 Ben 2–1 4–3", "4 Ana 0–3 1–6"]
+  expect tab.texts(css(".tie-note")) == [
+    "Dev, Cleo and Ben have 2 wins each, and are ranked by games won minus games lost.",
+    "Cleo and Ben are still level, and are ranked by their own match.",
+  ]
+}
+
+test "a group with no scores has no ties to settle, and a straight knockout has no tables" {
+  tab = on_scores(open_tab("/"))
+  expect standings(tab).size == 7 and tab.count(css(".tie-note")) == 0 and tab.is_visible("Tables")
+  enter(tab, "Groups", "0")
+  expect not tab.is_visible("Tables")
+}
+
+test "a league of 32 has all of its rows, however far down the page they are" {
+  set_time_limit(120s)
+  tab = open_tab("/")
+  enter(tab, "Players", "32")
+  enter(tab, "Groups", "1")
+  expect standings(on_scores(tab)).size == 32
+}
