@@ -6,6 +6,7 @@ import ./matches { Score, Seat }
 import ./outlook { Night }
 import ./plan { Plan }
 import ./progress { Progress }
+import ./scoresheet { Podium }
 import ./standings { Standings, Tiebreak }
 import ./timetable { Timetable }
 
@@ -202,11 +203,20 @@ pub fn games(draw: Draw, night: Night) -> Text {
 pub fn order_of_play(progress: Progress, names: [Text]) -> Text {
   (evening, finish) = (progress.plan.timetable.evening, progress.finish())
   fixtures = progress.plan.order.map(id => fixture(progress, names, id)).join("\n")
-  "Game night: from {clock(evening, 0)}, and over by {clock(evening, finish)}\n{fixtures}"
+  outcome = if progress.sheet.podium() is some(podium) { "\n{honors(names, podium)}" } else { "" }
+  "Game night: from {clock(evening, 0)}, and over by {clock(evening, finish)}\n{fixtures}{outcome}"
 }
 
 pub fn ending(progress: Progress) -> Text {
-  "The evening now ends by {clock(progress.plan.timetable.evening, progress.finish())}."
+  time = clock(progress.plan.timetable.evening, progress.finish())
+  if progress.sheet.podium() is none { "The evening now ends by {time}." } else { "The evening ended at {time}." }
+}
+
+pub fn honors(names: [Text], podium: Podium) -> Text {
+  var parts: List<Text> =
+    ["{names[podium.champion]} is champion", "{names[podium.runner_up]} is runner-up"]
+  if podium.third is some(third) { parts.push("{names[third]} is third") }
+  "{listing(parts)}."
 }
 
 // What entering or clearing a score did. `cleared` has the other matches that lost theirs.

@@ -94,6 +94,10 @@ test "a decider that isn't needed keeps its number and its screen, and has no ti
   tab.click(role(:tab, "Order of play"))
   expect rows(tab, 6)[6] == "7 | Not needed | – | 1 | Decider, if needed | 3"
   tab.click("Copy as text")
-  expect (tab.copied() else "").lines()[0] == "Game night: from 19:00, and over by 20:05"
-  expect (tab.copied() else "").lines()[7] == "#7, screen 1: Not needed (Decider)"
+  lines = (tab.copied() else "").lines()
+  expect lines[0] == "Game night: from 19:00, and over by 20:05"
+  expect lines[7..] == [
+    "#7, screen 1: Not needed (Decider)",
+    "Ana is champion, Ben is runner-up and Cleo is third.",
+  ]
 }

@@ -1,7 +1,9 @@
 // Where the host keeps score: what's next on each screen, and a card for every match.
+import icons { Icon }
 import widgets/toasts
 import ../choices
 import ../rules/matches { Score }
+import ../rules/scoresheet { Podium }
 import ../rules/setup { Setup }
 import ../rules/words
 import ./colors { color_of }
@@ -33,7 +35,7 @@ task show_receipt {
   @receipt = none
 }
 
-fn enter(id: Size, score: Score?) {
+fn record(id: Size, score: Score?) {
   if score == choices.so_far.sheet.scores[id] { return }
   cleared = choices.set_score(id, score)
   @receipt = Receipt {
@@ -44,7 +46,13 @@ fn enter(id: Size, score: Score?) {
 }
 
 pub view Scores() {
-  <UpNext/>
+  <section class="panel next" tabindex="-1">
+    if choices.so_far.sheet.podium() is some(podium) {
+      <TopThree podium={podium}/>
+    } else {
+      <UpNext/>
+    }
+  </section>
   <GroupTables/>
   <AllMatches/>
 }
@@ -52,24 +60,37 @@ pub view Scores() {
 view UpNext() {
   progress = choices.so_far
 
-  <section class="panel next" tabindex="-1">
-    <header>
-      <hgroup>
-        <h2>"Next on each screen"</h2>
-        <p class="hint">"Tap the score beside the winner's name."</p>
-      </hgroup>
-      <strong class="ending">{words.ending(progress)}</strong>
-    </header>
-    <ul class="cards">
-      for screen in 0..choices.tonight.screens {
-        if progress.next_on(screen) is some(id) {
-          <ScoreCard id={id} is_next={true} key={id}/>
-        } else {
-          <li class="free">"Screen {screen + 1} has no match to come."</li>
-        }
+  <header>
+    <hgroup>
+      <h2>"Next on each screen"</h2>
+      <p class="hint">"Tap the score beside the winner's name."</p>
+    </hgroup>
+    <strong class="ending">{words.ending(progress)}</strong>
+  </header>
+  <ul class="cards">
+    for screen in 0..choices.tonight.screens {
+      if progress.next_on(screen) is some(id) {
+        <ScoreCard id={id} is_next={true} key={id}/>
+      } else {
+        <li class="free">"Screen {screen + 1} has no match to come."</li>
       }
-    </ul>
-  </section>
+    }
+  </ul>
+}
+
+view TopThree(podium: Podium) {
+  <header>
+    <h2>"That's the evening"</h2>
+    <strong class="ending">{words.ending(choices.so_far)}</strong>
+  </header>
+  <dl class="podium">
+    <div class="champion">
+      <dt><Icon name={icons.trophy}/>"Champion"</dt>
+      <dd>{choices.names[podium.champion]}</dd>
+    </div>
+    <div><dt>"Runner-up"</dt><dd>{choices.names[podium.runner_up]}</dd></div>
+    if podium.third is some(third) { <div><dt>"Third"</dt><dd>{choices.names[third]}</dd></div> }
+  </dl>
 }
 
 view AllMatches() {
@@ -112,7 +133,7 @@ view ScoreCard(id: Size, is_next: Bool) {
     <div class="kind">
       <span class="hint">{words.match_kind(draw, id)}</span>
       if @score is not none {
-        <button class="link screen-only" aria-label="Clear #{@number}" on.click={enter(id, none)}>
+        <button class="link screen-only" aria-label="Clear #{@number}" on.click={record(id, none)}>
           "Clear"
         </button>
       }
@@ -130,7 +151,7 @@ view ScoreCard(id: Size, is_next: Bool) {
             <button
               aria-label="#{@number}: {words.who_won(choices.names, offered)}"
               aria-pressed={@score == offered}
-              on.click={if not is_next or event.click_count <= 1 { enter(id, offered) }}
+              on.click={if not is_next or event.click_count <= 1 { record(id, offered) }}
             >
               "{offered.won}–{offered.lost}"
             </button>

@@ -1,5 +1,7 @@
 import test_tabs { BrowserTab, css, open_blank_tab, open_tab, wait }
-import ./helpers { on_scores, sample_after, sample_results, score, two_lives_won_by_ana }
+import ./helpers {
+  enter, league_won_by_dev, on_scores, sample_after, sample_results, score, two_lives_won_by_ana,
+}
 
 with test_tabs
 
@@ -12,6 +14,11 @@ fn scored(tab: BrowserTab) -> Int { tab.count(css(".matches [aria-pressed=true]"
 
 fn takes_a_score(tab: BrowserTab, number: Int) -> Bool {
   tab.count(css(".matches [data-number='{number}'] .side button")) > 0
+}
+
+// The champion first, and then when the evening ends.
+fn outcome(tab: BrowserTab) -> Text {
+  tab.texts(css(".podium dd")).join(", ") + " | " + tab.texts(css(".ending"))[0]
 }
 
 fn undo(tab: BrowserTab) { tab.click(css(".masthead button", text: "Undo")) }
@@ -133,4 +140,72 @@ test "on a phone a score takes one tap, and a double click doesn't score the nex
   expect scored(tab) == 1
   tab.double_click(css(".next [aria-label='#1: Gus won 1–0']"))
   expect scored(tab) == 2
+}
+
+test "the champion is named once every match has a score, the playoff included" {
+  tab = on_scores(sample_after(11))
+  score(tab, 13, "Ana won 3–1")
+  expect outcome(tab) == " | The evening now ends by 21:20."
+  score(tab, 12, "Ben won 2–1")
+  expect tab.texts(css(".podium :is(dt, dd)"))
+    == ["Champion", "Ana", "Runner-up", "Gus", "Third", "Ben"]
+  expect tab.is_visible("The evening ended at 21:20.")
+    and tab.is_visible("Fits, with 20 min to spare")
+}
+
+test "a correction can take the title away, and Undo gives it back" {
+  tab = on_scores(sample_after(13))
+  score(tab, 11, "Ana won 2–1")
+  expect outcome(tab) == "Ana, Gus, Ben | The evening ended at 21:30."
+  score(tab, 8, "Ben won 1–0")
+  expect outcome(tab) == " | The evening now ends by 21:40."
+  undo(tab)
+  expect outcome(tab) == "Ana, Gus, Ben | The evening ended at 21:30."
+}
+
+test "a league's table names the top three" {
+  tab = on_scores(league_won_by_dev())
+  expect outcome(tab) == "Dev, Cleo, Ben | The evening ended at 20:20."
+  expect tab.texts(css(".matches .when strong"))[2..]
+    == ["#3 · 19:25", "#4 · 19:25", "#5 · 20:00", "#6 · 20:00"]
+}
+
+test "with two lives each, there's no champion while a decider is to come" {
+  tab = on_scores(two_lives_won_by_ana())
+  expect outcome(tab) == "Ana, Ben, Cleo | The evening ended at 20:05."
+  expect tab.is_visible("Runs 20 min over")
+  score(tab, 6, "Ben won 2–0")
+  expect outcome(tab) == " | The evening now ends by 20:40."
+  score(tab, 7, "Ben won 2–1")
+  expect outcome(tab) == "Ben, Ana, Cleo | The evening ended at 20:40."
+}
+
+test "a final's score stays with its players when they change sides" {
+  tab = on_scores(open_tab("/"))
+  enter(tab, "Players", "2")
+  enter(tab, "Groups", "0")
+  tab.type("Second chances", "Two lives each")
+  for stage in ["Knockout", "Final"] { tab.click("{stage}, best of 1") }
+  for at, name in ["Ana", "Ben", "Ana"] { score(tab, at + 1, "{name} won 1–0") }
+  expect outcome(tab) == "Ana, Ben | The evening ended at 19:40."
+  score(tab, 1, "Ben won 1–0")
+  expect tab.is_visible("#1: Ben won 1–0. #3 was cleared.") and tab.is_visible("Not needed")
+  expect tab.texts(css("[data-number='2'] .name")) == ["Ben", "Ana"]
+  expect tab.texts(css("[data-number='2'] .won .name")) == ["Ben"]
+  expect outcome(tab) == "Ben, Ana | The evening ended at 19:25."
+}
+
+test "the scores outlast a new name, a new start and a reload, and travel in the link" {
+  set_time_limit(120s)
+  tab = sample_after(13)
+  enter(tab, "Rename Ana", "Anna")
+  enter(tab, "Starts at", "19:30")
+  tab.reload()
+  tab.click("Share")
+  friend = open_tab("/#{tab.value("Link").cut('#').1 else ""}", browser: "phone")
+  tab.click("Done")
+  for either in [tab, friend] {
+    expect outcome(on_scores(either)) == "Anna, Gus, Ben | The evening ended at 21:50."
+    expect scored(either) == 13
+  }
 }
