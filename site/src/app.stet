@@ -17,7 +17,7 @@ import ./views/players { Players }
 import ./views/scores { Scores }
 import ./views/screens { Screens }
 import ./views/sharing { Sharing }
-import ./views/verdict { Figures, Verdict }
+import ./views/verdict { Figures, SoFar, Verdict }
 
 const config = site.Config { base: "./" }
 
@@ -43,8 +43,9 @@ view Page() {
     if choices.is_unreadable { <UnreadableNotice/> }
     <Controls/>
     <main>
-      <Verdict plan={choices.planned}/>
+      <Verdict plan={choices.planned} has_scores={choices.has_scores}/>
       <Figures plan={choices.planned} names={choices.names}/>
+      if choices.has_scores { <SoFar progress={choices.so_far} names={choices.names}/> }
       <Parts/>
     </main>
     <dialog.ConfirmDialog/>
@@ -123,7 +124,9 @@ view Overview() {
     if draw.group_count() > 0 {
       <GroupGrids progress={choices.so_far} names={choices.names}/>
     }
-    if not draw.rounds.is_empty() { <Bracket progress={choices.so_far} names={choices.names}/> }
+    if not draw.rounds.is_empty() {
+      <Bracket progress={choices.so_far} names={choices.names}/>
+    }
   </section>
   <Nights/>
 }

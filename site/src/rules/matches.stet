@@ -13,7 +13,9 @@ pub data Match { stage: Stage, home: Seat, away: Seat, series: Series }
 // `won` and `lost` count the winner's games.
 pub data Score { winner: Size, loser: Size, won: Size, lost: Size }
 
-pub fn Score.games_of(self, player: Size) -> Size { if player == @winner { @won } else { @lost } }
+pub fn Score.games_of(self, player: Size) -> Size {
+  if player == @winner { @won } else { @lost }
+}
 
 pub fn Match.is_in_group(self) -> Bool { @stage is :group(_) }
 

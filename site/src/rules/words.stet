@@ -209,12 +209,18 @@ pub fn order_of_play(progress: Progress, names: [Text]) -> Text {
 
 pub fn ending(progress: Progress) -> Text {
   time = clock(progress.plan.timetable.evening, progress.finish())
-  if progress.sheet.podium() is none { "The evening now ends by {time}." } else { "The evening ended at {time}." }
+  if progress.sheet.podium() is none {
+    "The evening now ends by {time}."
+  } else {
+    "The evening ended at {time}."
+  }
 }
 
 pub fn honors(names: [Text], podium: Podium) -> Text {
-  var parts: List<Text> =
-    ["{names[podium.champion]} is champion", "{names[podium.runner_up]} is runner-up"]
+  var parts: List<Text> = [
+    "{names[podium.champion]} is champion",
+    "{names[podium.runner_up]} is runner-up",
+  ]
   if podium.third is some(third) { parts.push("{names[third]} is third") }
   "{listing(parts)}."
 }
@@ -239,7 +245,12 @@ pub fn tie_notes(standings: Standings, names: [Text]) -> List<Text> {
     first = tie.players[0]
     row = standings.rows.first_where(it => it.player == first) else panic("a tie is in its table")
     is_again = standings.ties[..at].any(earlier => earlier.players.has(first))
-    level = if is_again { "are still level" } else { "have {row.won.with_noun("win", "wins")} each" }
+    level = if is_again {
+      "are still level"
+    } else {
+      "have {row.won.with_noun("win", "wins")} each"
+    }
+
     players = whole_listing(tie.players.map(player => names[player]))
     notes.push("{players} {level}, and are ranked by {tiebreak(tie.settled_by, tie.players.size)}.")
   }

@@ -74,6 +74,11 @@ pub view Alternatives(on.pick: Format) {
         <p class="hint">
           "Each mix of groups, rounds and second chances is tried, with longer series where there's time."
         </p>
+        if choices.has_scores {
+          <p class="hint">
+            <strong>"These are plans for the whole evening, whatever the scores."</strong>
+          </p>
+        }
       </hgroup>
     </header>
     if not @found.is_empty() {

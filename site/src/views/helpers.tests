@@ -67,10 +67,9 @@ pub fn two_lives_won_by_ana() -> BrowserTab {
     evening: Evening { ..sample.evening, length: 90 },
   }
 
-  open_scored(
-    setup,
-    [("Ana", 1, 0), ("Cleo", 1, 0), ("Ana", 1, 0), ("Ben", 1, 0), ("Ben", 1, 0), ("Ana", 2, 0)],
-  )
+  open_scored(setup, [
+    ("Ana", 1, 0), ("Cleo", 1, 0), ("Ana", 1, 0), ("Ben", 1, 0), ("Ben", 1, 0), ("Ana", 2, 0),
+  ])
 }
 
 pub fn on_scores(tab: BrowserTab) -> BrowserTab {
@@ -87,8 +86,7 @@ pub fn score(tab: BrowserTab, number: Int, result: Str) {
 pub fn league_won_by_dev() -> BrowserTab {
   sample = Setup.sample()
   format = Format { groups: 1, qualifiers: 0, group_series: :best_of_3 }
-  open_scored(
-    Setup { ..sample, roster: sample.roster.resized(4), format },
-    [("Dev", 2, 0), ("Cleo", 2, 0), ("Ben", 2, 1), ("Cleo", 2, 1), ("Dev", 2, 0), ("Ben", 2, 0)],
-  )
+  open_scored(Setup { ..sample, roster: sample.roster.resized(4), format }, [
+    ("Dev", 2, 0), ("Cleo", 2, 0), ("Ben", 2, 1), ("Cleo", 2, 1), ("Dev", 2, 0), ("Ben", 2, 0),
+  ])
 }

@@ -27,6 +27,9 @@ pub view Nights() {
         <h2>"Everyone's evening"</h2>
         <p class="hint">"Each row follows one player through {@scenario.meaning}."</p>
         <p class="hint">"Matches start on time, and each series ends as soon as it can."</p>
+        if choices.has_scores {
+          <p class="hint"><strong>"These rows describe the plan, whatever the scores."</strong></p>
+        }
       </hgroup>
       <div class="segmented" role="group" aria-label="Results to follow">
         for choice in Scenario.all {

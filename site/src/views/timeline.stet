@@ -46,7 +46,9 @@ pub view MatchBlock(progress: Progress, id: Size, end: Int) {
         <span class="who">{choices.names[score.winner]}</span>" {score.won}–{score.lost}"
       </span>
     } else if sheet.count() > 0 and sheet.players(id) is not none {
-      <span class="caption"><span class="who">{words.pairing(progress, choices.names, id)}</span></span>
+      <span class="caption">
+        <span class="who">{words.pairing(progress, choices.names, id)}</span>
+      </span>
     }
   </Stretch>
 }

@@ -22,6 +22,8 @@ dd { margin: 0 }
 .amount { font-size: clamp(1.3rem, 2.1vw, 1.9rem); font-weight: 750; line-height: 1.25 }
 .detail { font-size: 0.82rem; color: var(--muted-foreground); overflow-wrap: anywhere }
 
+.so-far { display: flex; flex-wrap: wrap; align-items: baseline; justify-content: space-between; gap: 0.1rem 1rem; padding-inline: 1.1rem; overflow-wrap: anywhere }
+
 @media screen and (max-width: 60rem) {
   .figures { grid-template-columns: repeat(2, minmax(0, 1fr)) }
   h2 { font-size: 1.1rem }

@@ -2,9 +2,10 @@
 import icons { Icon }
 import ../rules/outlook
 import ../rules/plan { Plan }
+import ../rules/progress { Progress }
 import ../rules/words
 
-pub view Verdict(plan: Plan) {
+pub view Verdict(plan: Plan, has_scores: Bool) {
   timetable = plan.timetable
   (evening, finish) = (timetable.evening, timetable.finish())
 
@@ -12,6 +13,7 @@ pub view Verdict(plan: Plan) {
     <Icon name={if timetable.fits() { icons.circle_check } else { icons.alarm_clock }}/>
     <h2>{words.verdict(timetable)}</h2>
     <p>
+      if has_scores { <strong>"As planned: "</strong> }
       "{plan.order.size.with_noun("match", "matches")}, ending at {words.clock(evening, finish)} "
       "if every series goes full length"
     </p>
@@ -47,4 +49,17 @@ pub view Figures(plan: Plan, names: [Text]) {
 
 view Figure(title: Str, amount: Str, detail: Str) {
   <div><dt>{title}</dt><dd class="amount">{amount}</dd><dd class="detail">{detail}</dd></div>
+}
+
+// Goes under the figures, once there's a score.
+pub view SoFar(progress: Progress, names: [Text]) {
+  <p class="so-far">
+    <span class="hint">
+      "The headline and these figures describe the plan, whatever the scores. "
+    </span>
+    <strong>
+      if progress.sheet.podium() is some(podium) { "{words.honors(names, podium)} " }
+      {words.ending(progress)}
+    </strong>
+  </p>
 }

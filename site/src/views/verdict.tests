@@ -1,5 +1,5 @@
-import test_tabs { BrowserTab, css, open_tab }
-import ./helpers { enter }
+import test_tabs { BrowserTab, css, open_tab, role }
+import ./helpers { enter, sample_after }
 
 with test_tabs
 
@@ -69,4 +69,33 @@ test "ten players fit on three screens, with three group winners and two lives" 
   tab.type("Time available", "3 h 45 min")
   expect tab.is_visible("Fits, with 10 min to spare")
   expect tab.has_text(css(".verdict"), "17 matches, ending at 22:35")
+}
+
+test "once there's a score, whatever still describes the plan says so" {
+  (planned, scored) = (open_tab("/", browser: "phone"), sample_after(each(1, 13)))
+  for place in [".verdict h2", ".figures"] {
+    expect scored.texts(css(place)) == planned.texts(css(place))
+  }
+
+  expect scored.is_visible(
+    "As planned: 13 matches, ending at 21:40 if every series goes full length"
+  )
+  for note in [
+    "The headline and these figures describe the plan, whatever the scores.",
+    "These rows describe the plan, whatever the scores.",
+  ] {
+    expect scored.is_visible(note) and not planned.is_visible(note)
+  }
+
+  for tab in [planned, scored] { tab.click(role(:tab, "Formats that fit")) }
+  note = "These are plans for the whole evening, whatever the scores."
+  expect scored.is_visible(note) and not planned.is_visible(note)
+}
+
+test "every tab says how the evening stands" {
+  (matches, line) = each(
+    (11, "The evening now ends by 21:30."),
+    (13, "Ana is champion, Gus is runner-up and Ben is third. The evening ended at 21:20."),
+  )
+  expect sample_after(matches).texts(css(".so-far strong")) == [line]
 }
