@@ -52,7 +52,7 @@ view SendDialog(on.close) {
     <div class="stack">
       <h2>"Send it around"</h2>
       <p>
-        "Either of these shows a friend the same players, bracket and times. If you change anything, send a new one."
+        "Either of these shows a friend the same players, bracket, times and scores. If you change anything, send a new one."
       </p>
       <Copyable label="Code" text={@code}/>
       <Copyable label="Link" text="{@address.cut('#').0}#{@code}"/>
@@ -120,6 +120,7 @@ view EarlierEvening(setup: Setup, on.choose) {
       <small>
         "{screens}, for {words.duration(evening.length)} from {words.clock(evening, 0)} "
       </small>
+      <small>"{setup.scores.size.with_noun("score", "scores")} "</small>
     </div>
     <button class="small" on.click={on.choose()}>"Bring back"</button>
   </li>

@@ -2,7 +2,8 @@ import random
 import test_tabs { BrowserTab, css, open_blank_tab, open_tab }
 import ../rules/evening { Evening }
 import ../rules/format { Format }
-import ./helpers { enter }
+import ../rules/matches { Score }
+import ./helpers { enter, sample_after }
 
 with test_tabs
 
@@ -79,7 +80,7 @@ test "following a link in another tab doesn't cost the host their own evening" {
 
   host.click("Open a code")
   expect host.texts(css(".set-aside li")) == [
-    "Zoë, Ben, Cleo and 4 more 2 groups · Semi-finals: top 2 per group · Playoff for third 2 screens, for 3 h from 19:00 Bring back",
+    "Zoë, Ben, Cleo and 4 more 2 groups · Semi-finals: top 2 per group · Playoff for third 2 screens, for 3 h from 19:00 0 scores Bring back",
   ]
 
   host.click("Bring back")
@@ -145,4 +146,30 @@ test "choices that were saved as a version 1 code are still there" {
   tab.store(:local, "game-night", `"AQICAAEAAQIDEwAMCgVab8OrCllhbm7D"`)
   tab.visit("/")
   expect tab.texts(css(".nights strong")) == ["Zoë", "Yan"] and tab.value("Screens") == "3"
+}
+
+test "an old code opens with no scores, and the evening that it replaces keeps its own" {
+  old_code = "AgICAAEAAQICEwAMCgVBbmEKQmVuCkNsZW8KRGV2CkVtaQpGaW5uCkd1c7sBUFk"
+  tab = sample_after(13)
+  tab.click("Open a code")
+  tab.type("Their code or link", old_code)
+  tab.click("Open")
+  expect tab.count(css(".so-far")) == 0
+  tab.click("Share")
+  expect tab.value("Code") == old_code
+  tab.reload()
+  tab.click("Open a code")
+  expect tab.texts(css(".set-aside small:last-child")) == ["13 scores"]
+  tab.click("Bring back")
+  expect tab.has_text(css(".so-far"), "Ana is champion")
+}
+
+test "a link whose scores couldn't have happened is refused as damaged" {
+  // This is a semi-final, with the groups still to play.
+  var forged = Setup.sample()
+  forged.scores[9] = Score { winner: 6, loser: 2, won: 2, lost: 0 }
+  tab = sample_after(11)
+  tab.visit("/#{forged.code()}")
+  expect tab.is_visible("That link is damaged, so your own evening is showing.")
+  expect tab.is_visible("The evening now ends by 21:30.")
 }
