@@ -74,6 +74,8 @@ main, .part, .controls { display: grid; grid-template-columns: minmax(0, 1fr); g
   .page { grid-template-columns: minmax(0, 1fr); gap: 0.75rem; padding-inline: 0.75rem }
   .unfold { justify-content: space-between; width: 100%; height: 2.9rem; padding: 0 1.1rem; font-weight: 700 }
   .folded .panel { display: none }
+  [role="tablist"] { justify-content: space-between; gap: 0.4rem }
+  [role="tab"] { font-size: min(1em, 3.4vw) }
 
   /* The verdict stays in sight while the controls scroll under it. */
   main { display: contents }

@@ -3,8 +3,9 @@
 // 20:50.
 import test_tabs { BrowserTab, css, open_blank_tab, open_tab, role, wait }
 import ./rules/evening { Evening }
+import ./rules/format { Format }
 import ./rules/setup { Setup }
-import ./views/helpers { enter }
+import ./views/helpers { enter, open_scored, sample_after, sample_results }
 
 with test_tabs
 
@@ -91,6 +92,45 @@ test "nothing on any tab is too wide for the paper" {
     expect not tab.overflows_horizontally(css("html, .panel, {frames}"))
     tab.set_printing(false)
   }
+}
+
+// The sample after its semi-finals, with long series and the longest names.
+fn crowded_evening() -> BrowserTab {
+  format = Format { ..Setup.sample().format, final_series: :best_of_7 }
+  tab = open_scored(Setup { ..Setup.sample(), format }, sample_results[..11])
+  enter(tab, "Rename Ana", "MOHAMMED ABDULLAH AL")
+  enter(tab, "Rename Gus", "Maximilianeweissmann")
+  tab
+}
+
+test "with scores, nothing is cut off on a phone or on paper" {
+  set_time_limit(120s)
+  tab = crowded_evening()
+  (width, is_printed) = each((360, false), (720, true))
+  tab.resize(width, 800)
+  for part in Part.all {
+    tab.click(role(:tab, part.label))
+    tab.set_printing(is_printed)
+    expect not tab.overflows_horizontally(css("html, .panel, [role=tablist]"))
+    if part == :scores {
+      expect not tab.overflows_horizontally(css(".score-card, .group-table :is(div, th, td)"))
+    }
+
+    tab.set_printing(false)
+  }
+}
+
+test "a long name keeps clear of its games in the bracket" {
+  tab = crowded_evening()
+  boxes = tab.bounding_boxes(css(".tie .won text"))
+  expect boxes.size == 4 and not boxes[0].overlaps(boxes[1]) and not boxes[2].overlaps(boxes[3])
+}
+
+test "nothing that someone clicks or types breaks an evening that has scores" {
+  set_time_limit(120s)
+  tab = sample_after(11)
+  tab.click(role(:tab, "Scores"))
+  tab.run_random_steps(120)
 }
 
 const unreadable = "Your saved evening couldn't be read, so the sample is showing."

@@ -6,12 +6,12 @@ import ../rules/standings { Standing }
 import ../rules/words
 import ./colors { color_of }
 
-pub data TableRow { place: Int, name: Text, matches: Text, games: Text }
+pub data TableRow { place: Text, name: Text, matches: Text, games: Text }
 pub TableRow is fields.Fields
 
 fn TableRow.new(rank: Size, standing: Standing, names: [Text]) -> TableRow {
   TableRow {
-    place: rank + 1,
+    place: "{rank + 1}",
     name: names[standing.player],
     matches: "{standing.won}–{standing.lost}",
     games: "{standing.games_won}–{standing.games_lost}",
@@ -22,8 +22,8 @@ fn columns() -> List<data_table.Column> {
   [
     data_table.column("place", "#", sortable: false, width: 48),
     data_table.column("name", "Player", sortable: false, cell_class: "wrap"),
-    data_table.column("matches", "Matches", sortable: false, numeric: true),
-    data_table.column("games", "Games", sortable: false, numeric: true),
+    data_table.column("matches", "Matches", sortable: false, width: 72, numeric: true),
+    data_table.column("games", "Games", sortable: false, width: 72, numeric: true),
   ]
 }
 
@@ -51,7 +51,7 @@ view GroupTable(group: Size) {
   live standings = choices.so_far.sheet.standings(group)
   live rows =
     List.filled_by(@standings.rows.size, at => TableRow(at, @standings.rows[at], choices.names))
-  live table = data_table.table(@rows, row => "{row.place}", columns(), is_paged: false)
+  live table = data_table.table(@rows, row => row.place, columns(), is_paged: false)
   played = @standings.rows.sum(row => row.won)
   matches = choices.planned.timetable.draw.matches.count(it => it.stage == :group(group))
 

@@ -2,7 +2,7 @@ section { outline: none }
 .ending { font-size: 1.05rem }
 
 .podium { display: flex; flex-wrap: wrap; gap: 0.6rem; margin: 0 }
-.podium > div { flex: 1 1 7rem; padding: 0.7rem 1.1rem; border-radius: 8px; background: var(--muted) }
+.podium > div { flex: 1 1 auto; min-width: 7rem; padding: 0.7rem 1.1rem; border-radius: 8px; background: var(--muted) }
 .podium > .champion { flex: 2 1 16rem; background: #ffd84d; color: var(--ink) }
 dt { display: flex; align-items: center; gap: 0.4rem; color: inherit; font-weight: 600 }
 dd { margin: 0; font-size: 1.6rem; font-weight: 750; overflow-wrap: anywhere }

@@ -80,7 +80,7 @@ view UpNext() {
 
 view TopThree(podium: Podium) {
   <header>
-    <h2>"That's the evening"</h2>
+    <h2>"The result"</h2>
     <strong class="ending">{words.ending(choices.so_far)}</strong>
   </header>
   <dl class="podium">
