@@ -5,7 +5,8 @@
 // two seats. So each of their matches feeds the next, and the timetable keeps those in order.
 import ./draw { Draw }
 import ./matches { Seat }
-import ./timetable { Timetable }
+import ./progress { Progress }
+import ./timetable { Slot, Timetable }
 
 // One way that the evening might go for a player: where they finish in their group, and which
 // matches are won by the home side.
@@ -16,14 +17,41 @@ pub proof fn nobody_is_on_two_screens(timetable: Timetable, fate: Fate, a: Size,
   require plays(timetable.draw, fate, a) and plays(timetable.draw, fate, b)
   claim is_before(timetable, a, b) or is_before(timetable, b, a)
 
-  matches = timetable.draw.matches
-  if not matches[b].is_in_group() { knockout_match_waits(timetable, fate, a, b) }
+  if not timetable.draw.matches[b].is_in_group() {
+    knockout_match_waits(timetable.draw, timetable.slots, timetable.evening.changeover, fate, a, b)
+  }
+}
+
+// The same goes for the times that follow from the scores, and nobody's matches change their order.
+pub proof fn nor_once_there_are_scores(progress: Progress, fate: Fate, a: Size, b: Size) {
+  spec planned = progress.plan.timetable
+  spec changeover = planned.evening.changeover
+
+  require a < b < progress.slots.size
+  require plays(progress.sheet.draw, fate, a) and plays(progress.sheet.draw, fate, b)
+
+  claim if is_before(planned, a, b) {
+    ends_before(progress.slots, changeover, a, b)
+  } else {
+    ends_before(progress.slots, changeover, b, a)
+  }
+
+  if not planned.draw.matches[b].is_in_group() {
+    knockout_match_waits(planned.draw, planned.slots, changeover, fate, a, b)
+    knockout_match_waits(planned.draw, progress.slots, changeover, fate, a, b)
+  }
 }
 
 pub spec fn is_before(timetable: Timetable, a: Size, b: Size) -> Bool {
   require a < timetable.slots.size and b < timetable.slots.size
 
-  timetable.slots[a].end + timetable.evening.changeover <= timetable.slots[b].start
+  ends_before(timetable.slots, timetable.evening.changeover, a, b)
+}
+
+spec fn ends_before(slots: [Slot], changeover: Int, a: Size, b: Size) -> Bool {
+  require a < slots.size and b < slots.size
+
+  slots[a].end + changeover <= slots[b].start
 }
 
 pub spec fn plays(draw: Draw, fate: Fate, id: Size) -> Bool {
@@ -67,17 +95,34 @@ spec fn source_of(seat: Seat) -> Int {
   }
 }
 
+spec fn feeders_come_first(draw: Draw, slots: [Slot], changeover: Int) -> Bool {
+  slots.size == draw.matches.size and changeover >= 0 and every b in 0..slots.size {
+    slots[b].start <= slots[b].end and every a in 0..b {
+      if draw.matches[b].is_fed_by(a, draw.matches[a]) { ends_before(slots, changeover, a, b) }
+    }
+  }
+}
+
 // A knockout match starts after every earlier match that one of its players was in.
-proof fn knockout_match_waits(timetable: Timetable, fate: Fate, a: Size, b: Size) {
-  require a < b < timetable.slots.size and not timetable.draw.matches[b].is_in_group()
-  require plays(timetable.draw, fate, a) and plays(timetable.draw, fate, b)
-  claim is_before(timetable, a, b)
+proof fn knockout_match_waits(
+  draw: Draw,
+  slots: [Slot],
+  changeover: Int,
+  fate: Fate,
+  a: Size,
+  b: Size,
+) {
+  require feeders_come_first(draw, slots, changeover)
+  require a < b < slots.size and not draw.matches[b].is_in_group()
+  require plays(draw, fate, a) and plays(draw, fate, b)
+  claim ends_before(slots, changeover, a, b)
   decreases b
 
-  draw = timetable.draw
   seat = seat_taken(draw, fate, b)
   if not draw.matches[a].is_in_group() { comes_from_last_match(draw, fate, a, b, seat) }
-  if source_of(seat) > a { knockout_match_waits(timetable, fate, a, source_of(seat)) }
+  if source_of(seat) > a {
+    knockout_match_waits(draw, slots, changeover, fate, a, source_of(seat))
+  }
 }
 
 spec fn takes_knockout_seat(draw: Draw, fate: Fate, id: Size, seat: Seat) -> Bool {

@@ -41,9 +41,32 @@ fn waits_for(planned: Timetable, b: Size, a: Size) -> Bool {
       or matches[b].is_fed_by(a, matches[a]))
 }
 
+// This says the rules about feeders and screens again, without the helpers that the code relies on.
+pub proof fn scores_never_make_a_clash(progress: Progress, id: Size, other: Size, rank: Size) {
+  require id < progress.slots.size and other < progress.slots.size
+
+  spec (planned, slots) = (progress.plan.timetable, progress.slots)
+  spec seats = [planned.draw.matches[id].home, planned.draw.matches[id].away]
+  spec waits = slots[other].end + planned.evening.changeover <= slots[id].start
+  claim if seats.has(:winner(other)) or seats.has(:loser(other)) { waits }
+  claim if planned.draw.matches[other].stage is :group(group) and seats.has(:place(group, rank)) {
+    waits
+  }
+
+  claim if other != id
+      and slots[other].screen == slots[id].screen
+      and planned.slots[other].start <= planned.slots[id].start {
+    waits
+  }
+}
+
 pub fn Progress.new(take plan: Plan, scores: Map<Size, Score>) -> Progress {
   claim result.plan == plan and result.sheet == Scoresheet(plan.timetable.draw, scores)
-  claim if scores.is_empty() { result.slots == plan.timetable.slots }
+  claim if scores.is_empty() {
+    result.slots == plan.timetable.slots
+  } else {
+    every id in 0..result.slots.size { is_held_up(plan.timetable, result.slots, id) }
+  }
 
   sheet = Scoresheet(plan.timetable.draw, scores)
   slots = if scores.is_empty() { plan.timetable.slots } else { brought_forward(plan, sheet) }
@@ -54,6 +77,7 @@ pub fn Progress.new(take plan: Plan, scores: Map<Size, Score>) -> Progress {
 fn brought_forward(plan: Plan, sheet: Scoresheet) -> List<Slot> {
   proved require sheet.draw == plan.timetable.draw
   claim result.size == plan.timetable.slots.size and keeps_to(plan.timetable, sheet, result)
+  claim every id in 0..result.size { is_held_up(plan.timetable, result, id) }
 
   planned = plan.timetable
   var slots = List.filled_by(planned.slots.size, id => {
@@ -61,14 +85,26 @@ fn brought_forward(plan: Plan, sheet: Scoresheet) -> List<Slot> {
     Slot { ..slot, end: slot.start + sheet.games(id) * planned.evening.game_minutes }
   })
 
-  for id in plan.order {
+  for at, id in plan.order {
     invariant slots.size == planned.slots.size and keeps_to(planned, sheet, slots)
+    invariant every moved in 0..at { is_held_up(planned, slots, plan.order[moved]) }
 
     (slot, start) = (slots[id], soonest_start(planned, slots, id))
     slots[id] = Slot { ..slot, start, end: start + slot.end - slot.start }
   }
 
   slots
+}
+
+// Whether a match can start no sooner, since it opens the evening or is right after one that it
+// waits for.
+spec fn is_held_up(planned: Timetable, slots: [Slot], id: Size) -> Bool {
+  require slots.size == planned.slots.size and id < slots.size
+
+  slots[id].start == 0 or any other in 0..slots.size {
+    waits_for(planned, id, other)
+      and slots[other].end + planned.evening.changeover == slots[id].start
+  }
 }
 
 fn soonest_start(planned: Timetable, slots: [Slot], id: Size) -> Int {

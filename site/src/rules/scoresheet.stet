@@ -19,6 +19,31 @@ spec fn all_could_happen(draw: Draw, scores: [Score?]) -> Bool {
   }
 }
 
+// This says who a score is between again, without the helpers that the code relies on.
+pub proof fn nobody_plays_out_of_turn(sheet: Scoresheet, id: Size, score: Score) {
+  require id < sheet.scores.size and sheet.scores[id] == score
+
+  spec (draw, earlier, next) = (sheet.draw, sheet.scores[..id], sheet.draw.matches[id])
+  claim (has_earned(draw, earlier, next.home, score.winner)
+      and has_earned(draw, earlier, next.away, score.loser))
+    or (has_earned(draw, earlier, next.away, score.winner)
+      and has_earned(draw, earlier, next.home, score.loser))
+  claim score.won == next.series.most_games / 2 + 1
+    and score.won + score.lost <= next.series.most_games
+}
+
+// Whether the draw and these scores put a player in a seat.
+spec fn has_earned(draw: Draw, scores: [Score?], seat: Seat, player: Size) -> Bool {
+  match seat {
+    :player(drawn) => drawn == player
+    :winner(id) => scores.get(id) is some(some(score)) and score.winner == player
+    :loser(id) => scores.get(id) is some(some(score)) and score.loser == player
+    :place(group, rank) => (every id, next in draw.matches {
+      if next.stage == :group(group) { id < scores.size and scores[id] is not none }
+    }) and standings(draw, scores, group).rows.get(rank)?.player == player
+  }
+}
+
 // Takes just those of the proposed scores that could have happened, given the ones taken before.
 pub fn Scoresheet.new(take draw: Draw, proposed: Map<Size, Score>) -> Scoresheet {
   claim result.draw == draw
@@ -92,7 +117,13 @@ fn standings(draw: Draw, scores: [Score?], group: Size) -> Standings {
   Standings(draw.members(group), ids.filter_map(id => scores[id]))
 }
 
-pub fn Scoresheet.occupant(self, seat: Seat) -> Size? { occupant(@draw, @scores, seat) }
+pub fn Scoresheet.occupant(self, seat: Seat) -> Size? {
+  claim every player: Size {
+    (result == player) == has_earned(@draw, @scores, seat, player)
+  }
+
+  occupant(@draw, @scores, seat)
+}
 
 pub fn Scoresheet.standings(self, group: Size) -> Standings { standings(@draw, @scores, group) }
 
@@ -136,6 +167,20 @@ pub data Podium { champion: Size, runner_up: Size, third: Size? }
 // Returns none until every match that's needed has a score.
 pub fn Scoresheet.podium(self) -> Podium? {
   claim (result is none) == any id in 0..@scores.size { @is_unplayed(id) }
+
+  // The title is won at the top of a league's table, or else in a final or its decider.
+  claim if result is some(podium) {
+    if @draw.rounds.is_empty() {
+      @standings(0).rows[0].player == podium.champion
+        and @standings(0).rows[1].player == podium.runner_up
+    } else {
+      any id in 0..@scores.size {
+        @draw.matches[id].stage is :final | :decider
+          and @scores[id] is some(score)
+          and (score.winner, score.loser) == (podium.champion, podium.runner_up)
+      }
+    }
+  }
 
   for id in 0..@scores.size {
     if @is_unplayed(id) { return none }
