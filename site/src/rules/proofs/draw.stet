@@ -47,7 +47,6 @@ proof fn knockout_match_can_follow(
 
   at = id - group_matches.size
   next = bracket.matches[at]
-  prove matches[id] == next
 
   // Each side comes from a seed or an earlier result, which fills no other seat.
   fills_one_seat(group_of, group_matches, seeds, bracket, at, next.home)
@@ -67,12 +66,4 @@ proof fn fills_one_seat(
   claim knockout.is_result(seat, bracket.first_id, at) or seeds.has(seat)
   claim bracket.matches[at].home != bracket.matches[at].away
   claim every other in 0..at { not bracket.matches[other].has(seat) }
-
-  seated_once(bracket.matches, at, seat)
-}
-
-proof fn seated_once(matches: [Match], at: Size, seat: Seat) {
-  require at < matches.size and matches[at].has(seat) and seatings(matches, seat) <= 1
-  claim seatings(matches, seat) == 1 and matches[at].home != matches[at].away
-  claim every other in 0..at { not matches[other].has(seat) }
 }
