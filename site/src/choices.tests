@@ -85,6 +85,15 @@ test "any other change asks first, Cancel changes nothing, and one Undo takes it
   expect state(tab) == before and tab.is_disabled("Undo")
 }
 
+test "agreeing makes the change that was asked about" {
+  tab = sample_after(13)
+  tab.click("Screens: one more")
+  tab.click("Clear")
+  expect tab.value("Screens") == "3" and saved_scores(tab) == 0
+  tab.click("Undo")
+  expect tab.value("Screens") == "2" and saved_scores(tab) == 13
+}
+
 test "names that weren't added after all stay in their field" {
   tab = sample_after(1)
   make(tab, :typed("Names to add", "Hana"))
