@@ -25,7 +25,7 @@ pub fn every_shape(players: PlayerCount) -> List<Format> {
 pub fn any_score(sheet: Scoresheet, id: Size, edit rng: random.Rng) -> Score? {
   (home, away) = try sheet.players(id)
   (winner, loser) = if rng.below(2) == 0 { (home, away) } else { (away, home) }
-  won = sheet.draw.matches[id].series.fewest_games
+  won = sheet.series(id).fewest_games
   Score { winner, loser, won, lost: rng.below(won) }
 }
 

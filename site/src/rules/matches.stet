@@ -17,6 +17,13 @@ pub fn Score.games_of(self, player: Size) -> Size {
   if player == @winner { @won } else { @lost }
 }
 
+// The length of the series that this score finishes.
+pub fn Score.series(self) -> Series {
+  claim result.fewest_games == @won
+
+  Series.all.first_where(it => it.fewest_games == @won) else panic("no series ends like that")
+}
+
 pub fn Match.is_in_group(self) -> Bool { @stage is :group(_) }
 
 pub fn Match.has(self, seat: Seat) -> Bool { @home == seat or @away == seat }

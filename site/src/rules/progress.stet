@@ -1,4 +1,5 @@
-// The evening as it's going: the plan, the scores so far, and the times that follow from them.
+// The evening as it's going: the plan, the scores and cuts so far, and the times that follow.
+import ./cuts { Cuts }
 import ./matches { Score }
 import ./plan { Plan }
 import ./scoresheet { Scoresheet }
@@ -60,20 +61,20 @@ pub proof fn scores_never_make_a_clash(progress: Progress, id: Size, other: Size
   }
 }
 
-pub fn Progress.new(take plan: Plan, scores: Map<Size, Score>) -> Progress {
-  claim result.plan == plan and result.sheet == Scoresheet(plan.timetable.draw, scores)
+pub fn Progress.new(take plan: Plan, scores: Map<Size, Score>, cuts: Cuts = Map()) -> Progress {
+  claim result.plan == plan and result.sheet == Scoresheet(plan.timetable.draw, scores, cuts: cuts)
   claim if scores.is_empty() {
     result.slots == plan.timetable.slots
   } else {
     every id in 0..result.slots.size { is_held_up(plan.timetable, result.slots, id) }
   }
 
-  sheet = Scoresheet(plan.timetable.draw, scores)
+  sheet = Scoresheet(plan.timetable.draw, scores, cuts: cuts)
   slots = if scores.is_empty() { plan.timetable.slots } else { brought_forward(plan, sheet) }
   Progress { plan, sheet, slots }
 }
 
-// Cuts each match down to its games, and then moves each in turn as early as it can go.
+// Shortens each match to its games, and then moves each in turn as early as it can go.
 fn brought_forward(plan: Plan, sheet: Scoresheet) -> List<Slot> {
   proved require sheet.draw == plan.timetable.draw
   claim result.size == plan.timetable.slots.size and keeps_to(plan.timetable, sheet, result)

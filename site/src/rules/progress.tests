@@ -1,12 +1,24 @@
 import random
+import ./cuts { Phase }
 import ./evening { Evening }
-import ./format { Format }
+import ./format { Format, Series }
 import ./helpers { any_score, every_shape, with_mixed_series }
-import ./matches { Seat }
+import ./matches { Match, Seat }
+
+// The most games that the host allows a match in each stage tonight. The plan may have fewer.
+data Allowed { knockout: Int = 7, final: Int = 7 }
+
+fn model_best_of(next: Match, allowed: Allowed) -> Int {
+  match next.stage {
+    :group(_) => next.series.most_games
+    :final | :decider => min(allowed.final, next.series.most_games)
+    else => min(allowed.knockout, next.series.most_games)
+  }
+}
 
 // Goes through the order of play with a clock for each screen and each known player. It also
 // expects that each match's feeders have had their turn.
-fn model_slots(plan: Plan, sheet: Scoresheet) -> List<Slot?> {
+fn model_slots(plan: Plan, sheet: Scoresheet, allowed: Allowed) -> List<Slot?> {
   (draw, evening) = (sheet.draw, plan.timetable.evening)
   var slots: List<Slot?> = List.filled(draw.matches.size, none)
   var screen_free_at = List.filled(evening.screens, 0)
@@ -22,7 +34,7 @@ fn model_slots(plan: Plan, sheet: Scoresheet) -> List<Slot?> {
         max(start, (slots[feeder] else panic("a feeder comes later")).end + evening.changeover)
     }
 
-    games = sheet.scores[id].map(score => score.won + score.lost) else next.series.most_games
+    games = sheet.scores[id].map(score => score.won + score.lost) else model_best_of(next, allowed)
     end = start + games * evening.game_minutes
     slots[id] = Slot { screen, start, end }
     screen_free_at[screen] = end + evening.changeover
@@ -40,8 +52,8 @@ fn feeders(sheet: Scoresheet, seat: Seat) -> List<Size> {
   }
 }
 
-fn expect_as_model(progress: Progress) {
-  model = model_slots(progress.plan, progress.sheet)
+fn expect_as_model(progress: Progress, allowed: Allowed) {
+  model = model_slots(progress.plan, progress.sheet, allowed)
   for id, slot in progress.slots {
     if model[id] is some(modeled) { expect slot == modeled } else { expect slot.end == slot.start }
   }
@@ -55,16 +67,31 @@ fn expect_as_model(progress: Progress) {
   }
 }
 
-// Enters all the scores in a random order, and compares the times after each one.
-fn play_through(plan: Plan, edit rng: random.Rng) {
-  var progress = Progress(plan, Map())
+// Enters all the scores in a random order, and compares the times after each one. `with_cuts`
+// also cuts a stage or puts it back, at random, between the scores.
+fn play_through(plan: Plan, with_cuts: Bool, edit rng: random.Rng) {
+  var progress = Progress(plan, Map()), allowed = Allowed {}
   loop {
-    expect_as_model(progress)
+    expect_as_model(progress, allowed)
     sheet = copy progress.sheet
+    if with_cuts and sheet.count() > 0 and rng.below(2) == 0 {
+      (phase, series) = (Phase.all[rng.below(2)], Series.all[rng.below(4)])
+      match phase {
+        :knockout => allowed.knockout = series.most_games
+        :final => allowed.final = series.most_games
+      }
+
+      progress = Progress(plan, sheet.by_match(), cuts: sheet.with_cut(phase, series).cuts)
+      expect progress.sheet.scores == sheet.scores
+      continue
+    }
+
     open = plan.order.filter(id => sheet.scores[id] is none and sheet.players(id) is not none)
     if open.is_empty() { break }
     id = open[rng.below(open.size)]
-    progress = Progress(plan, sheet.with_score(id, any_score(sheet, id, edit rng)).by_match())
+    after = sheet.with_score(id, any_score(sheet, id, edit rng))
+    expect after.scores[id]?.won == model_best_of(sheet.draw.matches[id], allowed) / 2 + 1
+    progress = Progress(plan, after.by_match(), cuts: after.cuts)
   }
 
   expect progress.sheet.podium() is not none
@@ -74,11 +101,13 @@ test "in every shape, the times agree with a plain model from before the first s
   set_time_limit(120s)
   (players, screens, changeover) =
     each((2, 1, 5), (3, 2, 0), (4, 2, 5), (5, 1, 2), (6, 3, 0), (7, 2, 5), (8, 3, 30), (13, 4, 3))
+  with_cuts = each(false, true)
   var rng = random.new(1)
   for at, shape in every_shape(players) {
     // A larger party has too many shapes to play them all.
     if players > 8 and at % 9 != 0 { continue }
-    play_through(Plan(players, with_mixed_series(shape), Evening { screens, changeover }), edit rng)
+    plan = Plan(players, with_mixed_series(shape), Evening { screens, changeover })
+    play_through(plan, with_cuts, edit rng)
   }
 }
 
@@ -92,5 +121,6 @@ test "the times agree with the model for any evening" (
 ) {
   set_time_limit(120s)
   var rng = random.new(seed)
-  play_through(Plan(players, format, evening), edit rng)
+  plan = Plan(players, format, evening)
+  for with_cuts in [false, true] { play_through(plan, with_cuts, edit rng) }
 }

@@ -1,5 +1,7 @@
-// The scores so far, and who they put in each match.
+// The scores so far, who they put in each match, and how long its series is.
+import ./cuts { Cuts, Phase, phase_of }
 import ./draw { Draw }
+import ./format { Series }
 import ./matches { Score, Seat, Stage }
 import ./standings { Standings }
 
@@ -7,9 +9,11 @@ pub type Scoresheet {
   pub readonly draw: Draw,
   // Each match's score is at the same position as the match is in the draw.
   pub readonly scores: List<Score?>,
+  pub readonly cuts: Cuts,
 }
   claim @scores.size == @draw.matches.size
   claim all_could_happen(@draw, @scores)
+  claim every phase, series in @cuts { can_cut(@draw, @scores, phase, series) }
 
 spec fn all_could_happen(draw: Draw, scores: [Score?]) -> Bool {
   require scores.size <= draw.matches.size
@@ -28,8 +32,10 @@ pub proof fn nobody_plays_out_of_turn(sheet: Scoresheet, id: Size, score: Score)
       and has_earned(draw, earlier, next.away, score.loser))
     or (has_earned(draw, earlier, next.away, score.winner)
       and has_earned(draw, earlier, next.home, score.loser))
-  claim score.won == next.series.most_games / 2 + 1
-    and score.won + score.lost <= next.series.most_games
+  spec most_games = sheet.series(id).most_games
+  claim score.won == most_games / 2 + 1 and score.won + score.lost <= most_games
+  claim most_games <= next.series.most_games
+  claim if next.stage is :group(_) { most_games == next.series.most_games }
 }
 
 // Whether the draw and these scores put a player in a seat.
@@ -44,8 +50,13 @@ spec fn has_earned(draw: Draw, scores: [Score?], seat: Seat, player: Size) -> Bo
   }
 }
 
-// Takes just those of the proposed scores that could have happened, given the ones taken before.
-pub fn Scoresheet.new(take draw: Draw, proposed: Map<Size, Score>) -> Scoresheet {
+// Takes just those of the proposed scores that could have happened, given the ones taken before,
+// and just those of the cuts that could be made.
+pub fn Scoresheet.new(
+  take draw: Draw,
+  proposed: Map<Size, Score>,
+  cuts: Cuts = Map(),
+) -> Scoresheet {
   claim result.draw == draw
   claim every id in 0..result.scores.size {
     result.scores[id] == admitted(draw, result.scores[..id], proposed)
@@ -59,7 +70,17 @@ pub fn Scoresheet.new(take draw: Draw, proposed: Map<Size, Score>) -> Scoresheet
     scores.push(admitted(draw, scores, proposed))
   }
 
-  Scoresheet { draw, scores }
+  Scoresheet { draw, scores, cuts: possible_cuts(draw, scores, cuts) }
+}
+
+fn possible_cuts(draw: Draw, scores: [Score?], proposed: Cuts) -> Cuts {
+  var kept = copy proposed
+  kept.retain((phase, series) => can_cut(draw, scores, phase, series))
+  kept
+}
+
+fn can_cut(draw: Draw, scores: [Score?], phase: Phase, series: Series) -> Bool {
+  scores.any(score => score is not none) and phase.can_be_cut_to(draw, series)
 }
 
 // In these three, `earlier` has the scores of all the matches before the one that's asked about.
@@ -76,9 +97,11 @@ fn could_happen(draw: Draw, earlier: [Score?], score: Score) -> Bool {
   next = draw.matches[earlier.size]
   home = occupant(draw, earlier, next.home) else return false
   away = occupant(draw, earlier, next.away) else return false
+
+  // Outside the groups it may have been played under any cut, even one that's been put back since.
   ((score.winner, score.loser) == (home, away) or (score.winner, score.loser) == (away, home))
-    and score.lost < score.won
-    and score.won == next.series.fewest_games
+    and score.lost < score.won <= next.series.fewest_games
+    and (score.won == next.series.fewest_games or not next.is_in_group())
     and is_needed(draw, earlier)
 }
 
@@ -133,10 +156,18 @@ pub fn Scoresheet.is_unplayed(self, id: Size) -> Bool { @scores[id] is none and 
 
 pub fn Scoresheet.count(self) -> Size { @scores.count(score => score is not none) }
 
+// A match with a score keeps the length that it was played at, whatever is cut or put back later.
+pub fn Scoresheet.series(self, id: Size) -> Series {
+  if @scores[id] is some(score) { return score.series() }
+  next = @draw.matches[id]
+  phase = phase_of(next.stage) else return next.series
+  @cuts.get(phase) else next.series
+}
+
 // How many games a match took, or has to have room for.
 pub fn Scoresheet.games(self, id: Size) -> Int {
   if @scores[id] is some(score) { return score.won + score.lost }
-  if @is_needed(id) { @draw.matches[id].series.most_games } else { 0 }
+  if @is_needed(id) { @series(id).most_games } else { 0 }
 }
 
 // Returns the home player and the away one, if the match takes a score.
@@ -155,11 +186,25 @@ pub fn Scoresheet.by_match(self) -> Map<Size, Score> {
   found
 }
 
-// Enters, changes or clears one score. Any later one that couldn't have happened now is dropped.
+// Enters, changes or clears one score, which has to be for the match's own length of series. Any
+// later one that couldn't have happened now is dropped.
 pub fn Scoresheet.with_score(self, id: Size, score: Score?) -> Scoresheet {
   var proposed = @by_match()
-  if score is some(entered) { proposed[id] = entered } else { _ = proposed.swap_remove(id) }
-  Scoresheet(@draw, proposed)
+  if score is some(entered) {
+    if id >= @scores.size or entered.won != @series(id).fewest_games { return self }
+    proposed[id] = entered
+  } else {
+    _ = proposed.swap_remove(id)
+  }
+
+  Scoresheet(@draw, proposed, cuts: @cuts)
+}
+
+// Cuts a phase to a shorter series. Its planned length puts it back.
+pub fn Scoresheet.with_cut(self, phase: Phase, series: Series) -> Scoresheet {
+  var proposed = copy @cuts
+  proposed[phase] = series
+  Scoresheet { ..self, cuts: possible_cuts(@draw, @scores, proposed) }
 }
 
 pub data Podium { champion: Size, runner_up: Size, third: Size? }

@@ -133,3 +133,47 @@ test "in every shape, the top three are those who lasted longest" {
       }
   }
 }
+
+// Four players, whose semi-finals are matches 0 and 1. The first has ended 2–1.
+fn after_one_semi_final() -> Scoresheet {
+  format = Format { has_third_place: true, knockout_series: :best_of_3, final_series: :best_of_5 }
+  Scoresheet(Draw(4, format), Map()).with_score(0, Score { winner: 0, loser: 3, won: 2, lost: 1 })
+}
+
+fn lengths(sheet: Scoresheet) -> List<Int> {
+  List.filled_by(sheet.scores.size, id => sheet.series(id).most_games)
+}
+
+test "a match with a score keeps its length when its stage is cut, and when it's put back" {
+  cut = after_one_semi_final().with_cut(:knockout, :single)
+  expect lengths(cut) == [3, 1, 1, 5]
+  expect cut.with_score(1, Score { ..beat(1, 2), won: 2 }) == cut
+  expect cut.with_score(0, beat(3, 0)) == cut
+
+  both = cut.with_score(1, beat(1, 2))
+  expect lengths(both.with_score(0, none)) == [1, 1, 1, 5]
+  put_back = both.with_cut(:knockout, :best_of_3)
+  expect put_back.cuts.is_empty() and put_back.count() == 2 and lengths(put_back) == [3, 1, 3, 5]
+  expect put_back.with_score(1, beat(2, 1)).scores[1] == beat(2, 1)
+  expect put_back.with_score(1, none) == after_one_semi_final()
+}
+
+test "cuts outlast a correction to the only score, and go when it's cleared" {
+  cut = after_one_semi_final().with_cut(:final, :best_of_3)
+  expect lengths(cut.with_score(0, Score { ..beat(3, 0), won: 2 })) == [3, 3, 3, 3]
+  blank = cut.with_score(0, none)
+  expect blank == Scoresheet(cut.draw, Map()) and blank.with_cut(:final, :single) == blank
+}
+
+test "in every shape, just the stages that are played can be cut, and only to a shorter series" {
+  players = each(2..=9)
+  var rng = random.new(1)
+  for shape in every_shape(players).map(with_mixed_series) {
+    sheet = played_up_to(Draw(players, shape), 1, edit rng)
+    taken = Phase.all.map(
+      phase => Series.all.filter(series => not sheet.with_cut(phase, series).cuts.is_empty())
+    )
+    expect taken[0] == if shape.has_rounds_before_final(players) { Series.all[..2] } else { [] }
+    expect taken[1] == if shape.knockout_size(players) > 0 { Series.all[..3] } else { [] }
+  }
+}
