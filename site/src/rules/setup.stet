@@ -1,10 +1,11 @@
-// All of the host's choices and scores, and the code that carries them to a friend.
+// All of the host's choices, scores and cuts, and the code that carries them to a friend.
 //
-// A code is a version, the settings, any scores, the names and a checksum, in the base64 that suits
-// a link.
+// A code is a version, the settings, any cuts, any scores, the names and a checksum, in the base64
+// that suits a link.
 import codec
 import crc
 import unicode
+import ./cuts { Cuts, Phase }
 import ./draw { Draw }
 import ./evening { Changeover, Evening, GameMinutes, Length, MinuteOfDay, ScreenCount, length_step }
 import ./format { Format, GroupCount, Qualifiers, SecondChance, Series }
@@ -14,8 +15,10 @@ import ./scoresheet { Scoresheet }
 
 const plain_version: u8 = 2
 const scored_version: u8 = 3
+const cut_version: u8 = 4
 const format_size = 7
 const evening_size = 6
+const cuts_size = 2
 const settings_end = 1 + format_size + evening_size
 
 pub data Setup {
@@ -24,6 +27,7 @@ pub data Setup {
   evening: Evening,
   // These are by their matches' ids, so they only make sense with this draw.
   scores: Map<Size, Score> = Map(),
+  cuts: Cuts = Map(),
 }
 
 pub fn Setup.sample() -> Setup {
@@ -37,8 +41,8 @@ pub fn Setup.sample() -> Setup {
   Setup { roster: Roster.sample(), format, evening: Evening { game_minutes: 10, changeover: 5 } }
 }
 
-// Whether the scores outlast a change, which they do if it's to one name, the start or the time
-// available. Moving a player changes the names in at least two places.
+// Whether the scores and cuts outlast a change, which they do if it's to one name, the start or the
+// time available. Moving a player changes the names in at least two places.
 pub fn Setup.keeps_scores_in(self, next: Setup) -> Bool {
   claim if result {
     Draw(next.roster.count(), next.format) == Draw(@roster.count(), @format)
@@ -52,11 +56,32 @@ pub fn Setup.keeps_scores_in(self, next: Setup) -> Bool {
       == @evening
 }
 
+fn Setup.draw(self) -> Draw {
+  players = @roster.count()
+  Draw(players, @format.for_players(players))
+}
+
+// The oldest version that can carry this evening. Version 3 only has series of their planned
+// length, so it won't do for one that was played under a cut, even if that's been put back since.
+fn Setup.version(self) -> u8 {
+  if not @cuts.is_empty() { return cut_version }
+  if @scores.is_empty() { return plain_version }
+  for id, next in @draw().matches {
+    if @scores.get(id) is some(score) and score.won < next.series.fewest_games {
+      return cut_version
+    }
+  }
+
+  scored_version
+}
+
 pub fn Setup.code(self) -> Text {
-  var bytes: List<u8> = [if @scores.is_empty() { plain_version } else { scored_version }]
+  version = @version()
+  var bytes: List<u8> = [version]
   bytes.extend(write_format(@format))
   bytes.extend(write_evening(@evening))
-  if not @scores.is_empty() { bytes.extend(write_scores(@scores)) }
+  if version == cut_version { bytes.extend(write_cuts(@cuts)) }
+  if version != plain_version { bytes.extend(write_scores(@scores)) }
   bytes.extend(@roster.names.join("\n"))
   bytes.put_be32(crc.crc32(0, bytes))
   codec.base64_url(bytes)
@@ -64,35 +89,44 @@ pub fn Setup.code(self) -> Text {
 
 // Reads a code, or a link that ends in one. A chat app may have wrapped it, so spaces are ignored.
 pub fn Setup.from_code(pasted: Str) -> Setup? {
-  claim if result is some(setup) { setup.has_possible_scores() }
+  claim if result is some(setup) { setup.could_have_happened() }
 
   (start, fragment) = pasted.cut_last('#')
   bytes = try codec.from_base64(unicode.words(fragment else start).join(""))
   body = try without_checksum(bytes)
-  rest = body[settings_end..]
-  (scores, names_at) = if body[0] == scored_version { try read_scores(rest) } else { (Map(), 0) }
+  is_cut = body[0] == cut_version
+  (cuts, scores_at) = if is_cut {
+    (try read_cuts(body[settings_end..]), cuts_size)
+  } else {
+    (Map(), 0)
+  }
+
+  rest = body[settings_end + scores_at..]
+  (scores, names_at) = if body[0] >= scored_version { try read_scores(rest) } else { (Map(), 0) }
   names = try rest[names_at..].utf8()
   setup = Setup {
     roster: Roster(names.lines()) catch _ { return none },
     format: try read_format(body[1..1 + format_size]),
     evening: try read_evening(body[1 + format_size..settings_end]),
     scores,
+    cuts,
   }
 
-  if setup.has_possible_scores() { some(setup) } else { none }
+  if is_cut != (setup.version() == cut_version) { return none }
+  if setup.could_have_happened() { some(setup) } else { none }
 }
 
-fn Setup.has_possible_scores(self) -> Bool {
-  if @scores.is_empty() { return true }
-  players = @roster.count()
-  Scoresheet(Draw(players, @format.for_players(players)), @scores).count() == @scores.size
+fn Setup.could_have_happened(self) -> Bool {
+  if @scores.is_empty() { return @cuts.is_empty() }
+  sheet = Scoresheet(@draw(), @scores, cuts: @cuts)
+  sheet.count() == @scores.size and sheet.cuts == @cuts
 }
 
 // Returns none if the checksum is wrong. Version 1 is still read, and has only half of one.
 fn without_checksum(bytes: [u8]) -> [u8]? {
   checksum_size = match try bytes.first() {
     1 => 2
-    2 | 3 => 4
+    2 | 3 | 4 => 4
     else => return none
   }
 
@@ -153,6 +187,25 @@ fn read_evening(bytes: [u8]) -> Evening? {
     game_minutes: try GameMinutes.of(game_minutes),
     changeover: try Changeover.of(changeover),
   }
+}
+
+// Each phase has a byte for the most games in its shorter series, which is 0 if it isn't cut.
+fn write_cuts(cuts: Cuts) -> [u8; cuts_size] {
+  [u8(cuts.get(:knockout)?.most_games else 0), u8(cuts.get(:final)?.most_games else 0)]
+}
+
+fn read_cuts(bytes: [u8]) -> Cuts? {
+  [knockout, final, ..] = bytes else return none
+  var cuts = Map<Phase, Series>()
+  if knockout != 0 {
+    cuts[:knockout] = try Series.all.first_where(it => it.most_games == knockout)
+  }
+
+  if final != 0 {
+    cuts[:final] = try Series.all.first_where(it => it.most_games == final)
+  }
+
+  cuts
 }
 
 // A byte holds a player, and the games that they won.

@@ -1,6 +1,6 @@
 import random
 import ./format { PlayerCount }
-import ./helpers { every_shape, played_up_to, with_mixed_series }
+import ./helpers { any_score, every_shape, played_up_to, with_mixed_series }
 
 // Codes that people have already sent have to keep working, so these must never change.
 const sample_code = "AgICAAEAAQICEwAMCgVBbmEKQmVuCkNsZW8KRGV2CkVtaQpGaW5uCkd1c7sBUFk"
@@ -142,4 +142,93 @@ test "any bytes in place of the scores are read or refused" (count: u8, scores: 
   if Setup.from_code(codec.base64_url(bytes)) is some(setup) {
     expect Setup.from_code(setup.code()) == setup
   }
+}
+
+fn cuts_of(cuts: [(Phase, Series)]) -> Cuts { Map.of(cuts, it => it) }
+
+const cut_code = "BAICAAEAAQICEwAMCgUBAwACAAAZAEFuYQpCZW4KQ2xlbwpEZXYKRW1pCkZpbm4KR3VzABdRgw"
+
+test "a code with cuts is written and read as it always has been" {
+  cuts = cuts_of([(:final, :best_of_3), (:knockout, :single)])
+  setup = Setup { ..sample_with([(1, dev_beats_ana)]), cuts }
+  expect setup.code() == cut_code and Setup.from_code(cut_code) == setup
+}
+
+test "a code with cuts that's cut short or mistyped is refused" {
+  at = each(0..cut_code.size)
+  expect Setup.from_code(cut_code[..at]) is none
+  typo = if cut_code[at] == 'A' { "w" } else { "A" }
+  expect Setup.from_code("{cut_code[..at]}{typo}{cut_code[at + 1..]}") is none
+}
+
+test "a code carries the same sheet after any scores, corrections, cuts and puttings back" {
+  set_time_limit(120s)
+  players = each(2..=6)
+  var rng = random.new(1)
+  for shape in every_shape(players).map(with_mixed_series) {
+    draw = Draw(players, shape)
+    var sheet = Scoresheet(draw, Map())
+    for step in 0..2 * draw.matches.size {
+      id = if rng.below(4) == 0 { rng.below(draw.matches.size) } else { step / 2 }
+      sheet =
+        sheet.with_score(id, if rng.below(8) == 0 { none } else { any_score(sheet, id, edit rng) })
+      sheet = sheet.with_cut(Phase.all[rng.below(2)], Series.all[rng.below(4)])
+      setup = Setup {
+        ..party_of(players),
+        format: shape,
+        scores: sheet.by_match(),
+        cuts: sheet.cuts,
+      }
+
+      expect Setup.from_code(setup.code()) == setup
+      expect Scoresheet(draw, setup.scores, cuts: setup.cuts) == sheet
+    }
+  }
+}
+
+test "cuts that couldn't have been made are refused, even under a good checksum" {
+  scored = sample_with([(1, dev_beats_ana)])
+  final_of_two = Format { ..scored.format, qualifiers: 1 }
+  impossible = each(
+    Setup { ..Setup.sample(), cuts: cuts_of([(:final, :single)]) },
+    Setup { ..scored, cuts: cuts_of([(:final, :best_of_5)]) },
+    Setup { ..scored, cuts: cuts_of([(:final, :best_of_7)]) },
+    Setup { ..scored, cuts: cuts_of([(:final, :single), (:knockout, :best_of_5)]) },
+    Setup { ..scored, format: final_of_two, cuts: cuts_of([(:knockout, :single)]) },
+  )
+  expect Setup.from_code(impossible.code()) is none
+}
+
+// A code for Ana and Ben, in which Ana has won their first match to nil. That's planned as a best
+// of 3, and is a final unless they're in a group.
+fn duel_code(version: u8, groups: u8, cuts: [u8], won: u8) -> Text {
+  var bytes: List<u8> = concat([
+    [version, groups, 2, 0, 0, 1, 1, 1, 2, 19, 0, 12, 10, 5],
+    cuts,
+    [0, 1, won, 8],
+    "Ana\nBen",
+  ])
+  bytes.put_be32(crc.crc32(0, bytes))
+  codec.base64_url(bytes)
+}
+
+test "a short series is only read outside the groups, and not from a code of the old kind" {
+  wins: List<u8> = [0, 1, 2, 3]
+  expect wins.filter(won => Setup.from_code(duel_code(3, 0, [], won)) is not none) == [2]
+  expect wins.filter(won => Setup.from_code(duel_code(4, 0, [0, 0], won)) is not none) == [1]
+  expect wins.filter(won => Setup.from_code(duel_code(4, 0, [0, 1], won)) is not none) == [1, 2]
+  expect wins.filter(won => Setup.from_code(duel_code(4, 1, [0, 1], won)) is not none) == [2]
+}
+
+test "a byte that isn't a possible cut is refused" {
+  (knockout, final) = (u8(each(0, 1, 2, 255)), u8(each(0, 1, 2, 3, 4, 5, 7, 255)))
+  is_read = Setup.from_code(duel_code(4, 0, [knockout, final], 1)) is not none
+  expect is_read == (knockout == 0 and final <= 1)
+}
+
+test "a code that ends among its cuts or its scores is refused, even under a good checksum" {
+  var bytes: List<u8> = [4, 0, 2, 0, 0, 1, 1, 1, 2, 19, 0, 12, 10, 5, 0, 1, 0, 1, 1, 8]
+  bytes.truncate(each(settings_end..=bytes.size))
+  bytes.put_be32(crc.crc32(0, bytes))
+  expect Setup.from_code(codec.base64_url(bytes)) is none
 }
