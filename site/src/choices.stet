@@ -1,11 +1,12 @@
-// What the host has chosen and scored, and the plan and the times that follow from it.
+// What the host has chosen, scored and cut, and the plan and the times that follow from it.
 import json { Json }
 import storage
 import extra/undo
 import widgets/dialog
 import widgets/toasts
+import ./rules/cuts { Phase }
 import ./rules/evening { Evening }
-import ./rules/format { Format, PlayerCount }
+import ./rules/format { Format, PlayerCount, Series }
 import ./rules/matches { Score }
 import ./rules/plan { Plan }
 import ./rules/progress { Progress }
@@ -48,7 +49,7 @@ pub live is_unreadable = @saved.is_unreadable and @saved.value.is_empty()
 pub live wanted = @chosen.format
 pub live played = @wanted.for_players(@players)
 pub live planned = Plan(@players, @played, @tonight)
-pub live so_far = Progress(@planned, @chosen.scores)
+pub live so_far = Progress(@planned, @chosen.scores, cuts: @chosen.cuts)
 pub live before_scores = Progress(@planned, Map())
 pub live has_scores = not @chosen.scores.is_empty()
 pub live can_undo = @history.can_undo()
@@ -80,7 +81,7 @@ fn change(take next: Setup) -> Bool {
       return false
     }
 
-    next.scores.clear()
+    next = next.unplayed()
   }
 
   set(next)
@@ -129,14 +130,16 @@ pub fn change_evening(adjust: fn(edit Evening)) {
 pub fn set_score(id: Size, score: Score?) -> List<Size> {
   before = copy @so_far.sheet
   after = before.with_score(id, score)
-  set(Setup { ..@chosen, scores: after.by_match() })
+  set(Setup { ..@chosen, scores: after.by_match(), cuts: after.cuts })
   @planned.order.filter(it => it != id and before.scores[it] != after.scores[it])
 }
 
+pub fn set_cut(phase: Phase, series: Series) {
+  set(Setup { ..@chosen, cuts: @so_far.sheet.with_cut(phase, series).cuts })
+}
+
 pub fn clear_scores() {
-  if await may_clear("The players and the format stay, to play again.") {
-    set(Setup { ..@chosen, scores: Map() })
-  }
+  if await may_clear("The players and the format stay, to play again.") { set(@chosen.unplayed()) }
 }
 
 pub fn undo_change() {

@@ -200,6 +200,8 @@ pub fn Scoresheet.with_score(self, id: Size, score: Score?) -> Scoresheet {
   Scoresheet(@draw, proposed, cuts: @cuts)
 }
 
+pub fn Scoresheet.offers_cut(self, phase: Phase) -> Bool { can_cut(@draw, @scores, phase, :single) }
+
 // Cuts a phase to a shorter series. Its planned length puts it back.
 pub fn Scoresheet.with_cut(self, phase: Phase, series: Series) -> Scoresheet {
   var proposed = copy @cuts

@@ -56,6 +56,9 @@ pub fn Setup.keeps_scores_in(self, next: Setup) -> Bool {
       == @evening
 }
 
+// The same choices, with nothing of the night.
+pub fn Setup.unplayed(self) -> Setup { Setup { roster: @roster, format: @format, evening: @evening } }
+
 fn Setup.draw(self) -> Draw {
   players = @roster.count()
   Draw(players, @format.for_players(players))

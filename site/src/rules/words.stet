@@ -1,12 +1,13 @@
 // How times, seats and rounds are written.
+import ./cuts { Phase }
 import ./draw { Draw }
 import ./evening { Evening, minutes_in_day }
-import ./format { Format, PlayerCount, SecondChance }
+import ./format { Format, PlayerCount, SecondChance, Series }
 import ./matches { Score, Seat }
 import ./outlook { Night }
 import ./plan { Plan }
 import ./progress { Progress }
-import ./scoresheet { Podium }
+import ./scoresheet { Podium, Scoresheet }
 import ./standings { Standings, Tiebreak }
 import ./timetable { Timetable }
 
@@ -179,10 +180,10 @@ pub fn who_won(names: [Text], score: Score) -> Text {
 }
 
 // A match's round, and its length if that's more than a game.
-pub fn match_kind(draw: Draw, id: Size) -> Text {
-  series = draw.matches[id].series
+pub fn match_kind(sheet: Scoresheet, id: Size) -> Text {
+  series = sheet.series(id)
   length = if series == :single { "" } else { ", best of {series.most_games}" }
-  "{match_name(draw, id)}{length}"
+  "{match_name(sheet.draw, id)}{length}"
 }
 
 // One line that says all about a match.
@@ -192,7 +193,7 @@ pub fn fixture(progress: Progress, names: [Text], id: Size) -> Text {
   if not sheet.is_needed(id) { return "#{number}, screen {screen}: {not_needed} (Decider)" }
   when = "#{number} at {clock(plan.timetable.evening, slot.start)}, screen {screen}"
   ending = if sheet.scores[id] is some(score) { ". {who_won(names, score)}" } else { "" }
-  "{when}: {pairing(progress, names, id)} ({match_kind(sheet.draw, id)}){ending}"
+  "{when}: {pairing(progress, names, id)} ({match_kind(sheet, id)}){ending}"
 }
 
 pub fn games(draw: Draw, night: Night) -> Text {
@@ -236,6 +237,12 @@ pub fn receipt(plan: Plan, names: [Text], id: Size, score: Score?, cleared: [Siz
   if cleared.is_empty() { return own }
   others = whole_listing(cleared.map(it => "#{plan.number(it)}"))
   "{own} {others} {if cleared.size == 1 { "was" } else { "were" }} cleared."
+}
+
+// What choosing this length for a phase did. `sheet` is as that left it.
+pub fn cut_receipt(sheet: Scoresheet, phase: Phase, series: Series) -> Text {
+  change = if sheet.cuts.has(phase) { "cut" } else { "back" }
+  "{phase.label} is {change} to best of {series.most_games}."
 }
 
 // A sentence for each tie in a table, which says what settled it.

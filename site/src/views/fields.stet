@@ -37,11 +37,11 @@ pub view Stepper(label: Str, number: Int, least: Int, most: Int, on.change: Int)
   </div>
 }
 
-pub view SeriesPicker(label: Str, chosen: Series, on.change: Series) {
+pub view SeriesPicker(label: Str, chosen: Series, longest: Series = :best_of_7, on.change: Series) {
   <div class="setting">
     <span>"{label}, best of"</span>
     <div class="series">
-      for series in Series.all {
+      for series in Series.all.filter(it => it.most_games <= longest.most_games) {
         <button
           class="plain"
           aria-label="{label}, best of {series.most_games}"

@@ -58,16 +58,18 @@ pub fn sample_after(matches: Size) -> BrowserTab {
   open_scored(Setup.sample(), sample_results[..matches])
 }
 
-// The ticket's fifth case: Ana wins the final unbeaten, so #7 isn't needed.
-pub fn two_lives_won_by_ana() -> BrowserTab {
+pub fn two_lives_for_four() -> Setup {
   sample = Setup.sample()
-  setup = Setup {
+  Setup {
     roster: sample.roster.resized(4),
     format: Format { second_chance: :two_lives, final_series: :best_of_3 },
     evening: Evening { ..sample.evening, length: 90 },
   }
+}
 
-  open_scored(setup, [
+// The ticket's fifth case: Ana wins the final unbeaten, so #7 isn't needed.
+pub fn two_lives_won_by_ana() -> BrowserTab {
+  open_scored(two_lives_for_four(), [
     ("Ana", 1, 0), ("Cleo", 1, 0), ("Ana", 1, 0), ("Ben", 1, 0), ("Ben", 1, 0), ("Ana", 2, 0),
   ])
 }

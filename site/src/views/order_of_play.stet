@@ -32,7 +32,7 @@ fn Fixture.new(progress: Progress, names: [Text], id: Size) -> Fixture {
     screen: slot.screen + 1,
     round: words.match_name(draw, id),
     pairing: "{words.pairing(progress, names, id)}{ending}",
-    best_of: draw.matches[id].series.most_games,
+    best_of: sheet.series(id).most_games,
   }
 }
 

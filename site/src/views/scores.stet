@@ -1,12 +1,15 @@
-// Where the host keeps score: what's next on each screen, and a card for every match.
+// Where the host keeps score: what's next on each screen, the cuts, and a card for every match.
 import icons { Icon }
 import widgets/toasts
 import ../choices
+import ../rules/cuts { Phase }
+import ../rules/format { Series }
 import ../rules/matches { Score }
 import ../rules/scoresheet { Podium }
 import ../rules/setup { Setup }
 import ../rules/words
 import ./colors { color_of }
+import ./fields { SeriesPicker }
 import ./group_tables { GroupTables }
 
 // What the latest entry did, and the evening that it left.
@@ -45,6 +48,17 @@ fn record(id: Size, score: Score?) {
   }
 }
 
+fn cut(phase: Phase, series: Series) {
+  before = copy choices.chosen
+  choices.set_cut(phase, series)
+  if choices.chosen == before { return }
+  @receipt = Receipt {
+    text: words.cut_receipt(choices.so_far.sheet, phase, series),
+    cleared_others: false,
+    left: choices.chosen,
+  }
+}
+
 pub view Scores() {
   <section class="panel next" tabindex="-1">
     if choices.so_far.sheet.podium() is some(podium) {
@@ -53,6 +67,7 @@ pub view Scores() {
       <UpNext/>
     }
   </section>
+  <CutControls/>
   <GroupTables/>
   <AllMatches/>
 }
@@ -93,6 +108,35 @@ view TopThree(podium: Podium) {
   </dl>
 }
 
+view CutControls() {
+  sheet = choices.so_far.sheet
+  offered = Phase.all.filter(phase => sheet.offers_cut(phase))
+
+  if offered.is_empty() { return }
+
+  <section class="panel cuts screen-only">
+    <header>
+      <hgroup>
+        <h2>"Running late? Cut a series short"</h2>
+        <p class="hint">
+          "A match with a score keeps the length that it was played at, unless you clear it."
+        </p>
+      </hgroup>
+    </header>
+    <div class="lengths">
+      for phase in offered {
+        planned = phase.planned(sheet.draw) else panic("an offered phase is played")
+        <SeriesPicker
+          label="{phase.label} tonight"
+          chosen={sheet.cuts.get(phase) else planned}
+          longest={planned}
+          on.change={cut(phase, value)}
+        />
+      }
+    </div>
+  </section>
+}
+
 view AllMatches() {
   <section class="panel matches" tabindex="-1">
     <header>
@@ -120,8 +164,8 @@ view ScoreCard(id: Size, is_next: Bool) {
   live slot = choices.so_far.slots[id]
   live score = choices.so_far.sheet.scores[id]
   live players = choices.so_far.sheet.players(id)
-  draw = choices.planned.timetable.draw
-  tie = draw.matches[id]
+  live series = choices.so_far.sheet.series(id)
+  tie = choices.planned.timetable.draw.matches[id]
 
   <li class="score-card" data-number="{@number}" style.--stage={color_of(tie.stage)}>
     <div class="when">
@@ -131,7 +175,7 @@ view ScoreCard(id: Size, is_next: Bool) {
       " "<span>"Screen {@slot.screen + 1}"</span>
     </div>
     <div class="kind">
-      <span class="hint">{words.match_kind(draw, id)}</span>
+      <span class="hint">{words.match_kind(choices.so_far.sheet, id)}</span>
       if @score is not none {
         <button class="link screen-only" aria-label="Clear #{@number}" on.click={record(id, none)}>
           "Clear"
@@ -144,8 +188,8 @@ view ScoreCard(id: Size, is_next: Bool) {
       for at, (winner, loser) in [(home, away), (away, home)] key at {
         <div class="side" class.won={@score?.winner == winner}>
           <span class="name">{choices.names[winner]}</span>
-          for lost in 0..tie.series.fewest_games {
-            offered = Score { winner, loser, won: tie.series.fewest_games, lost }
+          for lost in 0..@series.fewest_games {
+            offered = Score { winner, loser, won: @series.fewest_games, lost }
 
             // The next match takes this card's place, and a double tap mustn't score that too.
             <button
