@@ -25,5 +25,7 @@ pub fn Phase.planned(self, draw: Draw) -> Series? {
 
 pub fn Phase.can_be_cut_to(self, draw: Draw, series: Series) -> Bool {
   @planned(draw) is not none
-    and draw.matches.all(it => phase_of(it.stage) != self or series.most_games < it.series.most_games)
+    and draw.matches.all(
+      it => phase_of(it.stage) != self or series.most_games < it.series.most_games
+    )
 }

@@ -61,6 +61,23 @@ pub proof fn scores_never_make_a_clash(progress: Progress, id: Size, other: Size
   }
 }
 
+// This says what a cut does to the times again, without the helpers that the code relies on.
+pub proof fn a_match_has_room_just_for_its_series(progress: Progress, id: Size) {
+  require id < progress.slots.size and progress.sheet.is_unplayed(id)
+
+  spec (planned, slot) = (progress.plan.timetable, progress.slots[id])
+  spec next = planned.draw.matches[id]
+  spec series = match next.stage {
+    :group(_) => next.series
+    :knockout | :second_chance | :third_place => progress.sheet.cuts.get(:knockout) else next.series
+    :final | :decider => progress.sheet.cuts.get(:final) else next.series
+  }
+
+  claim progress.sheet.series(id) == series
+  claim slot.end == slot.start + series.most_games * planned.evening.game_minutes
+  claim slot.start <= planned.slots[id].start and slot.end <= planned.slots[id].end
+}
+
 pub fn Progress.new(take plan: Plan, scores: Map<Size, Score>, cuts: Cuts = Map()) -> Progress {
   claim result.plan == plan and result.sheet == Scoresheet(plan.timetable.draw, scores, cuts: cuts)
   claim if scores.is_empty() {

@@ -58,6 +58,11 @@ pub fn Scoresheet.new(
   cuts: Cuts = Map(),
 ) -> Scoresheet {
   claim result.draw == draw
+  claim every phase: Phase {
+    is_possible = cuts.get(phase) is some(series) and can_cut(draw, result.scores, phase, series)
+    result.cuts.get(phase) == if is_possible { cuts.get(phase) } else { none }
+  }
+
   claim every id in 0..result.scores.size {
     result.scores[id] == admitted(draw, result.scores[..id], proposed)
   }
@@ -189,6 +194,15 @@ pub fn Scoresheet.by_match(self) -> Map<Size, Score> {
 // Enters, changes or clears one score, which has to be for the match's own length of series. Any
 // later one that couldn't have happened now is dropped.
 pub fn Scoresheet.with_score(self, id: Size, score: Score?) -> Scoresheet {
+  claim if id < @scores.size and result.scores[id] is some(entered) {
+    entered.won == @series(id).fewest_games
+  }
+
+  // The cuts go with the last score, and not before.
+  claim every phase: Phase {
+    result.cuts.get(phase) == if result.count() > 0 { @cuts.get(phase) } else { none }
+  }
+
   var proposed = @by_match()
   if score is some(entered) {
     if id >= @scores.size or entered.won != @series(id).fewest_games { return self }
@@ -204,6 +218,15 @@ pub fn Scoresheet.offers_cut(self, phase: Phase) -> Bool { can_cut(@draw, @score
 
 // Cuts a phase to a shorter series. Its planned length puts it back.
 pub fn Scoresheet.with_cut(self, phase: Phase, series: Series) -> Scoresheet {
+  // Cutting, or putting back, never costs anyone a result.
+  claim result.draw == @draw and result.scores == @scores
+
+  spec lengths =
+    @draw.matches.filter(it => phase_of(it.stage) == phase).map(it => it.series.most_games)
+  spec is_cut = @count() > 0 and lengths.size > 0 and lengths.all(it => series.most_games < it)
+  claim result.cuts.get(phase) == if is_cut { some(series) } else { none }
+  claim every other: Phase { other == phase or result.cuts.get(other) == @cuts.get(other) }
+
   var proposed = copy @cuts
   proposed[phase] = series
   Scoresheet { ..self, cuts: possible_cuts(@draw, @scores, proposed) }

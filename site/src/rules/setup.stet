@@ -57,7 +57,7 @@ pub fn Setup.keeps_scores_in(self, next: Setup) -> Bool {
 }
 
 // The same choices, with nothing of the night.
-pub fn Setup.unplayed(self) -> Setup { Setup { roster: @roster, format: @format, evening: @evening } }
+pub fn Setup.unplayed(take self) -> Setup { Setup { ..self, scores: Map(), cuts: Map() } }
 
 fn Setup.draw(self) -> Draw {
   players = @roster.count()
@@ -143,6 +143,10 @@ fn without_checksum(bytes: [u8]) -> [u8]? {
 pub proof fn settings_read_back(format: Format, evening: Evening) {
   claim read_format(write_format(format)) == format
   claim read_evening(write_evening(evening)) == evening
+}
+
+pub proof fn cuts_read_back(cuts: Cuts, phase: Phase) {
+  claim read_cuts(write_cuts(cuts)) is some(found) and found.get(phase) == cuts.get(phase)
 }
 
 fn write_format(format: Format) -> [u8; format_size] {
