@@ -7,6 +7,23 @@ import ./helpers { enter, sample_after }
 
 with test_tabs
 
+const plain_sample = "AgICAAEAAQICEwAMCgVBbmEKQmVuCkNsZW8KRGV2CkVtaQpGaW5uCkd1c7sBUFk"
+const finished_sample = "AwICAAEAAQICEwAMCgUADREIARgBICEYCSgpEDEAGTAxIDIQAggKEQMxQW5hCkJlbgpDbGVvCkRldgpFbWkKRmlubgpHdXP6KE3J"
+const opened_and_kept = "Opened that evening. Your last one is under “Open a code”."
+
+fn enter_code(tab: BrowserTab, code: Str) {
+  tab.click("Open a code")
+  tab.type("Their code or link", code)
+  tab.click("Open")
+}
+
+fn own_code(tab: BrowserTab) -> Text {
+  tab.click("Share")
+  code = tab.value("Code")
+  tab.click("Done")
+  code
+}
+
 test "a friend who enters the code sees the same plan" {
   host = open_tab("/")
   enter(host, "Rename Ana", "Zoë")
@@ -116,11 +133,7 @@ test "each evening that's been replaced can be brought back, after any steps" {
     match step {
       :change => enter(tab, "Minutes per game", "{minutes}")
       :follow_link => open_tab("/#{code_with(minutes)}").close()
-      :enter_code => {
-        tab.click("Open a code")
-        tab.type("Their code or link", code_with(minutes))
-        tab.click("Open")
-      }
+      :enter_code => enter_code(tab, code_with(minutes))
       :bring_back => bring_back_oldest(tab)
       :undo => if tab.is_enabled("Undo") { tab.click("Undo") }
       :reload => tab.reload()
@@ -149,14 +162,10 @@ test "choices that were saved as a version 1 code are still there" {
 }
 
 test "an old code opens with no scores, and the evening that it replaces keeps its own" {
-  old_code = "AgICAAEAAQICEwAMCgVBbmEKQmVuCkNsZW8KRGV2CkVtaQpGaW5uCkd1c7sBUFk"
   tab = sample_after(13)
-  tab.click("Open a code")
-  tab.type("Their code or link", old_code)
-  tab.click("Open")
-  expect tab.count(css(".so-far")) == 0
-  tab.click("Share")
-  expect tab.value("Code") == old_code
+  enter_code(tab, plain_sample)
+  expect tab.count(css("dialog")) == 0 and tab.is_visible(opened_and_kept)
+  expect tab.count(css(".so-far")) == 0 and own_code(tab) == plain_sample
   tab.reload()
   tab.click("Open a code")
   expect tab.texts(css(".set-aside small:last-child")) == ["13 scores"]
@@ -172,4 +181,22 @@ test "a link whose scores couldn't have happened is refused as damaged" {
   tab.visit("/#{forged.code()}")
   expect tab.is_visible("That link is damaged, so your own evening is showing.")
   expect tab.is_visible("The evening now ends by 21:30.")
+}
+
+test "with the storage full, the host is asked before a code or a link costs them their evening" {
+  warning = "Your evening with 13 scores would be lost"
+  tab = open_tab("/#{finished_sample}")
+  tab.set_storage_full(true)
+  enter_code(tab, plain_sample)
+  expect tab.has_text(css("body"), warning)
+  tab.click("Cancel")
+  tab.reload()
+  expect tab.has_text(css(".so-far"), "Ana is champion") and tab.has_text(css(".so-far"), "21:20")
+  expect own_code(tab) == finished_sample
+
+  tab.visit("/#{plain_sample}")
+  expect tab.has_text(css("body"), warning)
+  tab.click("Open anyway")
+  expect tab.is_visible("Opened that evening.") and not tab.is_visible(opened_and_kept)
+  expect own_code(tab) == plain_sample
 }
