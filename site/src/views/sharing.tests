@@ -3,7 +3,7 @@ import test_tabs { BrowserTab, css, open_blank_tab, open_tab }
 import ../rules/evening { Evening }
 import ../rules/format { Format }
 import ../rules/matches { Score }
-import ./helpers { enter, sample_after }
+import ./helpers { enter, on_scores, sample_after, score }
 
 with test_tabs
 
@@ -199,4 +199,103 @@ test "with the storage full, the host is asked before a code or a link costs the
   tab.click("Open anyway")
   expect tab.is_visible("Opened that evening.") and not tab.is_visible(opened_and_kept)
   expect own_code(tab) == plain_sample
+}
+
+type Way = by_code | by_link | by_bring_back
+
+// Each way opens the evening that has games of 25 minutes.
+fn Way.follow(self, tab: BrowserTab) {
+  match self {
+    :by_code => enter_code(tab, code_with(25))
+    :by_link => tab.visit("/#{code_with(25)}")
+    :by_bring_back => bring_back_oldest(tab)
+  }
+}
+
+// How the host came by their evening. `own` has the scores of the one that shows, and then of the
+// saved one if that differs.
+table Past          | own: List<Int> | is_set_aside: Bool {
+  first_visit       | []             | false
+  scored            | [1]            | false
+  brought_back      | [1]            | true
+  score_not_saved   | [2, 1]         | false
+  other_tab_unheard | [1, 13]        | false
+}
+
+fn host_with(past: Past) -> BrowserTab {
+  tab = if past == :first_visit { open_tab("/") } else { sample_after(1) }
+  tab.store(:local, "game-night-replaced", "\{\"codes\":[\"{code_with(25)}\"]}")
+  match past {
+    :first_visit | :scored => {}
+    :brought_back => {
+      enter_code(tab, code_with(25))
+      tab.click("Open a code")
+      tab.click("Bring back")
+    }
+    :score_not_saved => {
+      tab.set_storage_full(true)
+      score(on_scores(tab), 2, "Emi won 1–0")
+    }
+    :other_tab_unheard => tab.store(:local, "game-night", "\"{finished_sample}\"", is_heard: false)
+  }
+
+  tab
+}
+
+// The evening that shows, those that are offered to bring back, and all that's stored.
+fn state(tab: BrowserTab) -> List<Text> {
+  [own_code(tab), tab.address()]
+    + scores_set_aside(tab)
+    + tab.stored_keys(:local).map(key => "{key}: {tab.stored(:local, key) else ""}")
+}
+
+fn scores_set_aside(tab: BrowserTab) -> List<Text> {
+  tab.click("Open a code")
+  found = tab.texts(css(".set-aside small:last-child"))
+  tab.click("Cancel")
+  found
+}
+
+test "however an evening is opened, the host's own is kept, or they're told and have to agree" {
+  set_time_limit(120s)
+  (past, way, is_full) = (each(Past.all), each(Way.all), each(false, true))
+  own = past.own.map(scores => scores.with_noun("score", "scores"))
+  is_lost = is_full and not own.is_empty() and not past.is_set_aside
+  tab = host_with(past)
+  tab.set_storage_full(is_full)
+  if is_lost {
+    before = state(tab)
+    way.follow(tab)
+    expect tab.count(css("dialog"), showing: "would be lost") == 1
+    for scores in own { expect tab.has_text(css("dialog"), "with {scores} ") }
+    tab.click("Cancel")
+    expect state(tab) == before
+  }
+
+  way.follow(tab)
+  if is_lost { tab.click("Open anyway") }
+  expect tab.count(css("dialog")) == 0 and tab.value("Minutes per game") == "25"
+  is_kept = not is_lost and not own.is_empty()
+  expect tab.is_visible(if is_kept { opened_and_kept } else { "Opened that evening." })
+  kept = if is_kept { own } else { [] }
+  expect scores_set_aside(tab) == kept
+
+  // What's listed has to be in the storage, and not just in this tab.
+  tab.store(:local, "game-night", "\"{code_with(25)}\"")
+  tab.reload()
+  expect scores_set_aside(tab) == kept
+}
+
+test "agreeing can't lose what another tab did while the question was up" {
+  tab = sample_after(1)
+  other = on_scores(open_tab("/"))
+  tab.set_storage_full(true)
+  enter_code(tab, plain_sample)
+  tab.set_storage_full(false)
+  score(other, 2, "Emi won 1–0")
+  scored = own_code(other)
+  tab.click("Open anyway")
+  expect tab.is_visible("The evening changed while you were asked, so nothing was opened.")
+  tab.reload()
+  expect own_code(tab) == scored
 }
