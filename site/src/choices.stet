@@ -13,6 +13,9 @@ import ./rules/progress { Progress }
 import ./rules/roster { Roster }
 import ./rules/setup { Setup }
 
+const saved_key = "game-night"
+const replaced_key = "game-night-replaced"
+
 data Replaced { codes: List<Text> = [] }
 Replaced is Json
 
@@ -22,8 +25,7 @@ Party is Json
 var history = undo.History<Setup>.new()
 
 // The choices are saved as their code, so there's only one way to write them and to check them.
-live saved =
-  storage.slot("game-night", "", from_text: read_code, on.outside_change: @history.clear())
+live saved = storage.slot(saved_key, "", from_text: read_code, on.outside_change: @history.clear())
 
 fn read_code(text: Str) -> Text? {
   code = try json.try_decode<Text>(text)
@@ -32,7 +34,7 @@ fn read_code(text: Str) -> Text? {
 
 // The codes of the evenings that others have replaced, newest first. One stays here even after it's
 // brought back, since Undo could take it away again.
-live replaced = storage.slot("game-night-replaced", Replaced {})
+live replaced = storage.slot(replaced_key, Replaced {})
 
 // The names as they were before the count was lowered, so that raising it brings them back.
 live full_party = storage.slot("game-night-party", Party {})
@@ -55,17 +57,64 @@ pub live has_scores = not @chosen.scores.is_empty()
 pub live can_undo = @history.can_undo()
 pub live set_aside = @replaced.value.codes.filter_map(Setup.from_code).filter(it => it != @chosen)
 
-// Changes to a whole other evening. Undo lasts no longer than its tab, so this keeps the old one.
-pub fn open(other: Setup) {
-  if not @saved.value.is_empty() {
-    own = @chosen.code()
-    @replaced.change(it => {
-      it.codes.retain(code => code != own)
-      it.codes.insert(0, own)
-    })
+pub type Opening = called_off | opened | opened_and_kept
+
+// Changes to a whole other evening. Undo lasts no longer than its tab, so this keeps the old one,
+// and asks first if it can't.
+pub fn open(other: Setup) -> Opening {
+  own = own_evenings(other)
+  is_kept = not own.is_empty() and keep(own)
+  if not own.is_empty() and not is_kept {
+    if not await may_lose(own) { return :called_off }
+    if own_evenings(other) != own {
+      toasts.show(
+        "The evening changed while you were asked, so nothing was opened.",
+        kind: :warning,
+      )
+      return :called_off
+    }
   }
 
   set(other)
+  if is_kept { :opened_and_kept } else { :opened }
+}
+
+// What opening `other` would replace. The stored evening isn't the one that shows if a save has
+// failed, or if this tab has missed another's.
+fn own_evenings(other: Setup) -> List<Setup> {
+  stored = read_code(Storage.get(:local, saved_key) else "") else ""
+  var own = List<Setup>()
+  for setup in [@saved.value, stored].filter_map(Setup.from_code) {
+    if setup != other and not own.has(setup) { own.push(setup) }
+  }
+
+  own
+}
+
+// Returns whether these can all be brought back after a reload. It writes past the slot, which
+// would go on listing what it had failed to save.
+fn keep(evenings: [Setup]) -> Bool {
+  @replaced.read_again()
+  if @replaced.is_unreadable {
+    _ = Storage.set(:local, "{replaced_key}.unread", Storage.get(:local, replaced_key))
+  }
+
+  (own, earlier) = (evenings.map(setup => setup.code()), @replaced.value.codes)
+  next = Replaced { codes: own + earlier.filter(code => not own.has(code)) }
+  Storage.set(:local, replaced_key, json.encode(next)) or own.all(code => earlier.has(code))
+}
+
+fn may_lose(evenings: [Setup]) -> Bool {
+  lost = evenings.map(setup => "evening with {setup.scores.size.with_noun("score", "scores")}")
+
+  // A step in the tab's history declines a question, so the step to a link has to be over first.
+  await sleep(0ms)
+  await dialog.confirm(
+    "Your {lost.join(" and your ")} would be lost",
+    detail: "This browser has no room to keep it. To keep it yourself, cancel and copy its code from Share.",
+    accept: "Open anyway",
+    is_destructive: true,
+  )
 }
 
 fn set(next: Setup) {

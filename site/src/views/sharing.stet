@@ -15,7 +15,7 @@ task follow_link {
   code = router.fragment()
   if code.is_empty() { return }
   if Setup.from_code(code) is some(shared) {
-    open(shared)
+    await open(shared)
   } else {
     toasts.show("That link is damaged, so your own evening is showing.", kind: :error, duration: 0s)
   }
@@ -29,8 +29,12 @@ fn open(shared: Setup) {
     return toasts.show("That's the evening that you already have.")
   }
 
-  choices.open(shared)
-  hint = if choices.set_aside.is_empty() { "" } else { " Your last one is under “Open a code”." }
+  hint = match await choices.open(shared) {
+    :called_off => return
+    :opened => ""
+    :opened_and_kept => " Your last one is under “Open a code”."
+  }
+
   toasts.show("Opened that evening.{hint}", kind: :success)
 }
 
@@ -75,16 +79,16 @@ view OpenDialog(on.close) {
   var is_refused = false
 
   fn choose(setup: Setup) {
-    open(setup)
     on.close()
+    await open(setup)
   }
 
   fn submit() {
-    if Setup.from_code(@pasted) is some(shared) { choose(shared) } else { @is_refused = true }
+    if Setup.from_code(@pasted) is some(shared) { await choose(shared) } else { @is_refused = true }
   }
 
   <dialog.Dialog aria-label="Open a friend's evening" on.close={on.close()}>
-    <form on.submit={submit()}>
+    <form on.submit={await submit()}>
       <h2>"Open a friend's evening"</h2>
       <label>
         "Their code or link"
@@ -102,7 +106,7 @@ view OpenDialog(on.close) {
       <h3>"Evenings that you had before"</h3>
       <ul class="list set-aside">
         for setup in choices.set_aside key setup.code() {
-          <EarlierEvening setup={setup} on.choose={choose(setup)}/>
+          <EarlierEvening setup={setup} on.choose={await choose(setup)}/>
         }
       </ul>
     }

@@ -218,7 +218,7 @@ table Past          | own: List<Int> | is_set_aside: Bool {
   first_visit       | []             | false
   scored            | [1]            | false
   brought_back      | [1]            | true
-  score_not_saved   | [2, 1]         | false
+  change_not_saved  | [0, 1]         | false
   other_tab_unheard | [1, 13]        | false
 }
 
@@ -232,9 +232,10 @@ fn host_with(past: Past) -> BrowserTab {
       tab.click("Open a code")
       tab.click("Bring back")
     }
-    :score_not_saved => {
+    :change_not_saved => {
       tab.set_storage_full(true)
-      score(on_scores(tab), 2, "Emi won 1–0")
+      tab.click("Screens: one more")
+      tab.click("Clear")
     }
     :other_tab_unheard => tab.store(:local, "game-night", "\"{finished_sample}\"", is_heard: false)
   }
@@ -298,4 +299,12 @@ test "agreeing can't lose what another tab did while the question was up" {
   expect tab.is_visible("The evening changed while you were asked, so nothing was opened.")
   tab.reload()
   expect own_code(tab) == scored
+}
+
+test "a list of earlier evenings that can't be read is set aside, and a new one is begun" {
+  tab = sample_after(13)
+  tab.store(:local, "game-night-replaced", "\{\"codes")
+  enter_code(tab, plain_sample)
+  expect scores_set_aside(tab) == ["13 scores"]
+  expect tab.stored(:local, "game-night-replaced.unread") == "\{\"codes"
 }
