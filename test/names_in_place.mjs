@@ -2,6 +2,7 @@
 // Measures where Chromium draws each name. A page test can't, since it only sees whole elements,
 // and their text is in the right order even when it's drawn in the wrong one.
 import assert from "node:assert/strict"
+import { crc32 } from "node:zlib"
 import { withTab } from "./support/chromium.mjs"
 
 // Runs in the page. For each match, returns its names and its other characters in the order that
@@ -24,8 +25,8 @@ function measure(selector, names) {
       const range = new Range()
       range.setStart(first.node, first.at)
       range.setEnd(last.node, last.at + 1)
-      const { left, right, top, bottom, width } = range.getBoundingClientRect()
-      return width > 0 ? [{ text, left, right, top, bottom }] : []
+      const { left, top, bottom, width } = range.getBoundingClientRect()
+      return width > 0 ? [{ text, left, top, bottom }] : []
     })
   })
 }
@@ -36,12 +37,7 @@ async function leftToRight(tab, selector, names) {
 }
 
 async function setClock(tab, minute) {
-  await tab.waitFor("input[type=range]")
-  await tab.run((minute) => {
-    const slider = document.querySelector("input[type=range]")
-    slider.value = minute
-    slider.dispatchEvent(new Event("input", { bubbles: true }))
-  }, minute)
+  await tab.type("input[type=range]", minute)
   await tab.waitFor(".screens small", " won ")
 }
 
@@ -68,5 +64,74 @@ for (const [code, winner, loser] of wonByFirst) {
       await setPrinting(tab, isPrinting)
       assert.equal(await leftToRight(tab, ".listing td.card-top", names), expected)
     }
+  })
+}
+
+// The finished sample, with other names.
+function finishedWith(names) {
+  const start = Buffer.from("AwICAAEAAQICEwAMCgUADREIARgBICEYCSgpEDEAGTAxIDIQAggKEQMx", "base64url")
+  const bytes = Buffer.concat([start, Buffer.from(names.join("\n")), Buffer.alloc(4)])
+  bytes.writeUInt32BE(crc32(bytes.subarray(0, -4)), bytes.length - 4)
+  return bytes.toString("base64url")
+}
+
+// In every line of the page, each name and each other character is to the right of the one before.
+async function expectInOrder(tab, names) {
+  const lines = "p, dd, td, th, small, strong, text, .who, .caption, .name, .toast, [role=tooltip], .set-aside div"
+  let seen = 0
+  for (const pieces of await tab.run(measure, lines, names)) {
+    seen += pieces.length
+    const line = pieces.map(({ text }) => text).join(" ")
+    for (const [at, piece] of pieces.slice(1).entries()) {
+      const before = pieces[at]
+      const isBeside = Math.abs(piece.top - before.top) < 4 && Math.abs(piece.bottom - before.bottom) < 4
+      assert(!isBeside || before.left <= piece.left, `${piece.text} is drawn before ${before.text} in: ${line}`)
+    }
+  }
+
+  assert(seen > 100, "the page was measured")
+}
+
+const parties = [
+  ["דנה", "יוסי", "سارة", "علي", "נועה", "ليلى", "אבי"],
+
+  // These mix directions, or begin or end with what has none of its own.
+  ["דנה K.", "2 יוסי", "سارة!", "Al علي", "(נועה)", "٣", "אבי 7"],
+
+  // Pasted names can hold unseen characters that turn the text after them, or end a turn early.
+  ["\u202eAna", "Ben\u200f", "\u2067Cleo", "\u2069\u202eDev", "\u202bEmi", "\u2066\u2067Finn", "\x1cאבי"],
+]
+
+for (const names of parties) {
+  await withTab(async (tab) => {
+    await tab.visit(`/#${finishedWith(names)}`)
+    await tab.waitFor(".so-far")
+    await setClock(tab, 5)
+    await tab.hover(".screens .block")
+    await tab.waitFor("[role=tooltip]", " won ")
+    await expectInOrder(tab, names)
+
+    await tab.type("[aria-label='Names to add']", names[0])
+    await tab.click("form button", "Add")
+    await tab.waitFor(".problem")
+    for (const [part, content] of [["Scores", ".tie-note"], ["Order of play", ".listing td"]]) {
+      await tab.click("[role=tab]", part)
+      await tab.waitFor(content)
+      for (const isPrinting of [true, false]) {
+        await setPrinting(tab, isPrinting)
+        await expectInOrder(tab, names)
+      }
+    }
+
+    await tab.click("[role=tab]", "Scores")
+    await tab.click("[data-number='13'] button", "3–2")
+    await tab.waitFor(".toast", "#13")
+    await expectInOrder(tab, names)
+
+    // The evening is listed by its players once another has replaced it.
+    await tab.visit(`/#${wonByFirst[0][0]}`)
+    await tab.click("button", "Open a code")
+    await tab.waitFor(".set-aside li")
+    await expectInOrder(tab, [...names, "דנה", "יוסי"])
   })
 }

@@ -71,6 +71,20 @@ async function openTab(send, origin) {
         [...document.querySelectorAll(selector)].find((element) => element.textContent.includes(text)).click()
       }, selector, text)
     },
+
+    async type(selector, value) {
+      await tab.waitFor(selector)
+      await tab.run((selector, value) => {
+        const field = document.querySelector(selector)
+        field.value = value
+        field.dispatchEvent(new Event("input", { bubbles: true }))
+      }, selector, value)
+    },
+
+    async hover(selector) {
+      const { x, y } = await tab.run((selector) => document.querySelector(selector).getBoundingClientRect().toJSON(), selector)
+      await tab.send("Input.dispatchMouseEvent", { type: "mouseMoved", x: x + 5, y: y + 5 })
+    },
   }
   await tab.send("Emulation.setDeviceMetricsOverride", { width: 1280, height: 800, deviceScaleFactor: 1, mobile: false })
   return tab
