@@ -40,7 +40,10 @@ live replaced = storage.slot(replaced_key, Replaced {})
 live full_party = storage.slot("game-night-party", Party {})
 
 pub live chosen = Setup.from_code(@saved.value) else Setup.sample()
-pub live names = @chosen.roster.names
+
+// Whatever is drawn uses `names`. The others are for fields, labels and the clipboard.
+pub live names = @chosen.roster.shown_names()
+pub live typed_names = @chosen.roster.names
 pub live players = @chosen.roster.count()
 pub live tonight = @chosen.evening
 

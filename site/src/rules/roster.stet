@@ -1,5 +1,6 @@
 // The players' names, strongest first.
 import unicode
+import ./direction { isolated }
 import ./format { PlayerCount, max_players }
 
 pub const max_name_letters = 20
@@ -10,7 +11,7 @@ pub fn Refusal.message(self) -> Text {
   match self {
     :blank => "A player needs a name."
     :too_long => "Keep each name to {max_name_letters} letters."
-    :taken(name) => "{name} is already playing. Add an initial to tell them apart."
+    :taken(name) => "{isolated(name)} is already playing. Add an initial to tell them apart."
     :full => "There's room for {max_players} players."
     :too_few => "It takes two to play."
   }
@@ -45,6 +46,9 @@ fn accept_name(typed: Str, others: [Text]) -> Text {
 }
 
 pub fn Roster.count(self) -> PlayerCount { @names.size }
+
+// The names as the page shows them, each of which keeps to its own place in a line.
+pub fn Roster.shown_names(self) -> List<Text> { @names.map(name => isolated(name)) }
 
 // Adds names that have commas between them. If one is refused, they all are.
 pub fn Roster.adding(self, typed: Str) -> Roster {

@@ -24,3 +24,6 @@ expect pair().uncut([]) == pair()
 
 // What's saved may have been changed by hand.
 expect pair().uncut(["Ana", "Ben", "ana"]) == pair()
+
+// A name is on one line, so nothing that ends a paragraph can break its isolate.
+expect pair().adding("א\u{2029}ב\u{85}ג").shown_names() == ["Ana", "Ben", "\u{2068}א ב ג\u{2069}"]

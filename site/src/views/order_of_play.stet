@@ -64,7 +64,7 @@ pub view OrderOfPlay() {
         <button
           on.click={copying.copy_text(
             "The order of play",
-            words.order_of_play(choices.so_far, choices.names),
+            words.order_of_play(choices.so_far, choices.typed_names),
           )}
         >
           <Icon name={icons.clipboard_copy}/>"Copy as text"

@@ -101,3 +101,21 @@ test "a decider that isn't needed keeps its number and its screen, and has no ti
     "Ana is champion, Ben is runner-up and Cleo is third.",
   ]
 }
+
+test "right-to-left names are copied, edited and shared just as they were typed" {
+  (code, winner, loser) = each(
+    ("AwAAAAEAAQICEwAMCgUAAQMJ15PXoNeUCteZ15XXodeZsUJo8g", "דנה", "יוסי"),
+    ("AwAAAAEAAQICEwAMCgUAAQMJ2LPYp9ix2KkK2LnZhNmKLcK6Ww", "سارة", "علي"),
+  )
+  tab = open_tab("/#{code}")
+  expect tab.value("Rename {winner}") == winner
+  tab.click(role(:tab, "Order of play"))
+  tab.click("Copy as text")
+  expect (tab.copied() else "").lines()[1..] == [
+    "#1 at 19:00, screen 1: {winner} v {loser} (Final, best of 5). {winner} won 3–1",
+    "{winner} is champion and {loser} is runner-up.",
+  ]
+
+  tab.click("Share")
+  expect tab.value("Code") == code
+}

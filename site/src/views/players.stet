@@ -11,7 +11,7 @@ var problem = ""
 
 // A complaint is about the roster as it was, so it goes when that changes, as by Undo.
 task clear_problem {
-  restart on choices.names
+  restart on choices.typed_names
 
   @problem = ""
 }
@@ -30,7 +30,7 @@ pub view Players() {
   // Rows have ids of their own, so that one keeps the focus when it's renamed or moved.
   var ids = List.filled_by(max_players, id => id)
   live entries =
-    List.filled_by(choices.players, at => Entry { id: @ids[at], name: choices.names[at] })
+    List.filled_by(choices.players, at => Entry { id: @ids[at], name: choices.typed_names[at] })
 
   fn move(from: Size, to: Size) {
     if not await choices.set_roster(choices.chosen.roster.moving(from, to)) { return }

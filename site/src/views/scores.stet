@@ -193,7 +193,7 @@ view ScoreCard(id: Size, is_next: Bool) {
 
             // The next match takes this card's place, and a double tap mustn't score that too.
             <button
-              aria-label="#{@number}: {words.who_won(choices.names, offered)}"
+              aria-label="#{@number}: {words.who_won(choices.typed_names, offered)}"
               aria-pressed={@score == offered}
               on.click={if not is_next or event.click_count <= 1 { record(id, offered) }}
             >

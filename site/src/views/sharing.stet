@@ -119,7 +119,7 @@ view EarlierEvening(setup: Setup, on.choose) {
 
   <li>
     <div>
-      "{words.listing(setup.roster.names)} "
+      "{words.listing(setup.roster.shown_names())} "
       <small>"{words.format_name(setup.format.for_players(players), players)} "</small>
       <small>
         "{screens}, for {words.duration(evening.length)} from {words.clock(evening, 0)} "
