@@ -1,4 +1,4 @@
-import test_tabs { css, open_tab }
+import test_tabs { BrowserTab, css, open_blank_tab, open_tab, wait }
 import ./helpers { enter }
 
 with test_tabs
@@ -72,4 +72,43 @@ test "whatever counts are tried on the way, each player comes back in their plac
     tab.click("Screens: one more")
     tab.reload()
   }
+}
+
+fn seeding(tab: BrowserTab) -> Text { tab.texts(css(".nights strong")).join(" ") }
+
+test "a double click on Remove removes one player, and one Undo brings them back" {
+  tab = open_tab("/")
+  tab.double_click("Remove Cleo")
+  expect seeding(tab) == "Ana Ben Dev Emi Finn Gus"
+  tab.click("Undo")
+  expect seeding(tab) == "Ana Ben Cleo Dev Emi Finn Gus" and tab.is_disabled("Undo")
+}
+
+test "so does a double tap on a phone" {
+  tab = open_blank_tab()
+  tab.add_touch_screen()
+  tab.resize(390, 800)
+  tab.visit("/")
+  tab.tap("Players, screens and format")
+  tab.focus("Names to add")
+  place = tab.bounding_box("Remove Cleo")
+  page = tab.bounding_box(css(".page"))
+  for _ in 0..2 {
+    tab.finger_down(css(".page"), place.x - page.x + 10.0, place.y - page.y + 10.0)
+    tab.finger_up()
+  }
+
+  expect seeding(tab) == "Ana Ben Dev Emi Finn Gus"
+}
+
+test "players can be removed one after another, by separate clicks or by the keyboard" {
+  tab = open_tab("/")
+  tab.click("Remove Cleo")
+  wait(2s)
+  tab.click("Remove Dev")
+  expect seeding(tab) == "Ana Ben Emi Finn Gus"
+  tab.press_in("Remove Ben", "enter")
+  expect tab.is_focused("Remove Emi")
+  tab.press("space")
+  expect seeding(tab) == "Ana Finn Gus"
 }
