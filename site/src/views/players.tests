@@ -112,3 +112,15 @@ test "players can be removed one after another, by separate clicks or by the key
   tab.press("space")
   expect seeding(tab) == "Ana Finn Gus"
 }
+
+fn handle_of(name: Str) -> Text { css("li:has([aria-label='Rename {name}']) > button") }
+
+test "the player who was picked up is moved, even if another tab removes someone meanwhile" {
+  (is_removed, expected) =
+    each((false, "Ana Ben Dev Emi Finn Cleo Gus"), (true, "Ben Dev Emi Finn Cleo Gus"))
+  (tab, other) = (open_tab("/"), open_tab("/"))
+  tab.click(handle_of("Cleo"))
+  if is_removed { other.click("Remove Ana") }
+  tab.click(handle_of("Finn"))
+  expect seeding(tab) == expected
+}
