@@ -1,4 +1,5 @@
 import test_tabs { BrowserTab, css, open_blank_tab, open_tab, wait }
+import ../rules/setup { Setup }
 import ./helpers { enter }
 
 with test_tabs
@@ -123,4 +124,60 @@ test "the player who was picked up is moved, even if another tab removes someone
   if is_removed { other.click("Remove Ana") }
   tab.click(handle_of("Finn"))
   expect seeding(tab) == expected
+}
+
+// What the host can be in the middle of doing to Cleo.
+type Act = move_by_clicks | move_by_drag | move_by_keys | remove_by_click | remove_by_key | rename
+
+fn Act.begin(self, tab: BrowserTab) {
+  match self {
+    :move_by_clicks => tab.click(handle_of("Cleo"))
+    :move_by_drag => {
+      tab.hover(handle_of("Cleo"))
+      tab.pointer_down()
+      tab.point_at(css("[aria-label=Seeding]"), 15.0, 130.0)
+    }
+    :move_by_keys => tab.press_in(handle_of("Cleo"), "space")
+    :remove_by_click => {
+      tab.hover("Remove Cleo")
+      tab.pointer_down()
+    }
+    :remove_by_key => tab.focus("Remove Cleo")
+    :rename => tab.type("Rename Cleo", "Chloe")
+  }
+}
+
+fn Act.finish(self, tab: BrowserTab) {
+  match self {
+    :move_by_clicks => tab.click(handle_of("Finn"))
+    :move_by_drag => {
+      tab.point_at(css("[aria-label=Seeding]"), 15.0, 165.0)
+      tab.pointer_up()
+    }
+    :move_by_keys => for key in ["down", "down", "space"] { tab.press(key) }
+    :remove_by_click => tab.pointer_up()
+    :remove_by_key | :rename => tab.press("enter")
+  }
+}
+
+test "whatever another tab does to the players meanwhile, only the one who was chosen is touched" {
+  set_time_limit(120s)
+  act = each(Act.all)
+  meanwhile = each(
+    "Ana Ben Cleo Dev Emi Finn Gus",
+    "Ben Cleo Dev Emi Finn Gus",
+    "Ana Ben Dev Emi Finn Gus",
+    "Gus Ana Ben Cleo Dev Emi Finn",
+    "Ivo Hana Jo Kit Finn Lou Max",
+  )
+  tab = open_tab("/")
+  tab.resize(1280, 1400)
+  act.begin(tab)
+  changed = Setup { ..Setup.sample(), roster: Roster(meanwhile.split(' ').list()) }
+  tab.store(:local, "game-night", "\"{changed.code()}\"")
+  act.finish(tab)
+
+  others = tab.texts(css(".nights strong")).filter(name => name != "Cleo" and name != "Chloe")
+  expect others == changed.roster.names.filter(name => name != "Cleo")
+  if changed == Setup.sample() { expect seeding(tab) != meanwhile }
 }
