@@ -2,10 +2,9 @@
 import icons { Icon }
 import extra/sortable { Sortable }
 import ../choices
-import ../rules/format { max_players }
 import ../rules/roster { Refusal, Roster }
 
-data Entry { id: Int, name: Text }
+data Entry { id: Text, at: Size, name: Text }
 
 var problem = ""
 
@@ -26,16 +25,35 @@ fn change_roster(change: fn(Roster) -> Roster fails Refusal) -> ignorable Bool {
   await choices.set_roster(next)
 }
 
+// A row is known by its player's name and not by its place, so a click, a drag or the focus can't
+// pass to someone else when the list changes. To keep a row through a rename in its own field, the
+// old name and the new one trade ids, which leaves every name with a different one.
+var traded_ids = Map<Text, Text>()
+
+fn row_id(name: Str) -> Text { @traded_ids.get(name) else name }
+
+fn Entry.new(at: Size, name: Str) -> Entry { Entry { id: row_id(name), at, name } }
+
+fn rename(name: Text, typed: Str) {
+  at = choices.typed_names.find(name) else return
+  if not await change_roster(it => it.renaming(name, typed)) { return }
+  renamed = choices.typed_names[at]
+  (own_id, spare_id) = (row_id(name), row_id(renamed))
+  @traded_ids[name] = spare_id
+  @traded_ids[renamed] = own_id
+}
+
+// The keyboard goes on to the next player's button, to remove one after another.
+fn remove(name: Text, is_by_key: Bool) {
+  at = choices.typed_names.find(name) else return
+  if await change_roster(it => it.without(name)) and is_by_key { Window.focus("remove-{at}") }
+}
+
 pub view Players() {
-  // Rows have ids of their own, so that one keeps the focus when it's renamed or moved.
-  var ids = List.filled_by(max_players, id => id)
-  live entries =
-    List.filled_by(choices.players, at => Entry { id: @ids[at], name: choices.typed_names[at] })
+  live entries = List.filled_by(choices.players, at => Entry(at, choices.typed_names[at]))
 
   fn move(from: Size, to: Size) {
-    if not await choices.set_roster(choices.chosen.roster.moving(from, to)) { return }
-    id = @ids.remove(from)
-    @ids.insert(to, id)
+    await choices.set_roster(choices.chosen.roster.moving(from, to))
   }
 
   <section class="panel" tabindex="-1">
@@ -49,25 +67,23 @@ pub view Players() {
       by_handle_only
       on.move={await move(value.from.index, value.to.index)}
     >
-      view row(entry) { <PlayerRow name={entry.name}/> }
+      view row(entry) { <PlayerRow name={entry.name} at={entry.at}/> }
     </Sortable>
     <AddPlayers/>
     if not @problem.is_empty() { <p class="hint problem" role="alert">{@problem}</p> }
   </section>
 }
 
-view PlayerRow(name: Str) {
+view PlayerRow(name: Str, at: Size) {
   <div class="player">
-    <input
-      aria-label="Rename {name}"
-      value={name}
-      on.change={await change_roster(it => it.renaming(name, value))}
-    />
+    <input aria-label="Rename {name}" value={name} on.change={await rename(name, value)}/>
+    // The next row takes this one's place, and however slow a double click is, it mustn't go too.
     <button
+      id="remove-{at}"
       class="ghost icon small"
       aria-label="Remove {name}"
       disabled={choices.players == 2}
-      on.click={await change_roster(it => it.without(name))}
+      on.click={if event.click_count <= 1 { await remove(name, event.click_count == 0) }}
     >
       <Icon name={icons.x}/>
     </button>

@@ -1,6 +1,6 @@
 import test_tabs { BrowserTab, css, open_blank_tab, open_tab, wait }
 import ../rules/setup { Setup }
-import ./helpers { enter }
+import ./helpers { enter, sample_after }
 
 with test_tabs
 
@@ -112,6 +112,24 @@ test "players can be removed one after another, by separate clicks or by the key
   expect tab.is_focused("Remove Emi")
   tab.press("space")
   expect seeding(tab) == "Ana Finn Gus"
+}
+
+test "the keyboard goes on to the next player after the question about scores too" {
+  tab = sample_after(1)
+  tab.press_in("Remove Ben", "enter")
+  tab.press_in("Clear", "enter")
+  expect tab.is_focused("Remove Cleo")
+}
+
+test "a name that a rename has freed can be given to another player, who has a row of their own" {
+  tab = open_tab("/")
+  enter(tab, "Rename Ben", "Bea")
+  enter(tab, "Rename Ana", "Ben")
+  expect tab.is_focused("Remove Ben")
+  tab.type("Names to add", "Ana")
+  tab.press("enter")
+  tab.click("Remove Bea")
+  expect seeding(tab) == "Ben Cleo Dev Emi Finn Gus Ana" and tab.count(css(".player")) == 7
 }
 
 fn handle_of(name: Str) -> Text { css("li:has([aria-label='Rename {name}']) > button") }
