@@ -119,3 +119,16 @@ test "right-to-left names are copied, edited and shared just as they were typed"
   tab.click("Share")
   expect tab.value("Code") == code
 }
+
+test "with two lives each, the rounds' names are whole at any width" {
+  set_time_limit(120s)
+  tab = open_tab("/#AgACAgEAAQICEwAMCgVBbmEKQmVuCkNsZW8KRGV2CkVtaQpGaW5uCkd1cwpIYW5h7L7W0Q")
+  tab.click(role(:tab, "Order of play"))
+  for width in [390, 1200, 1280, 1440, 1920] {
+    tab.resize(width, 3000)
+    rounds = tab.texts(css(".listing .stage-badge"))
+    expect [rounds[0], rounds[11], rounds[14]]
+      == ["Winners' round 1", "Losers' round 3", "Decider, if needed"]
+    expect not tab.overflows_horizontally(css("html, .listing, .listing td:has(.stage-badge)"))
+  }
+}
