@@ -1,4 +1,8 @@
 import test_tabs { css, open_tab, role }
+import ../rules/evening { Evening }
+import ../rules/format { Format }
+import ../rules/roster { Roster }
+import ../rules/setup { Setup }
 import ./helpers { enter, rows, sample_after, two_lives_won_by_ana }
 
 with test_tabs
@@ -130,5 +134,24 @@ test "with two lives each, the rounds' names are whole at any width" {
     expect [rounds[0], rounds[11], rounds[14]]
       == ["Winners' round 1", "Losers' round 3", "Decider, if needed"]
     expect not tab.overflows_horizontally(css("html, .listing, .listing td:has(.stage-badge)"))
+  }
+}
+
+// Between them these have every kind of round, the widest names, and times on the next day.
+test "no cell of the order of play is cut off, on a screen or on paper" {
+  set_time_limit(120s)
+  format = each(Format { second_chance: :two_lives }, Format { has_third_place: true })
+  roster = Roster(["W".repeat(20), "M".repeat(20)]).resized(17)
+  evening = Evening { screens: 1, game_minutes: 60 }
+  tab = open_tab("/#{Setup { roster, format, evening }.code()}")
+  tab.click(role(:tab, "Order of play"))
+  for (width, is_printed) in [
+    (390, false), (840, false), (1170, false), (1200, false), (1920, false), (720, true),
+    (800, true), (1050, true),
+  ] {
+    tab.set_printing(is_printed)
+    tab.resize(width, 9000)
+    expect tab.texts(css(".listing .stage-badge")).has("Final")
+    expect not tab.overflows_horizontally(css("html, .listing, .listing :is(th, td)"))
   }
 }
