@@ -66,6 +66,10 @@ main, .part, .controls { display: grid; grid-template-columns: minmax(0, 1fr); g
 .lane-title small { overflow: hidden; color: var(--muted-foreground); font-size: 0.74rem; text-overflow: ellipsis; white-space: nowrap }
 
 .stage-badge { padding: 0.15rem 0.55rem; border-radius: 1rem; color: var(--ink); font-size: 0.82rem; font-weight: 600 }
+/* A name that's wider than the Match column breaks, where it would be cut off. */
+.order .card-top { overflow-wrap: anywhere }
+/* In a wide font, a round's name takes two lines of one badge. */
+.order .stage-badge { display: inline-block; padding-block: 0 }
 
 @media screen {
   .order .listing { max-height: max(48rem, 75vh) }
@@ -97,5 +101,7 @@ main, .part, .controls { display: grid; grid-template-columns: minmax(0, 1fr); g
   .page, main, .part, .stages { display: block }
   .masthead, .verdict, .figures, .groups { margin-bottom: 0.75rem }
   tr, .lane { break-inside: avoid }
+  /* This leaves room for all but the widest names to stay in one piece. */
+  .order .card-top { width: 33% }
   :root { --page: white }
 }

@@ -12,7 +12,8 @@ pub data Fixture {
   id: Size,
   number: Int,
   time: Text,
-  screen: Int,
+  // The table indents the column after a number, which would leave a round's name too little room.
+  screen: Text,
   round: Text,
   pairing: Text,
   best_of: Int,
@@ -29,7 +30,7 @@ fn Fixture.new(progress: Progress, names: [Text], id: Size) -> Fixture {
     id,
     number: plan.number(id),
     time: if sheet.is_needed(id) { time } else { "–" },
-    screen: slot.screen + 1,
+    screen: "{slot.screen + 1}",
     round: words.match_name(draw, id),
     pairing: "{words.pairing(progress, names, id)}{ending}",
     best_of: sheet.series(id).most_games,
@@ -43,7 +44,7 @@ pub view OrderOfPlay() {
     data_table.column("pairing", "Match", sortable: false, cell_class: "wrap card-top"),
     data_table.column("time", "Time", sortable: false, width: 132, cell_class: "wrap"),
     data_table.column("screen", "Screen", sortable: false, width: 84),
-    data_table.column("round", "Round", sortable: false, width: 164),
+    data_table.column("round", "Round", sortable: false, width: 164, cell_class: "wrap"),
     data_table.column("best_of", "Best of", sortable: false, width: 72),
   ]
   live table = data_table.table(@fixtures, fixture => "{fixture.id}", @columns, is_paged: false)
