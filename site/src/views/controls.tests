@@ -1,4 +1,5 @@
-import test_tabs { css, open_tab }
+import test_tabs { BrowserTab, css, open_tab }
+import ./helpers { enter }
 
 with test_tabs
 
@@ -158,4 +159,29 @@ test "each choice of knockout rounds says who goes through" {
   tab = open_tab("/")
   tab.type("Knockout rounds", choice)
   expect tab.count(css(".tie")) == ties
+}
+
+fn format_hints(tab: BrowserTab) -> List<Text> {
+  tab.texts(css("section:has([role=switch]) :is(label, .setting) + .hint"))
+    .filter(hint => not hint.starts_with("With no groups"))
+}
+
+test "with two lives each in a knockout of two, the hints speak of the final and not of a bracket" {
+  for_two: List<Text> = [
+    "Whoever loses the first match gets another go in the final, which is played again if they win it.",
+    "That takes four players in the knockout.",
+  ]
+  tab = open_tab("/")
+  tab.type("Second chances", "Two lives each")
+  tab.type("Knockout rounds", "A final: group winners")
+  expect format_hints(tab) == for_two
+  enter(tab, "Groups", "0")
+  enter(tab, "Players", "2")
+  expect format_hints(tab) == for_two
+  expect tab.texts(css(".tie .when")) == ["#1 · 19:00", "#2 · 19:35", "#3 · 20:30"]
+  enter(tab, "Players", "3")
+  expect format_hints(tab) == [
+    "A losers' bracket, and the final is played again if the unbeaten finalist loses it.",
+    "The losers' bracket settles third place.",
+  ]
 }
