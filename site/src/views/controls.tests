@@ -1,4 +1,8 @@
+import random
 import test_tabs { BrowserTab, css, open_tab }
+import ../rules/draw { Draw }
+import ../rules/helpers as rule_helpers { every_shape, played_up_to }
+import ../rules/setup { Setup }
 import ./helpers { enter }
 
 with test_tabs
@@ -184,4 +188,20 @@ test "with two lives each in a knockout of two, the hints speak of the final and
     "A losers' bracket, and the final is played again if the unbeaten finalist loses it.",
     "The losers' bracket settles third place.",
   ]
+}
+
+test "in every shape, the hints only speak of a losers' bracket or a third place that there is" {
+  set_time_limit(120s)
+  (players, sample) = (each(2, 3, 4, 5), Setup.sample())
+  tab = open_tab("/")
+  var rng = random.new(players)
+  for format in every_shape(players).filter(it => it.knockout_size(players) > 0) {
+    setup = Setup { ..sample, roster: sample.roster.resized(players), format }
+    tab.store(:local, "game-night", "\"{setup.code()}\"")
+    (hints, draw) = (format_hints(tab).join(" "), Draw(players, format))
+    podium = played_up_to(draw, draw.matches.size, edit rng).podium() else panic("it's all played")
+    expect hints.contains("losers' bracket") == draw.matches.any(it => it.stage == :second_chance)
+    expect hints.contains("settles third")
+      == (podium.third is not none and not format.has_third_place)
+  }
 }
