@@ -108,6 +108,7 @@ view QualifierPicker(format: Format) {
 
 view KnockoutControls(format: Format) {
   allows_third_place = format.allows_third_place(choices.players)
+  allows_losers_bracket = format.allows_losers_bracket(choices.players)
 
   <label>
     "Second chances"
@@ -116,14 +117,12 @@ view KnockoutControls(format: Format) {
       on.change={await change_format(it => it.second_chance = value)}
     >
       for choice in SecondChance.all {
-        if choice == :losers_bracket and not format.allows_losers_bracket(choices.players) {
-          continue
-        }
+        if choice == :losers_bracket and not allows_losers_bracket { continue }
         <option value={choice.name}>{words.second_chance_name(choice)}</option>
       }
     </select>
   </label>
-  <p class="hint">{second_chance_hint(format.second_chance)}</p>
+  <p class="hint">{second_chance_hint(format.second_chance, allows_losers_bracket)}</p>
   if format.has_rounds_before_final(choices.players) {
     <SeriesPicker
       label="Knockout"
@@ -146,15 +145,16 @@ view KnockoutControls(format: Format) {
       on.change={await change_format(it => it.has_third_place = checked)}
     />
   </label>
-  if format.second_chance != :sudden_death {
+  if format.second_chance != :sudden_death and allows_losers_bracket {
     <p class="hint">"The losers' bracket settles third place."</p>
   } else if not allows_third_place {
     <p class="hint">"That takes four players in the knockout."</p>
   }
 }
 
-table second_chance_hint(choice: SecondChance) -> Str {
-  :sudden_death   => "Lose a knockout match, and the title is gone."
-  :losers_bracket => "Lose once, and you can still reach the final."
-  :two_lives      => "A losers' bracket, and the final is played again if the unbeaten finalist loses it."
+table second_chance_hint(choice: SecondChance, allows_losers_bracket: Bool) -> Str {
+  :sudden_death   | _     => "Lose a knockout match, and the title is gone."
+  :losers_bracket | _     => "Lose once, and you can still reach the final."
+  :two_lives      | true  => "A losers' bracket, and the final is played again if the unbeaten finalist loses it."
+  :two_lives      | false => "Whoever loses the first match gets another go in the final, which is played again if they win it."
 }
