@@ -1,5 +1,5 @@
 import ./format { Format, PlayerCount }
-import ./helpers { every_shape }
+import ./helpers { every_shape, with_sample_series }
 import ./scheduler { schedule }
 
 test "it allows for small groups, too few screens, and matches that wait on each other" {
@@ -15,7 +15,7 @@ test "no shape's order of play ends sooner" {
   players: PlayerCount = each(2..=12)
   evening = Evening { screens: each(2, 3, 8) }
   for shape in every_shape(players) {
-    draw = Draw(players, Format { ..shape, knockout_series: :best_of_3, final_series: :best_of_5 })
+    draw = Draw(players, with_sample_series(shape))
     expect soonest_finish(draw, evening) <= schedule(draw, evening).finish()
   }
 }

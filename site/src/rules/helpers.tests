@@ -4,6 +4,11 @@ import ./format { Format, PlayerCount, SecondChance, most_groups }
 import ./matches { Score }
 import ./scoresheet { Scoresheet }
 
+// The sample's code before any score, and with all 13. Codes that people have sent have to keep
+// working, so these must never change.
+pub const plain_sample = "AgICAAEAAQICEwAMCgVBbmEKQmVuCkNsZW8KRGV2CkVtaQpGaW5uCkd1c7sBUFk"
+pub const finished_sample = "AwICAAEAAQICEwAMCgUADREIARgBICEYCSgpEDEAGTAxIDIQAggKEQMxQW5hCkJlbgpDbGVvCkRldgpFbWkKRmlubgpHdXP6KE3J"
+
 // Returns each mix of groups, qualifiers, second chances and a playoff that this many can play.
 pub fn every_shape(players: PlayerCount) -> List<Format> {
   var found = List<Format>()
@@ -21,6 +26,10 @@ pub fn every_shape(players: PlayerCount) -> List<Format> {
   found
 }
 
+pub fn beat(winner: Size, loser: Size, won: Size = 1, lost: Size = 0) -> Score {
+  Score { winner, loser, won, lost }
+}
+
 // Returns any finished series between the two who are in a match, if it takes a score.
 pub fn any_score(sheet: Scoresheet, id: Size, edit rng: random.Rng) -> Score? {
   (home, away) = try sheet.players(id)
@@ -36,6 +45,7 @@ pub fn played_up_to(draw: Draw, end: Size, edit rng: random.Rng) -> Scoresheet {
   sheet
 }
 
+// Each stage has a different length, so that mixing two up changes the answer.
 pub fn with_mixed_series(shape: Format) -> Format {
   Format {
     ..shape,
@@ -43,4 +53,9 @@ pub fn with_mixed_series(shape: Format) -> Format {
     knockout_series: :best_of_5,
     final_series: :best_of_7,
   }
+}
+
+// The stages differ here too, but as in the sample, whose groups play single games.
+pub fn with_sample_series(shape: Format) -> Format {
+  Format { ..shape, group_series: :single, knockout_series: :best_of_3, final_series: :best_of_5 }
 }

@@ -1,7 +1,7 @@
 import sim
 import ./evening { Evening }
 import ./format { Format, PlayerCount }
-import ./helpers { every_shape }
+import ./helpers { every_shape, with_sample_series }
 import ./plan { Plan }
 
 test "seven players in a straight knockout on two screens" {
@@ -146,10 +146,10 @@ fn expect_the_worst(plan: Plan, player: Size, possible: Set<List<Size>>) {
   expect stages.has(:final) or timetable.draw.rounds.is_empty()
 }
 
-type FewPlayers = PlayerCount where it <= 5
+type UpToFivePlayers = PlayerCount where it <= 5
 
 test "an outlook has the worst of all results" (
-  players: FewPlayers,
+  players: UpToFivePlayers,
   format: Format,
   evening: Evening,
 ) {
@@ -158,15 +158,10 @@ test "an outlook has the worst of all results" (
   expect_the_worst(plan, player, by_all_results(plan.timetable.draw, player))
 }
 
-// Each stage has a different length, so that mixing two up changes the figures.
-fn with_mixed_series(shape: Format) -> Format {
-  Format { ..shape, knockout_series: :best_of_3, final_series: :best_of_5 }
-}
-
 test "each of seven friends on two screens has the worst of all results, in every shape" {
   set_time_limit(120s)
   shapes = every_shape(7)
-  plan = Plan(7, with_mixed_series(shapes[each(0..shapes.size)]), Evening {})
+  plan = Plan(7, with_sample_series(shapes[each(0..shapes.size)]), Evening {})
   for player in 0..7 {
     possible = by_all_results(plan.timetable.draw, player)
     expect by_own_results(plan.timetable.draw, player) == possible
@@ -187,7 +182,7 @@ test "everyone has the worst of their own results, in a party of every size" {
   players: PlayerCount = each(2..=32)
   shapes = if players <= 16 { every_shape(players) } else { large_shapes }
   for shape in shapes {
-    plan = Plan(players, with_mixed_series(shape), Evening { screens: 3 })
+    plan = Plan(players, with_sample_series(shape), Evening { screens: 3 })
     for player in 0..players {
       expect_the_worst(plan, player, by_own_results(plan.timetable.draw, player))
     }

@@ -111,10 +111,10 @@ test "in every shape, the times agree with a plain model from before the first s
   }
 }
 
-type SmallParty = Int where 2 <= it <= 9
+type UpToNinePlayers = Int where 2 <= it <= 9
 
 test "the times agree with the model for any evening" (
-  players: SmallParty,
+  players: UpToNinePlayers,
   format: Format,
   evening: Evening,
   seed: u8,

@@ -29,10 +29,10 @@ test "on one screen, the playoff for third comes before the final" {
     == [(0, 8), (10, 18), (20, 28), (30, 70)]
 }
 
-type SmallParty = PlayerCount where it <= 14
+type UpToFourteenPlayers = PlayerCount where it <= 14
 
 test "the timetable never has to move a proposed match" (
-  players: SmallParty,
+  players: UpToFourteenPlayers,
   format: Format,
   evening: Evening,
 ) {
@@ -70,7 +70,7 @@ test "the first order is only given up for a better one, which leaves the final 
 }
 
 test "the first order is only given up for a better one, on any evening" (
-  players: SmallParty,
+  players: UpToFourteenPlayers,
   format: Format,
   evening: Evening,
 ) {
@@ -91,7 +91,7 @@ test "a party of twelve is searched for too" {
 }
 
 test "the order doesn't depend on the start time or the time available" (
-  players: SmallParty,
+  players: UpToFourteenPlayers,
   format: Format,
   evening: Evening,
   other: Evening,

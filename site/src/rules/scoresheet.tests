@@ -1,6 +1,6 @@
 import random
 import ./format { Format }
-import ./helpers { any_score, every_shape, played_up_to, with_mixed_series }
+import ./helpers { any_score, beat, every_shape, played_up_to, with_mixed_series }
 
 test "only a finished series between a match's own players counts" {
   blank = Scoresheet(Draw(4, Format { knockout_series: :best_of_3 }), Map())
@@ -18,8 +18,6 @@ test "only a finished series between a match's own players counts" {
   expect taken == [(0, 3, 2, 0), (0, 3, 2, 1), (3, 0, 2, 0), (3, 0, 2, 1)]
 }
 
-fn beat(winner: Size, loser: Size) -> Score { Score { winner, loser, won: 1, lost: 0 } }
-
 test "a score stays with its players when they change sides, and a decider's goes if it's not needed" {
   draw = Draw(2, Format { second_chance: :two_lives })
   sheet =
@@ -31,7 +29,7 @@ test "a score stays with its players when they change sides, and a decider's goe
   expect corrected.podium() == Podium { champion: 1, runner_up: 0, third: none }
 }
 
-// Who takes a seat, as the ticket has it.
+// A plain model of who takes a seat. A place in a group waits for all of that group's scores.
 fn model_player(sheet: Scoresheet, seat: Seat) -> Size? {
   match seat {
     :player(player) => player
@@ -147,7 +145,7 @@ fn lengths(sheet: Scoresheet) -> List<Int> {
 test "a match with a score keeps its length when its stage is cut, and when it's put back" {
   cut = after_one_semi_final().with_cut(:knockout, :single)
   expect lengths(cut) == [3, 1, 1, 5]
-  expect cut.with_score(1, Score { ..beat(1, 2), won: 2 }) == cut
+  expect cut.with_score(1, beat(1, 2, won: 2)) == cut
   expect cut.with_score(0, beat(3, 0)) == cut
 
   both = cut.with_score(1, beat(1, 2))
@@ -160,7 +158,7 @@ test "a match with a score keeps its length when its stage is cut, and when it's
 
 test "cuts outlast a correction to the only score, and go when it's cleared" {
   cut = after_one_semi_final().with_cut(:final, :best_of_3)
-  expect lengths(cut.with_score(0, Score { ..beat(3, 0), won: 2 })) == [3, 3, 3, 3]
+  expect lengths(cut.with_score(0, beat(3, 0, won: 2))) == [3, 3, 3, 3]
   blank = cut.with_score(0, none)
   expect blank == Scoresheet(cut.draw, Map()) and blank.with_cut(:final, :single) == blank
 }

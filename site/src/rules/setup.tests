@@ -1,15 +1,19 @@
 import random
 import ./format { PlayerCount }
-import ./helpers { any_score, every_shape, played_up_to, with_mixed_series }
+import ./helpers { any_score, every_shape, plain_sample, played_up_to, with_mixed_series }
 
 // Codes that people have already sent have to keep working, so these must never change.
-const sample_code = "AgICAAEAAQICEwAMCgVBbmEKQmVuCkNsZW8KRGV2CkVtaQpGaW5uCkd1c7sBUFk"
 const version_1_code = "AQICAAEAAQICEwAMCgVBbmEKQmVuCkNsZW8KRGV2CkVtaQpGaW5uCkd1c0tU"
 
-expect Setup.sample().code() == sample_code
+const scored_code =
+  "AwICAAEAAQICEwAMCgUABgAAGQAAAAAAAAApEEFuYQpCZW4KQ2xlbwpEZXYKRW1pCkZpbm4KR3VzLxKm7A"
+
+const cut_code = "BAICAAEAAQICEwAMCgUBAwACAAAZAEFuYQpCZW4KQ2xlbwpEZXYKRW1pCkZpbm4KR3VzABdRgw"
+
+expect Setup.sample().code() == plain_sample
 expect Setup.from_code(version_1_code) == Setup.sample()
-expect Setup.from_code(" https://example.com/night/#{sample_code}\n") == Setup.sample()
-expect Setup.from_code("{sample_code[..20]}\n {sample_code[20..]}") == Setup.sample()
+expect Setup.from_code(" https://example.com/night/#{plain_sample}\n") == Setup.sample()
+expect Setup.from_code("{plain_sample[..20]}\n {plain_sample[20..]}") == Setup.sample()
 
 test "a code carries every choice" (names: List<Text>, format: Format, evening: Evening) {
   var roster = Roster(["Zoë #1", "李"])
@@ -22,7 +26,7 @@ test "a code carries every choice" (names: List<Text>, format: Format, evening: 
 }
 
 test "a code that's cut short or mistyped is refused" {
-  code = each(sample_code, version_1_code)
+  code = each(plain_sample, version_1_code, scored_code, cut_code)
   at = each(0..code.size)
   expect Setup.from_code(code[..at]) is none
   typo = if code[at] == 'A' { "w" } else { "A" }
@@ -73,9 +77,6 @@ fn sample_with(scores: [(Size, Score)]) -> Setup {
 
 const dev_beats_ana = Score { winner: 3, loser: 0, won: 1, lost: 0 }
 const finn_beats_cleo = Score { winner: 5, loser: 2, won: 1, lost: 0 }
-
-const scored_code =
-  "AwICAAEAAQICEwAMCgUABgAAGQAAAAAAAAApEEFuYQpCZW4KQ2xlbwpEZXYKRW1pCkZpbm4KR3VzLxKm7A"
 
 expect sample_with([(1, dev_beats_ana), (5, finn_beats_cleo)]).code() == scored_code
 expect Setup.from_code(scored_code) == sample_with([(5, finn_beats_cleo), (1, dev_beats_ana)])
@@ -128,13 +129,6 @@ test "a score for a decider that isn't needed is refused" {
   expect (Setup.from_code(setup.code()) is none) == (final == ana)
 }
 
-test "a scored code that's cut short or mistyped is refused" {
-  at = each(0..scored_code.size)
-  expect Setup.from_code(scored_code[..at]) is none
-  typo = if scored_code[at] == 'A' { "w" } else { "A" }
-  expect Setup.from_code("{scored_code[..at]}{typo}{scored_code[at + 1..]}") is none
-}
-
 test "any bytes in place of the scores are read or refused" (count: u8, scores: List<u8>) {
   var bytes: List<u8> =
     concat([[3, 2, 2, 0, 1, 0, 1, 2, 2, 19, 0, 12, 10, 5, 0, count], scores, "Ana\nBen"])
@@ -146,19 +140,10 @@ test "any bytes in place of the scores are read or refused" (count: u8, scores: 
 
 fn cuts_of(cuts: [(Phase, Series)]) -> Cuts { Map.of(cuts, it => it) }
 
-const cut_code = "BAICAAEAAQICEwAMCgUBAwACAAAZAEFuYQpCZW4KQ2xlbwpEZXYKRW1pCkZpbm4KR3VzABdRgw"
-
 test "a code with cuts is written and read as it always has been" {
   cuts = cuts_of([(:final, :best_of_3), (:knockout, :single)])
   setup = Setup { ..sample_with([(1, dev_beats_ana)]), cuts }
   expect setup.code() == cut_code and Setup.from_code(cut_code) == setup
-}
-
-test "a code with cuts that's cut short or mistyped is refused" {
-  at = each(0..cut_code.size)
-  expect Setup.from_code(cut_code[..at]) is none
-  typo = if cut_code[at] == 'A' { "w" } else { "A" }
-  expect Setup.from_code("{cut_code[..at]}{typo}{cut_code[at + 1..]}") is none
 }
 
 test "a code carries the same sheet after any scores, corrections, cuts and puttings back" {

@@ -1,8 +1,5 @@
 import random
-
-fn beat(winner: Size, loser: Size, won: Size = 1, lost: Size = 0) -> Score {
-  Score { winner, loser, won, lost }
-}
+import ./helpers { beat }
 
 fn order(table: Standings) -> List<Size> { table.rows.map(row => row.player) }
 
@@ -42,7 +39,8 @@ test "once games have separated one of three, the other two start again from the
   ]
 }
 
-// The ticket's rule, for one pair at a time. Returns whether `a` is above `b`, and what decided it.
+// A plain model of a table's order, for one pair at a time. Returns whether `a` is above `b`, and
+// what decided it.
 fn model(members: [Size], scores: [Score], a: Size, b: Size) -> (Bool, Tiebreak?) {
   if wins(scores, a, members) != wins(scores, b, members) {
     return (wins(scores, a, members) > wins(scores, b, members), none)

@@ -12,10 +12,10 @@ test "a knockout is stretched as far as the evening allows" {
   expect stretch_to_fit(4, Format {}, Evening { ..evening, length: 15 }) is none
 }
 
-type SmallParty = PlayerCount where it <= 8
+type UpToEightPlayers = PlayerCount where it <= 8
 
 test "the quick count rules out nothing that fits" (
-  players: SmallParty,
+  players: UpToEightPlayers,
   shape: Format,
   evening: Evening,
 ) {

@@ -20,7 +20,7 @@ pub fn rows(tab: BrowserTab, columns: Size) -> List<Text> {
     .map(row => row.join(" | "))
 }
 
-// Each match's winner and games, in the order of play, for the ticket's first two cases.
+// The sample played to its end: each match's winner and games, in the order of play.
 pub const sample_results: List<(Text, Size, Size)> = [
   ("Gus", 1, 0),
   ("Emi", 1, 0),
@@ -67,7 +67,7 @@ pub fn two_lives_for_four() -> Setup {
   }
 }
 
-// The ticket's fifth case: Ana wins the final unbeaten, so #7 isn't needed.
+// Ana wins the final unbeaten, so #7 isn't needed.
 pub fn two_lives_won_by_ana() -> BrowserTab {
   open_scored(two_lives_for_four(), [
     ("Ana", 1, 0), ("Cleo", 1, 0), ("Ana", 1, 0), ("Ben", 1, 0), ("Ben", 1, 0), ("Ana", 2, 0),
@@ -84,7 +84,7 @@ pub fn score(tab: BrowserTab, number: Int, result: Str) {
   tab.click(css(".matches [aria-label='#{number}: {result}']"))
 }
 
-// The ticket's fourth case: a league of four, in which three have two wins.
+// A league of four, in which three have two wins.
 pub fn league_won_by_dev() -> BrowserTab {
   sample = Setup.sample()
   format = Format { groups: 1, qualifiers: 0, group_series: :best_of_3 }

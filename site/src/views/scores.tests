@@ -1,5 +1,6 @@
 import test_tabs { BrowserTab, css, open_blank_tab, open_tab, role, wait }
 import ../rules/format { Format }
+import ../rules/helpers as rule_helpers { finished_sample }
 import ./helpers {
   enter, league_won_by_dev, on_scores, open_scored, rows, sample_after, sample_results, score,
   two_lives_for_four, two_lives_won_by_ana,
@@ -387,11 +388,10 @@ test "a stage that isn't played isn't offered, whatever its length in the format
 }
 
 test "a code from before there were cuts opens as it did, and is shared unchanged" {
-  code = "AwICAAEAAQICEwAMCgUADREIARgBICEYCSgpEDEAGTAxIDIQAggKEQMxQW5hCkJlbgpDbGVvCkRldgpFbWkKRmlubgpHdXP6KE3J"
-  tab = on_scores(open_tab("/#{code}"))
+  tab = on_scores(open_tab("/#{finished_sample}"))
   expect scored(tab) == 13 and lengths_tonight(tab) == ["3", "5"]
   expect outcome(tab) == "Ana, Gus, Ben | The evening ended at 21:20."
-    and shared(tab, "Code") == code
+    and shared(tab, "Code") == finished_sample
 }
 
 test "a match that's been played keeps its score and its length, through a cut and back" {

@@ -2,13 +2,12 @@ import random
 import test_tabs { BrowserTab, css, open_blank_tab, open_tab }
 import ../rules/evening { Evening }
 import ../rules/format { Format }
+import ../rules/helpers as rule_helpers { finished_sample, plain_sample }
 import ../rules/matches { Score }
 import ./helpers { enter, on_scores, sample_after, score }
 
 with test_tabs
 
-const plain_sample = "AgICAAEAAQICEwAMCgVBbmEKQmVuCkNsZW8KRGV2CkVtaQpGaW5uCkd1c7sBUFk"
-const finished_sample = "AwICAAEAAQICEwAMCgUADREIARgBICEYCSgpEDEAGTAxIDIQAggKEQMxQW5hCkJlbgpDbGVvCkRldgpFbWkKRmlubgpHdXP6KE3J"
 const opened_and_kept = "Opened that evening. Your last one is under “Open a code”."
 
 fn enter_code(tab: BrowserTab, code: Str) {
