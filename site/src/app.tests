@@ -1,11 +1,13 @@
 // The sample evening starts at 19:00, with games of 10 minutes and 5 between matches. Its nine
 // group matches take five turns on two screens, so the semi-finals are at 20:15 and the final at
 // 20:50.
-import test_tabs { BrowserTab, css, open_blank_tab, open_tab, role, wait }
+import test_tabs { BrowserTab, css, open_tab, role, wait }
 import ./rules/evening { Evening }
 import ./rules/format { Format }
 import ./rules/setup { Setup }
-import ./views/helpers { enter, open_scored, sample_after, sample_results }
+import ./views/helpers {
+  enter, open_scored, open_with_saved, sample_after, sample_results, saved_text,
+}
 
 with test_tabs
 
@@ -135,13 +137,6 @@ test "nothing that someone clicks or types breaks an evening that has scores" {
 
 const unreadable = "Your saved evening couldn't be read, so the sample is showing."
 
-fn open_with_saved(text: Str) -> BrowserTab {
-  tab = open_blank_tab()
-  tab.store(:local, "game-night", text)
-  tab.visit("/")
-  tab
-}
-
 test "a saved code that's cut off gives the sample and a message, until a choice is changed" {
   tab = open_with_saved(`"AQICAAEAAQ"`)
   wait(1h)
@@ -176,7 +171,7 @@ test "the message can be dismissed, which leaves what was saved alone" {
   tab.click(role(:tab, "Order of play"))
   expect tab.is_visible(unreadable)
   tab.click("Dismiss")
-  expect not tab.is_visible(unreadable) and tab.stored(:local, "game-night") == "AQICAAEAAQ"
+  expect not tab.is_visible(unreadable) and saved_text(tab) == "AQICAAEAAQ"
 }
 
 test "a change ends the message for good, even if it's undone or can't be saved" {

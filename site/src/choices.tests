@@ -1,10 +1,10 @@
 import test_tabs { BrowserTab, css, open_tab, role, wait }
-import ./views/helpers { enter, sample_after }
+import ./views/helpers { enter, sample_after, saved_text }
 
 with test_tabs
 
 fn saved_scores(tab: BrowserTab) -> Int? {
-  code = try json.try_decode<Text>(try tab.stored(:local, "game-night"))
+  code = try json.try_decode<Text>(try saved_text(tab))
   (try Setup.from_code(code)).scores.size
 }
 
@@ -47,7 +47,7 @@ fn state(tab: BrowserTab) -> List<Text> {
   labels.map(label => tab.value(label))
     + List.filled_by(7, at => tab.value(css("[aria-label=Seeding] li:nth-child({at + 1}) input")))
     + tab.texts(css(".series [aria-pressed=true], main"))
-    + ["{tab.is_checked("Playoff for third place")}", tab.stored(:local, "game-night") else ""]
+    + ["{tab.is_checked("Playoff for third place")}", saved_text(tab) else ""]
 }
 
 test "any other change asks first, Cancel changes nothing, and one Undo takes it all back" {
@@ -80,7 +80,7 @@ test "any other change asks first, Cancel changes nothing, and one Undo takes it
   make(tab, step)
   tab.click("Clear")
   expect saved_scores(tab) == 0 and tab.count(css("dialog")) == 0
-  expect tab.stored(:local, "game-night") != "\"{Setup.sample().code()}\""
+  expect saved_text(tab) != "\"{Setup.sample().code()}\""
   tab.click("Undo")
   expect state(tab) == before and tab.is_disabled("Undo")
 }

@@ -3,7 +3,7 @@ import test_tabs { BrowserTab, css, open_tab }
 import ../rules/draw { Draw }
 import ../rules/helpers as rule_helpers { every_shape, played_up_to }
 import ../rules/setup { Setup }
-import ./helpers { enter }
+import ./helpers { enter, save }
 
 with test_tabs
 
@@ -197,7 +197,7 @@ test "in every shape, the hints only speak of a losers' bracket or a third place
   var rng = random.new(players)
   for format in every_shape(players).filter(it => it.knockout_size(players) > 0) {
     setup = Setup { ..sample, roster: sample.roster.resized(players), format }
-    tab.store(:local, "game-night", "\"{setup.code()}\"")
+    save(tab, setup.code())
     (hints, draw) = (format_hints(tab).join(" "), Draw(players, format))
     podium = played_up_to(draw, draw.matches.size, edit rng).podium() else panic("it's all played")
     expect hints.contains("losers' bracket") == draw.matches.any(it => it.stage == :second_chance)

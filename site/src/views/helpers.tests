@@ -1,3 +1,4 @@
+import json
 import test_tabs { BrowserTab, css, open_blank_tab, role }
 import ../rules/evening { Evening }
 import ../rules/format { Format }
@@ -18,6 +19,32 @@ pub fn rows(tab: BrowserTab, columns: Size) -> List<Text> {
     .chunks(columns)
     .list()
     .map(row => row.join(" | "))
+}
+
+// Returns the code that Share gives, or else its "Link".
+pub fn shared(tab: BrowserTab, label: Str = "Code") -> Text {
+  tab.click("Share")
+  text = tab.value(label)
+  tab.click("Done")
+  text
+}
+
+// Browsers already have evenings under this key, so the tests don't take it from the page.
+const saved_key = "game-night"
+
+// Saves an evening, as another tab would. A frozen tab doesn't hear of that.
+pub fn save(tab: BrowserTab, code: Str, is_heard: Bool = true) {
+  tab.store(:local, saved_key, json.encode(code), is_heard: is_heard)
+}
+
+pub fn saved_text(tab: BrowserTab) -> Text? { tab.stored(:local, saved_key) }
+
+// Opens the page with this text where its evening is saved.
+pub fn open_with_saved(text: Str) -> BrowserTab {
+  tab = open_blank_tab()
+  tab.store(:local, saved_key, text)
+  tab.visit("/")
+  tab
 }
 
 // The sample played to its end: each match's winner and games, in the order of play.
@@ -48,10 +75,7 @@ pub fn open_scored(setup: Setup, results: [(Text, Size, Size)]) -> BrowserTab {
     sheet = sheet.with_score(plan.order[at], score)
   }
 
-  tab = open_blank_tab()
-  tab.store(:local, "game-night", "\"{Setup { ..setup, scores: sheet.by_match() }.code()}\"")
-  tab.visit("/")
-  tab
+  open_with_saved(json.encode(Setup { ..setup, scores: sheet.by_match() }.code()))
 }
 
 pub fn sample_after(matches: Size) -> BrowserTab {

@@ -1,6 +1,6 @@
 import test_tabs { BrowserTab, css, open_blank_tab, open_tab, wait }
 import ../rules/setup { Setup }
-import ./helpers { enter, sample_after }
+import ./helpers { enter, sample_after, save }
 
 with test_tabs
 
@@ -192,7 +192,7 @@ test "whatever another tab does to the players meanwhile, only the one who was c
   tab.resize(1280, 1400)
   act.begin(tab)
   changed = Setup { ..Setup.sample(), roster: Roster(meanwhile.split(' ').list()) }
-  tab.store(:local, "game-night", "\"{changed.code()}\"")
+  save(tab, changed.code())
   act.finish(tab)
 
   others = tab.texts(css(".nights strong")).filter(name => name != "Cleo" and name != "Chloe")

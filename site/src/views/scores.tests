@@ -3,7 +3,7 @@ import ../rules/format { Format }
 import ../rules/helpers as rule_helpers { finished_sample }
 import ./helpers {
   enter, league_won_by_dev, on_scores, open_scored, rows, sample_after, sample_results, score,
-  two_lives_for_four, two_lives_won_by_ana,
+  shared, two_lives_for_four, two_lives_won_by_ana,
 }
 
 with test_tabs
@@ -229,13 +229,6 @@ fn ends_by(tab: BrowserTab, time: Str) -> Bool {
   tab.texts(css(".ending")) == ["The evening now ends by {time}."]
 }
 
-fn shared(tab: BrowserTab, label: Str) -> Text {
-  tab.click("Share")
-  text = tab.value(label)
-  tab.click("Done")
-  text
-}
-
 fn nine_and_both_cuts() -> BrowserTab {
   tab = on_scores(sample_after(9))
   cut_to(tab, "Final", 3)
@@ -256,7 +249,7 @@ fn expect_same_everywhere(tab: BrowserTab) {
 test "once there's a score, the final can be cut without asking, and put back" {
   expect on_scores(open_tab("/", browser: "phone")).count(css(".cuts")) == 0
   tab = on_scores(sample_after(9))
-  code = shared(tab, "Code")
+  code = shared(tab)
   expect offers(tab) == "Knockout tonight, best of 1 3 Final tonight, best of 1 3 5"
   expect lengths_tonight(tab) == ["3", "5"] and ends_by(tab, "21:40")
   cut_to(tab, "Final", 5)
@@ -271,7 +264,7 @@ test "once there's a score, the final can be cut without asking, and put back" {
 
   cut_to(tab, "Final", 5)
   expect tab.is_visible("Final is back to best of 5.")
-  expect ends_by(tab, "21:40") and shared(tab, "Code") == code
+  expect ends_by(tab, "21:40") and shared(tab) == code
 }
 
 test "a cut knockout takes shorter scores and less time, until one Undo" {
@@ -361,7 +354,7 @@ test "clearing the last score by itself takes the cuts too" {
   score(tab, 1, "Ana won 1–0")
   expect lengths_tonight(tab) == ["3", "1"]
   tab.click(css(".matches [aria-label='Clear #1']"))
-  expect shared(tab, "Code") == Setup.sample().code()
+  expect shared(tab) == Setup.sample().code()
   score(tab, 1, "Ana won 1–0")
   expect lengths_tonight(tab) == ["3", "5"]
 }
@@ -391,7 +384,7 @@ test "a code from before there were cuts opens as it did, and is shared unchange
   tab = on_scores(open_tab("/#{finished_sample}"))
   expect scored(tab) == 13 and lengths_tonight(tab) == ["3", "5"]
   expect outcome(tab) == "Ana, Gus, Ben | The evening ended at 21:20."
-    and shared(tab, "Code") == finished_sample
+    and shared(tab) == finished_sample
 }
 
 test "a match that's been played keeps its score and its length, through a cut and back" {

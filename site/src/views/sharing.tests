@@ -1,10 +1,10 @@
 import random
-import test_tabs { BrowserTab, css, open_blank_tab, open_tab }
+import test_tabs { BrowserTab, css, open_tab }
 import ../rules/evening { Evening }
 import ../rules/format { Format }
 import ../rules/helpers as rule_helpers { finished_sample, plain_sample }
 import ../rules/matches { Score }
-import ./helpers { enter, on_scores, sample_after, score }
+import ./helpers { enter, on_scores, open_with_saved, sample_after, save, score, shared }
 
 with test_tabs
 
@@ -14,13 +14,6 @@ fn enter_code(tab: BrowserTab, code: Str) {
   tab.click("Open a code")
   tab.type("Their code or link", code)
   tab.click("Open")
-}
-
-fn own_code(tab: BrowserTab) -> Text {
-  tab.click("Share")
-  code = tab.value("Code")
-  tab.click("Done")
-  code
 }
 
 test "a friend who enters the code sees the same plan" {
@@ -154,9 +147,7 @@ test "each evening that's been replaced can be brought back, after any steps" {
 }
 
 test "choices that were saved as a version 1 code are still there" {
-  tab = open_blank_tab()
-  tab.store(:local, "game-night", `"AQICAAEAAQIDEwAMCgVab8OrCllhbm7D"`)
-  tab.visit("/")
+  tab = open_with_saved(`"AQICAAEAAQIDEwAMCgVab8OrCllhbm7D"`)
   expect tab.texts(css(".nights strong")) == ["Zoë", "Yan"] and tab.value("Screens") == "3"
 }
 
@@ -164,7 +155,7 @@ test "an old code opens with no scores, and the evening that it replaces keeps i
   tab = sample_after(13)
   enter_code(tab, plain_sample)
   expect tab.count(css("dialog")) == 0 and tab.is_visible(opened_and_kept)
-  expect tab.count(css(".so-far")) == 0 and own_code(tab) == plain_sample
+  expect tab.count(css(".so-far")) == 0 and shared(tab) == plain_sample
   tab.reload()
   tab.click("Open a code")
   expect tab.texts(css(".set-aside small:last-child")) == ["13 scores"]
@@ -191,13 +182,13 @@ test "with the storage full, the host is asked before a code or a link costs the
   tab.click("Cancel")
   tab.reload()
   expect tab.has_text(css(".so-far"), "Ana is champion") and tab.has_text(css(".so-far"), "21:20")
-  expect own_code(tab) == finished_sample
+  expect shared(tab) == finished_sample
 
   tab.visit("/#{plain_sample}")
   expect tab.has_text(css("body"), warning)
   tab.click("Open anyway")
   expect tab.is_visible("Opened that evening.") and not tab.is_visible(opened_and_kept)
-  expect own_code(tab) == plain_sample
+  expect shared(tab) == plain_sample
 }
 
 type Way = by_code | by_link | by_bring_back
@@ -236,7 +227,7 @@ fn host_with(past: Past) -> BrowserTab {
       tab.click("Screens: one more")
       tab.click("Clear")
     }
-    :other_tab_unheard => tab.store(:local, "game-night", "\"{finished_sample}\"", is_heard: false)
+    :other_tab_unheard => save(tab, finished_sample, is_heard: false)
   }
 
   tab
@@ -244,7 +235,7 @@ fn host_with(past: Past) -> BrowserTab {
 
 // The evening that shows, those that are offered to bring back, and all that's stored.
 fn state(tab: BrowserTab) -> List<Text> {
-  [own_code(tab), tab.address()]
+  [shared(tab), tab.address()]
     + scores_set_aside(tab)
     + tab.stored_keys(:local).map(key => "{key}: {tab.stored(:local, key) else ""}")
 }
@@ -281,7 +272,7 @@ test "however an evening is opened, the host's own is kept, or they're told and 
   expect scores_set_aside(tab) == kept
 
   // What's listed has to be in the storage, and not just in this tab.
-  tab.store(:local, "game-night", "\"{code_with(25)}\"")
+  save(tab, code_with(25))
   tab.reload()
   expect scores_set_aside(tab) == kept
 }
@@ -293,11 +284,11 @@ test "agreeing can't lose what another tab did while the question was up" {
   enter_code(tab, plain_sample)
   tab.set_storage_full(false)
   score(other, 2, "Emi won 1–0")
-  scored = own_code(other)
+  scored = shared(other)
   tab.click("Open anyway")
   expect tab.is_visible("The evening changed while you were asked, so nothing was opened.")
   tab.reload()
-  expect own_code(tab) == scored
+  expect shared(tab) == scored
 }
 
 test "a list of earlier evenings that can't be read is set aside, and a new one is begun" {
