@@ -1,5 +1,5 @@
 import json
-import test_tabs { BrowserTab, css, open_blank_tab, role }
+import test_tabs { BrowserTab, css, open_blank_tab, open_tab, role }
 import ../rules/evening { Evening }
 import ../rules/format { Format }
 import ../rules/matches { Score }
@@ -98,6 +98,15 @@ pub fn two_lives_won_by_ana() -> BrowserTab {
   ])
 }
 
+// A league of four, in which three have two wins.
+pub fn league_won_by_dev() -> BrowserTab {
+  sample = Setup.sample()
+  format = Format { groups: 1, qualifiers: 0, group_series: :best_of_3 }
+  open_scored(Setup { ..sample, roster: sample.roster.resized(4), format }, [
+    ("Dev", 2, 0), ("Cleo", 2, 0), ("Ben", 2, 1), ("Cleo", 2, 1), ("Dev", 2, 0), ("Ben", 2, 0),
+  ])
+}
+
 pub fn on_scores(tab: BrowserTab) -> BrowserTab {
   tab.click(role(:tab, "Scores"))
   tab
@@ -108,11 +117,36 @@ pub fn score(tab: BrowserTab, number: Int, result: Str) {
   tab.click(css(".matches [aria-label='#{number}: {result}']"))
 }
 
-// A league of four, in which three have two wins.
-pub fn league_won_by_dev() -> BrowserTab {
-  sample = Setup.sample()
-  format = Format { groups: 1, qualifiers: 0, group_series: :best_of_3 }
-  open_scored(Setup { ..sample, roster: sample.roster.resized(4), format }, [
-    ("Dev", 2, 0), ("Cleo", 2, 0), ("Ben", 2, 1), ("Cleo", 2, 1), ("Dev", 2, 0), ("Ben", 2, 0),
-  ])
+// Returns each card's number, time, screen and players, in one section of Scores.
+pub fn cards(tab: BrowserTab, section: Str) -> List<Text> {
+  tab.texts(css("{section} :is(.when, .name)")).chunks(3).list().map(card => card.join(", "))
+}
+
+// Returns one card's round and length, its players, and the scores that it offers.
+pub fn card(tab: BrowserTab, number: Int) -> Text {
+  tab.texts(css(".matches [data-number='{number}'] :is(.hint, .side > *)")).join(" ")
+}
+
+pub fn scored(tab: BrowserTab) -> Int { tab.count(css(".matches [aria-pressed=true]")) }
+
+pub fn ends_by(tab: BrowserTab, time: Str) -> Bool {
+  tab.texts(css(".ending")) == ["The evening now ends by {time}."]
+}
+
+// The champion first, and then when the evening ends.
+pub fn outcome(tab: BrowserTab) -> Text {
+  tab.texts(css(".podium dd")).join(", ") + " | " + tab.texts(css(".ending"))[0]
+}
+
+// A notice may have an Undo too, and this is the page's own.
+pub fn undo(tab: BrowserTab) { tab.click(css(".masthead button", text: "Undo")) }
+
+// Expects that a reload, and the link in another browser, show all that the host's tab does.
+pub fn expect_same_everywhere(tab: BrowserTab) {
+  shown = tab.texts(css("main, main [aria-pressed=true]"))
+  friend = open_tab("/#{shared(tab, "Link").cut('#').1 else ""}", browser: "phone")
+  tab.reload()
+  for either in [tab, friend] {
+    expect on_scores(either).texts(css("main, main [aria-pressed=true]")) == shown
+  }
 }

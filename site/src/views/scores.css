@@ -11,8 +11,6 @@ dd { margin: 0; font-size: 1.6rem; font-weight: 750; overflow-wrap: anywhere }
 li { margin: 0; border-radius: 8px; break-inside: avoid }
 .free { display: grid; place-items: center; padding: 0.8rem; border: 1.5px dashed var(--line); color: var(--muted-foreground) }
 
-.lengths { display: grid; grid-template-columns: repeat(auto-fill, minmax(min(19rem, 100%), 1fr)); gap: 0.5rem 3rem }
-
 .score-card { padding-bottom: 0.3rem; background: var(--muted) }
 .when, .kind, .side { display: flex; align-items: center; justify-content: space-between; gap: 0.3rem; padding-inline: 0.7rem }
 .when { padding-block: 0.2rem; border-radius: 8px 8px 0 0; background: var(--stage); color: var(--ink); font-size: 0.85rem }

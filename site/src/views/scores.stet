@@ -1,63 +1,13 @@
 // Where the host keeps score: what's next on each screen, the cuts, and a card for every match.
 import icons { Icon }
-import widgets/toasts
 import ../choices
-import ../rules/cuts { Phase }
-import ../rules/format { Series }
 import ../rules/matches { Score }
 import ../rules/scoresheet { Podium }
-import ../rules/setup { Setup }
 import ../rules/words
 import ./colors { color_of }
-import ./fields { SeriesPicker }
+import ./cut_controls { CutControls }
 import ./group_tables { GroupTables }
-
-// What the latest entry did, and the evening that it left.
-data Receipt { text: Text, cleared_others: Bool, left: Setup }
-
-var receipt: Receipt? = none
-
-// On a phone the page's own Undo is far away, so this offers one. It goes at the next change, which
-// it would take back instead.
-task show_receipt {
-  restart on @receipt, choices.chosen
-
-  latest = @receipt else return
-  if latest.left == choices.chosen {
-    (kind, duration) = if latest.cleared_others {
-      (toasts.Kind.warning, 0s)
-    } else {
-      (toasts.Kind.info, 5s)
-    }
-
-    if await toasts.show_with_button(latest.text, "Undo", kind: kind, duration: duration) {
-      choices.undo_change()
-    }
-  }
-
-  @receipt = none
-}
-
-fn record(id: Size, score: Score?) {
-  if score == choices.so_far.sheet.scores[id] { return }
-  cleared = choices.set_score(id, score)
-  @receipt = Receipt {
-    text: words.receipt(choices.planned, choices.names, id, score, cleared),
-    cleared_others: not cleared.is_empty(),
-    left: choices.chosen,
-  }
-}
-
-fn cut(phase: Phase, series: Series) {
-  before = copy choices.chosen
-  choices.set_cut(phase, series)
-  if choices.chosen == before { return }
-  @receipt = Receipt {
-    text: words.cut_receipt(choices.so_far.sheet, phase, series),
-    cleared_others: false,
-    left: choices.chosen,
-  }
-}
+import ./receipts { enter_score }
 
 pub view Scores() {
   <section class="panel next" tabindex="-1">
@@ -108,35 +58,6 @@ view TopThree(podium: Podium) {
   </dl>
 }
 
-view CutControls() {
-  sheet = choices.so_far.sheet
-  offered = Phase.all.filter(phase => sheet.offers_cut(phase))
-
-  if offered.is_empty() { return }
-
-  <section class="panel cuts screen-only">
-    <header>
-      <hgroup>
-        <h2>"Running late? Cut a series short"</h2>
-        <p class="hint">
-          "A match with a score keeps the length that it was played at, unless you clear it."
-        </p>
-      </hgroup>
-    </header>
-    <div class="lengths">
-      for phase in offered {
-        planned = phase.planned(sheet.draw) else panic("an offered phase is played")
-        <SeriesPicker
-          label="{phase.label} tonight"
-          chosen={sheet.cuts.get(phase) else planned}
-          longest={planned}
-          on.change={cut(phase, value)}
-        />
-      }
-    </div>
-  </section>
-}
-
 view AllMatches() {
   <section class="panel matches" tabindex="-1">
     <header>
@@ -177,7 +98,11 @@ view ScoreCard(id: Size, is_next: Bool) {
     <div class="kind">
       <span class="hint">{words.match_kind(choices.so_far.sheet, id)}</span>
       if @score is not none {
-        <button class="link screen-only" aria-label="Clear #{@number}" on.click={record(id, none)}>
+        <button
+          class="link screen-only"
+          aria-label="Clear #{@number}"
+          on.click={enter_score(id, none)}
+        >
           "Clear"
         </button>
       }
@@ -195,7 +120,7 @@ view ScoreCard(id: Size, is_next: Bool) {
             <button
               aria-label="#{@number}: {words.who_won(choices.typed_names, offered)}"
               aria-pressed={@score == offered}
-              on.click={if not is_next or event.click_count <= 1 { record(id, offered) }}
+              on.click={if not is_next or event.click_count <= 1 { enter_score(id, offered) }}
             >
               "{offered.won}–{offered.lost}"
             </button>

@@ -1,0 +1,55 @@
+// Entering a score or a cut, with a notice that repeats it and offers to undo it.
+import widgets/toasts
+import ../choices
+import ../rules/cuts { Phase }
+import ../rules/format { Series }
+import ../rules/matches { Score }
+import ../rules/setup { Setup }
+import ../rules/words
+
+// What the latest entry did, and the evening that it left.
+data Receipt { text: Text, cleared_others: Bool, left: Setup }
+
+var receipt: Receipt? = none
+
+// On a phone the page's own Undo is far away, so this offers one. It goes at the next change, which
+// it would take back instead.
+task show_receipt {
+  restart on @receipt, choices.chosen
+
+  latest = @receipt else return
+  if latest.left == choices.chosen {
+    (kind, duration) = if latest.cleared_others {
+      (toasts.Kind.warning, 0s)
+    } else {
+      (toasts.Kind.info, 5s)
+    }
+
+    if await toasts.show_with_button(latest.text, "Undo", kind: kind, duration: duration) {
+      choices.undo_change()
+    }
+  }
+
+  @receipt = none
+}
+
+pub fn enter_score(id: Size, score: Score?) {
+  if score == choices.so_far.sheet.scores[id] { return }
+  cleared = choices.set_score(id, score)
+  @receipt = Receipt {
+    text: words.receipt(choices.planned, choices.names, id, score, cleared),
+    cleared_others: not cleared.is_empty(),
+    left: choices.chosen,
+  }
+}
+
+pub fn enter_cut(phase: Phase, series: Series) {
+  before = copy choices.chosen
+  choices.set_cut(phase, series)
+  if choices.chosen == before { return }
+  @receipt = Receipt {
+    text: words.cut_receipt(choices.so_far.sheet, phase, series),
+    cleared_others: false,
+    left: choices.chosen,
+  }
+}
