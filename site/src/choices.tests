@@ -1,5 +1,6 @@
 import test_tabs { BrowserTab, css, open_tab, role, wait }
-import ./views/helpers { enter, sample_after, saved_text }
+import ./rules/helpers as rule_helpers { sample_with_nine_scores }
+import ./views/helpers { enter, on_scores, open_with_saved, sample_after, saved_text }
 
 with test_tabs
 
@@ -83,6 +84,18 @@ test "any other change asks first, Cancel changes nothing, and one Undo takes it
   expect saved_text(tab) != "\"{Setup.sample().code()}\""
   tab.click("Undo")
   expect state(tab) == before and tab.is_disabled("Undo")
+}
+
+test "a change and Clear all scores ask the same question, and each says what it would do" {
+  tab = on_scores(open_with_saved(json.encode(sample_with_nine_scores)))
+  for (control, detail) in [
+    ("Screens: one more", "That change starts the evening over. Undo takes it all back."),
+    ("Clear all scores", "The players and the format stay, to play again."),
+  ] {
+    tab.click(control)
+    expect tab.texts(css("dialog")) == ["Clear 9 scores? {detail} Cancel Clear"]
+    tab.click("Cancel")
+  }
 }
 
 test "agreeing makes the change that was asked about" {

@@ -4,9 +4,13 @@ import ./format { Format, PlayerCount, SecondChance, most_groups }
 import ./matches { Score }
 import ./scoresheet { Scoresheet }
 
-// The sample's code before any score, and with all 13. Codes that people have sent have to keep
-// working, so these must never change.
+// The sample's code before any score, once its groups are over, and at the end. Codes that people
+// have sent have to keep working, so these must never change.
 pub const plain_sample = "AgICAAEAAQICEwAMCgVBbmEKQmVuCkNsZW8KRGV2CkVtaQpGaW5uCkd1c7sBUFk"
+
+pub const sample_with_nine_scores =
+  "AwICAAEAAQICEwAMCgUACREIARgBICEYCSgpEDEAGTAxIEFuYQpCZW4KQ2xlbwpEZXYKRW1pCkZpbm4KR3VzBO7fgA"
+
 pub const finished_sample = "AwICAAEAAQICEwAMCgUADREIARgBICEYCSgpEDEAGTAxIDIQAggKEQMxQW5hCkJlbgpDbGVvCkRldgpFbWkKRmlubgpHdXP6KE3J"
 
 // Returns each mix of groups, qualifiers, second chances and a playoff that this many can play.

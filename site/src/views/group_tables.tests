@@ -1,5 +1,5 @@
 import test_tabs { BrowserTab, css, open_tab }
-import ./helpers { enter, league_won_by_dev, on_scores, sample_after, score }
+import ./helpers { enter, league_won_by_dev, on_scores, outcome, sample_after, score }
 
 with test_tabs
 
@@ -40,6 +40,24 @@ test "a tie that takes two steps has a sentence for each" {
     "Dev, Cleo and Ben have 2 wins each, and are ranked by games won minus games lost.",
     "Cleo and Ben are still level, and are ranked by their own match.",
   ]
+}
+
+test "three who are level in a league of five are ranked by the matches between them" {
+  set_time_limit(120s)
+  tab = on_scores(open_tab("/#AgEAAAAAAQICEwAMCgVBbmEKQmVuCkNsZW8KRGV2CkVtaeszosc"))
+  for (winner, loser) in [
+    ("Emi", "Ben"), ("Emi", "Cleo"), ("Emi", "Dev"), ("Cleo", "Ana"), ("Cleo", "Ben"),
+    ("Ben", "Ana"), ("Ben", "Dev"), ("Ana", "Dev"), ("Ana", "Emi"), ("Dev", "Cleo"),
+  ] {
+    meeting = ".matches li:has([aria-label$='{loser} won 1–0'])"
+    tab.click(css("{meeting} [aria-label$='{winner} won 1–0']"))
+  }
+
+  expect standings(tab)
+    == ["1 Emi 3–1 3–1", "2 Cleo 2–2 2–2", "3 Ben 2–2 2–2", "4 Ana 2–2 2–2", "5 Dev 1–3 1–3"]
+  expect tab.texts(css(".tie-note"))
+    == ["Cleo, Ben and Ana have 2 wins each, and are ranked by wins in the matches between them."]
+  expect outcome(tab) == "Emi, Cleo, Ben | The evening ended at 20:10."
 }
 
 test "a group with no scores has no ties to settle, and a straight knockout has no tables" {

@@ -27,6 +27,18 @@ test "a name that's taken is refused, and stays in the field to be mended" {
   expect tab.count(css(".problem")) == 0
 }
 
+test "a name that's too long, or a player too many, is refused with the limit" {
+  (players, name, complaint) = each(
+    ("7", "a".repeat(21), "Keep each name to 20 letters."),
+    ("32", "Hana", "There's room for 32 players."),
+  )
+  tab = open_tab("/")
+  enter(tab, "Players", players)
+  tab.type("Names to add", name)
+  tab.click("Add")
+  expect tab.texts(css(".problem")) == [complaint] and tab.value("Players") == players
+}
+
 test "a name that's rubbed out comes back" {
   tab = open_tab("/")
   enter(tab, "Rename Ben", "")
@@ -133,6 +145,17 @@ test "a name that a rename has freed can be given to another player, who has a r
 }
 
 fn handle_of(name: Str) -> Text { css("li:has([aria-label='Rename {name}']) > button") }
+
+test "a name from a rename that was undone can be added, and is moved as a player of its own" {
+  tab = open_tab("/")
+  enter(tab, "Rename Ben", "Bea")
+  tab.click("Undo")
+  tab.type("Names to add", "Bea")
+  tab.press("enter")
+  for name in ["Bea", "Ana"] { tab.click(handle_of(name)) }
+  tab.click("Remove Ben")
+  expect seeding(tab) == "Bea Ana Cleo Dev Emi Finn Gus"
+}
 
 test "the player who was picked up is moved, even if another tab removes someone meanwhile" {
   (is_removed, expected) =

@@ -1,5 +1,5 @@
-import test_tabs { css, open_tab, wait }
-import ./helpers { enter, sample_after, two_lives_won_by_ana }
+import test_tabs { css, open_tab, role, wait }
+import ./helpers { enter, on_scores, sample_after, score, two_lives_won_by_ana }
 
 with test_tabs
 
@@ -84,6 +84,23 @@ test "the timelines and the clock follow the scores" {
   tab.type("Time in the evening", "100")
   expect tab.texts(css(".screens small")) == ["Cleo v Ben", "Gus v Ana"]
   expect tab.texts(css(".tie.over .when")) == ["#10 · 20:15", "#11 · 20:15"]
+}
+
+test "the screens' blocks name their players from the first score on, and the players' rows never" {
+  tab = open_tab("/#AgACAAAAAQICEwAGCgVBbmEKQmVuCkNsZW8KRGV2wNBDew")
+  tab.resize(1280, 800)
+  expect tab.count(css(".block")) > 0 and tab.count(css(".caption")) == 0
+  tab.click(role(:tab, "Order of play"))
+  expect tab.is_visible("Each slot leaves room for the whole series.")
+
+  score(on_scores(tab), 1, "Ana won 2–0")
+  tab.click(role(:tab, "Bracket and clock"))
+  captions = [1, 2, 3].map(it => tab.texts(css(".screens [data-tip^='#{it} '] .caption")).join(""))
+  expect captions == ["Ana 2–0", "Ben v Cleo", ""] and tab.count(css(".nights .caption")) == 0
+  tab.click(role(:tab, "Order of play"))
+  expect tab.is_visible(
+    "A match with a score lasts for its games, and the others have room for the whole series."
+  )
 }
 
 test "a decider that isn't needed is on no screen" {

@@ -1,8 +1,8 @@
 import random
-import test_tabs { BrowserTab, css, open_tab }
+import test_tabs { BrowserTab, css, open_blank_tab, open_tab }
 import ../rules/evening { Evening }
 import ../rules/format { Format }
-import ../rules/helpers as rule_helpers { finished_sample, plain_sample }
+import ../rules/helpers as rule_helpers { finished_sample, plain_sample, sample_with_nine_scores }
 import ../rules/matches { Score }
 import ./helpers { enter, on_scores, open_with_saved, sample_after, save, score, shared }
 
@@ -297,4 +297,51 @@ test "a list of earlier evenings that can't be read is set aside, and a new one 
   enter_code(tab, plain_sample)
   expect scores_set_aside(tab) == ["13 scores"]
   expect tab.stored(:local, "game-night-replaced.unread") == "\{\"codes"
+}
+
+test "opening the evening that's showing changes nothing and asks nothing, even with no room" {
+  tab = open_tab("/#{finished_sample}")
+  tab.reload()
+  tab.set_storage_full(true)
+  is_by_link = each(false, true)
+  if is_by_link { tab.visit("/#{finished_sample}") } else { enter_code(tab, finished_sample) }
+  expect tab.is_visible("That's the evening that you already have.")
+  expect tab.count(css("dialog")) == 0 and tab.is_disabled("Undo")
+  expect scores_set_aside(tab) == []
+}
+
+test "earlier evenings are listed newest first, and one that's brought back outlasts an Undo" {
+  tab = open_tab("/")
+  for code in [finished_sample, sample_with_nine_scores, plain_sample] { enter_code(tab, code) }
+  expect scores_set_aside(tab) == ["9 scores", "13 scores"]
+  bring_back_oldest(tab)
+  expect scores_set_aside(tab) == ["0 scores", "9 scores"]
+  tab.click("Undo")
+  expect shared(tab) == plain_sample
+  tab.reload()
+  expect scores_set_aside(tab) == ["9 scores", "13 scores"]
+}
+
+test "the evening, the party and the earlier evenings that a browser already has are all read" {
+  tab = open_blank_tab()
+  save(tab, "AgICAAEAAQICEwAMCgVBbmEKQmVuCkNsZW8KRGV2CkVtabSB_c8")
+  tab.store(:local, "game-night-party", `{"names":["Ana","Ben","Cleo","Dev","Emi","Finn","Zoë"]}`)
+  tab.store(:local, "game-night-replaced", "\{\"codes\":[\"{finished_sample}\"]}")
+  tab.visit("/")
+  expect tab.texts(css(".nights strong")) == ["Ana", "Ben", "Cleo", "Dev", "Emi"]
+  expect scores_set_aside(tab) == ["13 scores"]
+  enter(tab, "Players", "8")
+  expect tab.texts(css(".nights strong"))[5..] == ["Finn", "Zoë", "Player 8"]
+}
+
+test "a code of version 1, or of version 3 with no scores, opens and is shared as version 2" {
+  code = each("AQACAAAAAQICEwAMCgVBbmEKQmVulf8", "AwACAAAAAQICEwAMCgUAAEFuYQpCZW6JraAu")
+  expect shared(open_tab("/#{code}")) == "AgACAAAAAQICEwAMCgVBbmEKQmVujzoXHA"
+}
+
+test "a link of version 0 or 5 is refused as damaged, even under a good checksum" {
+  code = each("AAACAAAAAQICEwAMCgVBbmEKQmVua_4WYQ", "BQACAAAAAQICEwAMCgUAAQMJQW5hCkJlbghwHkU")
+  tab = open_tab("/#{code}")
+  expect tab.is_visible("That link is damaged, so your own evening is showing.")
+  expect shared(tab) == plain_sample
 }
