@@ -213,7 +213,7 @@ test "a byte that isn't a possible cut is refused" {
 
 test "a code that ends among its cuts or its scores is refused, even under a good checksum" {
   var bytes: List<u8> = [4, 0, 2, 0, 0, 1, 1, 1, 2, 19, 0, 12, 10, 5, 0, 1, 0, 1, 1, 8]
-  bytes.truncate(each(settings_end..=bytes.size))
+  bytes.truncate(each(1 + format_size + evening_size..=bytes.size))
   bytes.put_be32(crc.crc32(0, bytes))
   expect Setup.from_code(codec.base64_url(bytes)) is none
 }
