@@ -1,7 +1,7 @@
-// The stages that the host can cut to a shorter series on the night.
+// Which stages the host can cut to a shorter series on the night, and when.
 import ./draw { Draw }
 import ./format { Series }
-import ./matches { Stage }
+import ./matches { Score, Stage }
 
 // The stages that share one length in the format, and so are cut together.
 pub table Phase | label: Str {
@@ -23,9 +23,17 @@ pub fn Phase.planned(self, draw: Draw) -> Series? {
   draw.matches.first_where(it => phase_of(it.stage) == self)?.series
 }
 
-pub fn Phase.can_be_cut_to(self, draw: Draw, series: Series) -> Bool {
-  @planned(draw) is not none
+// It takes an evening that has a score, a phase that's played, and a series shorter than planned.
+pub fn can_cut(draw: Draw, scores: [Score?], phase: Phase, series: Series) -> Bool {
+  scores.any(score => score is not none)
+    and phase.planned(draw) is not none
     and draw.matches.all(
-      it => phase_of(it.stage) != self or series.most_games < it.series.most_games
+      it => phase_of(it.stage) != phase or series.most_games < it.series.most_games
     )
+}
+
+pub fn possible_cuts(draw: Draw, scores: [Score?], proposed: Cuts) -> Cuts {
+  var kept = copy proposed
+  kept.retain((phase, series) => can_cut(draw, scores, phase, series))
+  kept
 }

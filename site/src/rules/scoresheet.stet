@@ -1,9 +1,11 @@
 // The scores so far, who they put in each match, and how long its series is.
-import ./cuts { Cuts, Phase, phase_of }
+import ./cuts { Cuts, Phase, can_cut, phase_of, possible_cuts }
 import ./draw { Draw }
 import ./format { Series }
-import ./matches { Score, Seat, Stage }
+import ./matches { Score, Seat }
 import ./standings { Standings }
+
+part podium
 
 pub type Scoresheet {
   pub readonly draw: Draw,
@@ -76,16 +78,6 @@ pub fn Scoresheet.new(
   }
 
   Scoresheet { draw, scores, cuts: possible_cuts(draw, scores, cuts) }
-}
-
-fn possible_cuts(draw: Draw, scores: [Score?], proposed: Cuts) -> Cuts {
-  var kept = copy proposed
-  kept.retain((phase, series) => can_cut(draw, scores, phase, series))
-  kept
-}
-
-fn can_cut(draw: Draw, scores: [Score?], phase: Phase, series: Series) -> Bool {
-  scores.any(score => score is not none) and phase.can_be_cut_to(draw, series)
 }
 
 // In these three, `earlier` has the scores of all the matches before the one that's asked about.
@@ -230,46 +222,4 @@ pub fn Scoresheet.with_cut(self, phase: Phase, series: Series) -> Scoresheet {
   var proposed = copy @cuts
   proposed[phase] = series
   Scoresheet { ..self, cuts: possible_cuts(@draw, @scores, proposed) }
-}
-
-pub data Podium { champion: Size, runner_up: Size, third: Size? }
-
-// Returns none until every match that's needed has a score.
-pub fn Scoresheet.podium(self) -> Podium? {
-  claim (result is none) == any id in 0..@scores.size { @is_unplayed(id) }
-
-  // The title is won at the top of a league's table, or else in a final or its decider.
-  claim if result is some(podium) {
-    if @draw.rounds.is_empty() {
-      @standings(0).rows[0].player == podium.champion
-        and @standings(0).rows[1].player == podium.runner_up
-    } else {
-      any id in 0..@scores.size {
-        @draw.matches[id].stage is :final | :decider
-          and @scores[id] is some(score)
-          and (score.winner, score.loser) == (podium.champion, podium.runner_up)
-      }
-    }
-  }
-
-  for id in 0..@scores.size {
-    if @is_unplayed(id) { return none }
-  }
-
-  if @draw.rounds.is_empty() {
-    rows = @standings(0).rows
-    return Podium {
-      champion: rows[0].player,
-      runner_up: rows[1].player,
-      third: rows.get(2)?.player,
-    }
-  }
-
-  final = @last_score(:decider) else @last_score(:final) else panic("a knockout has a final")
-  third = @last_score(:third_place)?.winner else @last_score(:second_chance)?.loser
-  Podium { champion: final.winner, runner_up: final.loser, third }
-}
-
-fn Scoresheet.last_score(self, stage: Stage) -> Score? {
-  @scores[try @draw.matches.find_last_where(it => it.stage == stage)]
 }
