@@ -6,7 +6,8 @@ import ../rules/format { Format }
 import ../rules/outlook
 import ../rules/plan { Plan }
 import ../rules/suggestions
-import ../rules/words
+import ../wording/format_names
+import ../wording/words
 
 pub data Alternative { id: Size, games: Int, wait: Int, first_out: Int, finish: Int }
 pub Alternative is fields.Fields
@@ -96,12 +97,12 @@ pub view Alternatives(on.pick: Format) {
 }
 
 view Cell(alternative: Alternative, format: Format, field: Str, on.pick) {
-  name = words.format_name(format, choices.players)
+  name = format_names.format_name(format, choices.players)
 
   match field {
     "format" => <div class="format">
       <strong>{name}</strong>" "
-      <span class="hint">{words.series_lengths(format, choices.players)}</span>
+      <span class="hint">{format_names.series_lengths(format, choices.players)}</span>
     </div>
     "games" => "{alternative.games}"
     "wait" => "{words.duration(alternative.wait)}"

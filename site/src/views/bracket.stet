@@ -6,7 +6,7 @@ import ../playback
 import ../rules/layout { Card, Layout, Link, card_height, card_width, gutter }
 import ../rules/matches { Seat }
 import ../rules/progress { Progress }
-import ../rules/words
+import ../wording/words
 import ./colors { color_of }
 
 const bye_height = 30

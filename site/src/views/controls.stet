@@ -4,7 +4,8 @@ import ../choices { change_evening, change_format }
 import ../rules/evening { length_step, max_changeover, max_game_minutes, max_length, max_screens }
 import ../rules/format { Format, SecondChance, max_players, most_groups }
 import ../rules/typing
-import ../rules/words
+import ../wording/format_names
+import ../wording/words
 import ./fields { SeriesPicker, Stepper }
 
 fn set_start(typed: Str) {
@@ -99,7 +100,7 @@ view QualifierPicker(format: Format) {
     <select value={format.qualifiers} on.change={await change_format(it => it.qualifiers = value)}>
       for qualifiers in format.qualifier_choices(choices.players) {
         <option value="{qualifiers}">
-          {words.knockout_choice(Format { ..format, qualifiers }, choices.players)}
+          {format_names.knockout_choice(Format { ..format, qualifiers }, choices.players)}
         </option>
       }
     </select>
@@ -118,7 +119,7 @@ view KnockoutControls(format: Format) {
     >
       for choice in SecondChance.all {
         if choice == :losers_bracket and not allows_losers_bracket { continue }
-        <option value={choice.name}>{words.second_chance_name(choice)}</option>
+        <option value={choice.name}>{format_names.second_chance_name(choice)}</option>
       }
     </select>
   </label>

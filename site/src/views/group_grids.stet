@@ -1,7 +1,7 @@
 // Each group as a grid, which says when any two of its players meet, and how that went.
 import ../playback
 import ../rules/progress { Progress }
-import ../rules/words
+import ../wording/words
 import ./colors { color_of }
 
 pub view GroupGrids(progress: Progress, names: [Text]) {

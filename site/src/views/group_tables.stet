@@ -3,7 +3,8 @@ import fields
 import extra/data_table
 import ../choices
 import ../rules/standings { Standing }
-import ../rules/words
+import ../wording/results
+import ../wording/words
 import ./colors { color_of }
 
 pub data TableRow { place: Text, name: Text, matches: Text, games: Text }
@@ -67,7 +68,7 @@ view GroupTable(group: Size) {
     </h3>
     <data_table.Table table={@table} label="{words.group_name(group)}'s table" cards={false}/>
     if played > 0 {
-      for at, note in words.tie_notes(@standings, choices.names) key at {
+      for at, note in results.tie_notes(@standings, choices.names) key at {
         <p class="hint tie-note">{note}</p>
       }
     }

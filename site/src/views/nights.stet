@@ -1,7 +1,8 @@
 // Each player's evening, to show who would go home early or sit idle longest.
 import ../choices
 import ../rules/outlook { Night, Outlook }
-import ../rules/words
+import ../wording/headline
+import ../wording/words
 import ./timeline { Axis, Lane, MatchBlock, Stretch }
 
 table Scenario  | label: Str       | meaning: Str {
@@ -56,7 +57,7 @@ view NightLane(name: Str, night: Night) {
       <div class="lane-title">
         <strong>{name}</strong>
         <small>
-          "{words.games(timetable.draw, night)} · waits {words.duration(wait.minutes())} · done {words.clock(choices.tonight, night.over_at)}"
+          "{headline.games(timetable.draw, night)} · waits {words.duration(wait.minutes())} · done {words.clock(choices.tonight, night.over_at)}"
         </small>
       </div>
     }

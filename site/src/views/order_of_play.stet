@@ -4,7 +4,8 @@ import icons { Icon }
 import extra/data_table
 import ../choices
 import ../rules/progress { Progress }
-import ../rules/words
+import ../wording/chat
+import ../wording/words
 import ./colors { color_of }
 import ./copying
 
@@ -65,7 +66,7 @@ pub view OrderOfPlay() {
         <button
           on.click={copying.copy_text(
             "The order of play",
-            words.order_of_play(choices.so_far, choices.typed_names),
+            chat.order_of_play(choices.so_far, choices.typed_names),
           )}
         >
           <Icon name={icons.clipboard_copy}/>"Copy as text"

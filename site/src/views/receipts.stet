@@ -5,7 +5,8 @@ import ../rules/cuts { Phase }
 import ../rules/format { Series }
 import ../rules/matches { Score }
 import ../rules/setup { Setup }
-import ../rules/words
+import ../wording/notices
+import ../wording/words
 
 // What the latest entry did, and the evening that it left.
 data Receipt { text: Text, cleared_others: Bool, left: Setup }
@@ -37,7 +38,7 @@ pub fn enter_score(id: Size, score: Score?) {
   if score == choices.so_far.sheet.scores[id] { return }
   cleared = choices.set_score(id, score)
   @receipt = Receipt {
-    text: words.receipt(choices.planned, choices.names, id, score, cleared),
+    text: notices.receipt(choices.planned, choices.names, id, score, cleared),
     cleared_others: not cleared.is_empty(),
     left: choices.chosen,
   }
@@ -48,7 +49,7 @@ pub fn enter_cut(phase: Phase, series: Series) {
   choices.set_cut(phase, series)
   if choices.chosen == before { return }
   @receipt = Receipt {
-    text: words.cut_receipt(choices.so_far.sheet, phase, series),
+    text: notices.cut_receipt(choices.so_far.sheet, phase, series),
     cleared_others: false,
     left: choices.chosen,
   }

@@ -3,7 +3,8 @@ import icons { Icon }
 import ../choices
 import ../rules/matches { Score }
 import ../rules/scoresheet { Podium }
-import ../rules/words
+import ../wording/results
+import ../wording/words
 import ./colors { color_of }
 import ./cut_controls { CutControls }
 import ./group_tables { GroupTables }
@@ -30,7 +31,7 @@ view UpNext() {
       <h2>"Next on each screen"</h2>
       <p class="hint">"Tap the score beside the winner's name."</p>
     </hgroup>
-    <strong class="ending">{words.ending(progress)}</strong>
+    <strong class="ending">{results.ending(progress)}</strong>
   </header>
   <ul class="cards">
     for screen in 0..choices.tonight.screens {
@@ -46,7 +47,7 @@ view UpNext() {
 view TopThree(podium: Podium) {
   <header>
     <h2>"The result"</h2>
-    <strong class="ending">{words.ending(choices.so_far)}</strong>
+    <strong class="ending">{results.ending(choices.so_far)}</strong>
   </header>
   <dl class="podium">
     <div class="champion">

@@ -2,7 +2,7 @@
 import icons { Icon }
 import ../choices
 import ../playback
-import ../rules/words
+import ../wording/words
 import ./timeline { Axis, Lane, MatchBlock }
 
 pub view Screens() {

@@ -6,7 +6,8 @@ import widgets/dialog
 import widgets/toasts
 import ../choices
 import ../rules/setup { Setup }
-import ../rules/words
+import ../wording/format_names
+import ../wording/words
 import ./copying
 
 task follow_link {
@@ -120,7 +121,7 @@ view EarlierEvening(setup: Setup, on.choose) {
   <li>
     <div>
       "{words.listing(setup.roster.shown_names())} "
-      <small>"{words.format_name(setup.format.for_players(players), players)} "</small>
+      <small>"{format_names.format_name(setup.format.for_players(players), players)} "</small>
       <small>
         "{screens}, for {words.duration(evening.length)} from {words.clock(evening, 0)} "
       </small>

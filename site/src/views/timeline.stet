@@ -3,7 +3,7 @@ import ../choices
 import ../playback
 import ../rules/progress { Progress }
 import ../rules/scale
-import ../rules/words
+import ../wording/words
 import ./colors { color_of }
 
 fn percent(minutes: Int) -> F64 { F64(minutes * 10_000 / playback.span) / 100.0 }

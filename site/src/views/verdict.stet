@@ -3,7 +3,9 @@ import icons { Icon }
 import ../rules/outlook
 import ../rules/plan { Plan }
 import ../rules/progress { Progress }
-import ../rules/words
+import ../wording/headline
+import ../wording/results
+import ../wording/words
 
 pub view Verdict(plan: Plan, has_scores: Bool) {
   timetable = plan.timetable
@@ -11,7 +13,7 @@ pub view Verdict(plan: Plan, has_scores: Bool) {
 
   <header class="verdict" class.overruns={not timetable.fits()} role="status">
     <Icon name={if timetable.fits() { icons.circle_check } else { icons.alarm_clock }}/>
-    <h2>{words.verdict(timetable)}</h2>
+    <h2>{headline.verdict(timetable)}</h2>
     <p>
       if has_scores { <strong>"As planned: "</strong> }
       "{plan.order.size.with_noun("match", "matches")}, ending at {words.clock(evening, finish)} "
@@ -28,16 +30,20 @@ pub view Figures(plan: Plan, names: [Text]) {
   byes = (draw.byes() + draw.later_byes()).map(seat => words.seat_name(plan, names, seat))
 
   <dl class="figures">
-    <Figure title="Fewest games" amount="{games.amount}" detail={words.who(names, games.players)}/>
+    <Figure
+      title="Fewest games"
+      amount="{games.amount}"
+      detail={headline.who(names, games.players)}
+    />
     <Figure
       title="Longest wait"
       amount={words.duration(wait.amount)}
-      detail={if wait.amount == 0 { "Nobody waits" } else { words.who(names, wait.players) }}
+      detail={if wait.amount == 0 { "Nobody waits" } else { headline.who(names, wait.players) }}
     />
     <Figure
       title="First one out"
       amount={words.clock(plan.timetable.evening, exit.amount)}
-      detail={words.who(names, exit.players)}
+      detail={headline.who(names, exit.players)}
     />
     <Figure
       title="Byes"
@@ -58,8 +64,8 @@ pub view SoFar(progress: Progress, names: [Text]) {
       "The headline and these figures describe the plan, whatever the scores. "
     </span>
     <strong>
-      if progress.sheet.podium() is some(podium) { "{words.honors(names, podium)} " }
-      {words.ending(progress)}
+      if progress.sheet.podium() is some(podium) { "{results.honors(names, podium)} " }
+      {results.ending(progress)}
     </strong>
   </p>
 }
