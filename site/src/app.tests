@@ -70,7 +70,8 @@ test "the longest names are drawn whole, in the groups, the bracket and the play
 
   enter(tab, "Groups", "0")
   expect tab.texts(css(".bracket .seat"))[..4] == names[..] + [names[0]]
-  (seats, cards) = (tab.bounding_boxes(css(".tie .seat")), tab.bounding_boxes(css(".tie .body")))
+  (seats, cards) =
+    (tab.bounding_boxes(css(".match-card .seat")), tab.bounding_boxes(css(".match-card .body")))
   for at, seat in seats {
     expect seat.x + seat.width <= cards[at / 2].x + cards[at / 2].width
   }
@@ -124,7 +125,7 @@ test "with scores, nothing is cut off on a phone or on paper" {
 
 test "a long name keeps clear of its games in the bracket" {
   tab = crowded_evening()
-  boxes = tab.bounding_boxes(css(".tie .won text"))
+  boxes = tab.bounding_boxes(css(".match-card .won text"))
   expect boxes.size == 4 and not boxes[0].overlaps(boxes[1]) and not boxes[2].overlaps(boxes[3])
 }
 

@@ -81,8 +81,8 @@ test "in every shape, the knockout has its qualifiers and its stages, with byes 
     // The bracket is drawn from the rounds, so they have to hold each match once, under its stage.
     var next_id = draw.matches.size - knockout_matches.size
     for round in draw.rounds {
-      for tie in round.ties {
-        :played(id) = tie else continue
+      for spot in round.spots {
+        :pairing(id) = spot else continue
         expect id == next_id and draw.matches[id].stage == round.stage
         next_id += 1
       }

@@ -5,13 +5,14 @@ import ./seeding
 
 part proofs/knockout
 
-// One position in a round. It's `empty` where byes have left nobody to drop to the losers' bracket.
-pub type Tie = played(Size) | bye(Seat) | empty
+// One position in a round. A `pairing` has its match's id. It's `empty` where byes have left nobody
+// to drop to the losers' bracket.
+pub type Spot = pairing(Size) | bye(Seat) | empty
 
-pub data Round { stage: Stage, ties: List<Tie> }
+pub data Round { stage: Stage, spots: List<Spot> }
 
 pub fn Round.byes(self) -> List<Seat> {
-  @ties.filter_map(tie => if tie is :bye(seat) { some(seat) } else { none })
+  @spots.filter_map(spot => if spot is :bye(seat) { some(seat) } else { none })
 }
 
 pub type Bracket {
@@ -73,7 +74,7 @@ pub spec fn stage_behind(matches: [Match], first_id: Int, seat: Seat) -> Stage? 
   }
 }
 
-// Who comes out of a round. Both lists keep a gap where there's nobody, so that ties stay in line.
+// Who comes out of a round. Both lists keep a gap where there's nobody, so that spots stay in line.
 data Outcome { winners: List<Seat?> = [], losers: List<Seat?> = [] }
 
 pub fn Bracket.new(seeds: [Seat], format: Format, first_id: Size) -> Bracket {
@@ -201,7 +202,7 @@ fn Bracket.play(edit self, line: [Seat?], stage: Stage, series: Series) -> Outco
   proved require @can_seat(line)
   claim has_played(old self, self, line, stage, series, result.winners, result.losers)
 
-  var ties = List<Tie>()
+  var spots = List<Spot>()
   for at in 0..line.size / 2 {
     invariant has_played(
       old self,
@@ -209,33 +210,33 @@ fn Bracket.play(edit self, line: [Seat?], stage: Stage, series: Series) -> Outco
       line[..2 * at],
       stage,
       series,
-      ties.map(winner_of),
-      ties.map(loser_of),
+      spots.map(winner_of),
+      spots.map(loser_of),
     )
 
     proof next_pair(line, at)
     match (line[2 * at], line[2 * at + 1]) {
       (some(home), some(away)) => {
-        ties.push(:played(@first_id + @matches.size))
+        spots.push(:pairing(@first_id + @matches.size))
         @matches.push(Match { stage, home, away, series })
       }
-      (some(seat), none) | (none, some(seat)) => ties.push(:bye(seat))
-      (none, none) => ties.push(:empty)
+      (some(seat), none) | (none, some(seat)) => spots.push(:bye(seat))
+      (none, none) => spots.push(:empty)
     }
   }
 
-  if ties.any(tie => tie is :played(_)) { @rounds.push(Round { stage, ties }) }
-  Outcome { winners: ties.map(winner_of), losers: ties.map(loser_of) }
+  if spots.any(spot => spot is :pairing(_)) { @rounds.push(Round { stage, spots }) }
+  Outcome { winners: spots.map(winner_of), losers: spots.map(loser_of) }
 }
 
-pub fn winner_of(tie: Tie) -> Seat? {
-  match tie {
-    :played(id) => Seat.winner(id)
+pub fn winner_of(spot: Spot) -> Seat? {
+  match spot {
+    :pairing(id) => Seat.winner(id)
     :bye(seat) => seat
     :empty => none
   }
 }
 
-fn loser_of(tie: Tie) -> Seat? {
-  if tie is :played(id) { Seat.loser(id) } else { none }
+fn loser_of(spot: Spot) -> Seat? {
+  if spot is :pairing(id) { Seat.loser(id) } else { none }
 }

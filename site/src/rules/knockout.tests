@@ -10,8 +10,8 @@ fn pairings(bracket: Bracket) -> List<(Stage, Seat, Seat)> {
 
 test "five players, with a playoff for third" {
   bracket = bracket_of(5, Format { has_third_place: true })
-  expect bracket.rounds[0].ties
-    == [:bye(:player(0)), :played(0), :bye(:player(1)), :bye(:player(2))]
+  expect bracket.rounds[0].spots
+    == [:bye(:player(0)), :pairing(0), :bye(:player(1)), :bye(:player(2))]
   expect pairings(bracket) == [
     (:knockout, :player(3), :player(4)),
     (:knockout, :player(0), :winner(0)),

@@ -1,6 +1,6 @@
 // Where the cards and lines of the knockout bracket go, in pixels.
 import ./draw { Draw }
-import ./knockout { Tie, winner_of }
+import ./knockout { Spot, winner_of }
 import ./matches { Seat, Stage }
 
 pub const card_width = 168
@@ -11,7 +11,7 @@ const heading_height = 26
 const margin = 4
 
 // `x` is the card's left edge, and `y` is its middle.
-pub data Card { tie: Tie, round: Size, x: Int, y: Int }
+pub data Card { spot: Spot, round: Size, x: Int, y: Int }
 
 // The way that a winner goes, from one card to the next.
 pub data Link { from: Card, to: Card }
@@ -26,9 +26,9 @@ pub fn Layout.new(draw: Draw) -> Layout {
   for index, round in draw.rounds {
     strip = strip_for(draw, index)
     x = margin + strip.column * (card_width + gutter)
-    for row, tie in round.ties {
-      y = strip.top + strip.height * (2 * row + 1) / (2 * round.ties.size)
-      if tie != :empty { cards.push(Card { tie, round: index, x, y }) }
+    for row, spot in round.spots {
+      y = strip.top + strip.height * (2 * row + 1) / (2 * round.spots.size)
+      if spot != :empty { cards.push(Card { spot, round: index, x, y }) }
     }
   }
 
@@ -57,20 +57,20 @@ fn strip_for(draw: Draw, index: Size) -> Strip {
 // Returns how many rounds a stage has, and how tall the first of them is.
 fn extent(draw: Draw, stage: Stage) -> (Int, Int) {
   rounds = draw.rounds.filter(round => round.stage == stage)
-  (rounds.size, (rounds.first()?.ties.size else 1) * row_height)
+  (rounds.size, (rounds.first()?.spots.size else 1) * row_height)
 }
 
 // A bye passes its seat on, so a seat's line starts at the last card to give that seat.
 fn links_to(to: Card, cards: [Card], draw: Draw) -> List<Link> {
-  seats_on(to.tie, draw).filter_map(seat => {
-    from = try cards.last_where(card => card.x < to.x and winner_of(card.tie) == seat)
+  seats_on(to.spot, draw).filter_map(seat => {
+    from = try cards.last_where(card => card.x < to.x and winner_of(card.spot) == seat)
     some(Link { from, to })
   })
 }
 
-fn seats_on(tie: Tie, draw: Draw) -> List<Seat> {
-  match tie {
-    :played(id) => [draw.matches[id].home, draw.matches[id].away]
+fn seats_on(spot: Spot, draw: Draw) -> List<Seat> {
+  match spot {
+    :pairing(id) => [draw.matches[id].home, draw.matches[id].away]
     :bye(seat) => [seat]
     :empty => []
   }

@@ -1,8 +1,8 @@
 import ./format { Format, PlayerCount }
 
 test "lines lead from a bye and a semi-final to the final" {
-  links = Layout(Draw(3, Format {})).links.map(link => (link.from.tie, link.to.tie))
-  expect links == [(:bye(:player(0)), :played(1)), (:played(0), :played(1))]
+  links = Layout(Draw(3, Format {})).links.map(link => (link.from.spot, link.to.spot))
+  expect links == [(:bye(:player(0)), :pairing(1)), (:pairing(0), :pairing(1))]
 }
 
 test "every knockout match and bye has a card, and none overlap" (

@@ -26,7 +26,7 @@ test "picking a format rescues an evening that ran over, and shows its bracket" 
   tab.click(role(:tab, "Formats that fit"))
   tab.click("Use Straight knockout · Playoff for third")
   expect tab.is_visible("Fits, with 5 min to spare")
-  expect tab.value("Groups") == "0" and tab.count(css(".tie")) == 7
+  expect tab.value("Groups") == "0" and tab.count(css(".match-card")) == 7
 }
 
 test "the page says so when nothing fits" {

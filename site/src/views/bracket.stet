@@ -28,7 +28,7 @@ pub view Bracket(progress: Progress, names: [Text]) {
       for at, link in @drawing.links key at { <Line link={link}/> }
       for at, card in @drawing.cards key at {
         is_first = at == 0 or @drawing.cards[at - 1].round != card.round
-        <TieCard progress={progress} names={names} card={card} has_heading={is_first}/>
+        <SpotCard progress={progress} names={names} card={card} has_heading={is_first}/>
       }
     </svg>
   </Frame>
@@ -86,16 +86,16 @@ view Line(link: Link) {
   <path class="onward" d="M{from.x + card_width} {from.y} H{to.x - gutter / 2} V{to.y} H{to.x}"/>
 }
 
-view TieCard(progress: Progress, names: [Text], card: Card, has_heading: Bool) {
-  height = if card.tie is :bye(_) { bye_height } else { card_height }
+view SpotCard(progress: Progress, names: [Text], card: Card, has_heading: Bool) {
+  height = if card.spot is :bye(_) { bye_height } else { card_height }
 
   <g transform="translate({card.x} {card.y - height / 2})">
     if has_heading {
       <text class="round" x="2" y="-9">{words.round_name(progress.sheet.draw, card.round)}</text>
     }
-    if card.tie is :played(id) {
+    if card.spot is :pairing(id) {
       <MatchCard progress={progress} names={names} id={id}/>
-    } else if card.tie is :bye(seat) {
+    } else if card.spot is :bye(seat) {
       <g class="bye">
         <rect width={card_width} height={bye_height} rx="7"/>
         <SeatName name={words.occupant_name(progress, names, seat)} y={20} room={card_width - 44}/>
@@ -107,11 +107,11 @@ view TieCard(progress: Progress, names: [Text], card: Card, has_heading: Bool) {
 
 view MatchCard(progress: Progress, names: [Text], id: Size) {
   (plan, is_needed) = (progress.plan, progress.sheet.is_needed(id))
-  (tie, slot) = (progress.sheet.draw.matches[id], progress.slots[id])
+  (drawn, slot) = (progress.sheet.draw.matches[id], progress.slots[id])
 
-  <g class="tie" class.on={playback.is_on(id)} class.over={playback.is_over(id)}>
+  <g class="match-card" class.on={playback.is_on(id)} class.over={playback.is_over(id)}>
     <rect class="body" width={card_width} height={card_height} rx="7"/>
-    <path d="M0 21 V7 q0 -7 7 -7 H{card_width - 7} q7 0 7 7 V21 Z" fill={color_of(tie.stage)}/>
+    <path d="M0 21 V7 q0 -7 7 -7 H{card_width - 7} q7 0 7 7 V21 Z" fill={color_of(drawn.stage)}/>
     <text class="when" x="9" y="15">
       "#{plan.number(id)}"
       if is_needed { " · {words.clock(plan.timetable.evening, slot.start)}" }
@@ -120,8 +120,8 @@ view MatchCard(progress: Progress, names: [Text], id: Size) {
       "Screen {slot.screen + 1}"
     </text>
     if is_needed {
-      <Side progress={progress} names={names} id={id} seat={tie.home} y={41}/>
-      <Side progress={progress} names={names} id={id} seat={tie.away} y={62}/>
+      <Side progress={progress} names={names} id={id} seat={drawn.home} y={41}/>
+      <Side progress={progress} names={names} id={id} seat={drawn.away} y={62}/>
     } else {
       <text class="unneeded" x="9" y="51">{words.not_needed}</text>
     }

@@ -8,7 +8,7 @@ with test_tabs
 test "the bracket has each knockout match's round, time, screen and seats" {
   tab = open_tab("/")
   expect tab.texts(css(".round")) == ["Semi-final", "Third place", "Final"]
-  expect tab.texts(css(".tie text")).chunks(4).list().map(card => card.join(", ")) == [
+  expect tab.texts(css(".match-card text")).chunks(4).list().map(card => card.join(", ")) == [
     "#10 · 20:15, Screen 1, 1st in Group A, 2nd in Group B",
     "#11 · 20:15, Screen 2, 1st in Group B, 2nd in Group A",
     "#12 · 20:50, Screen 1, Loser of #10, Loser of #11",
@@ -27,7 +27,7 @@ test "byes are drawn, and counted, in both brackets" {
   tab.type("Second chances", "Losers' bracket")
 
   // Dev and Emi's match is beside Ana's bye, so its loser has nobody to meet.
-  expect tab.texts(css(".tie text"))[..4] == ["#3 · 19:35", "Screen 1", "Dev", "Emi"]
+  expect tab.texts(css(".match-card text"))[..4] == ["#3 · 19:35", "Screen 1", "Dev", "Emi"]
   expect tab.texts(css(".bye .seat")) == ["Ana", "Loser of #3"]
   expect tab.is_visible("For Ana and Loser of #3")
 }
@@ -38,14 +38,14 @@ test "two players whose names differ in their last letter can be told apart" {
   enter(tab, "Groups", "0")
   enter(tab, "Rename Ana", "Mohammed Abdullah A")
   enter(tab, "Rename Ben", "Mohammed Abdullah B")
-  expect tab.texts(css(".tie .seat")) == ["Mohammed Abdullah A", "Mohammed Abdullah B"]
+  expect tab.texts(css(".match-card .seat")) == ["Mohammed Abdullah A", "Mohammed Abdullah B"]
 }
 
 test "with the top two from four groups, each half has two winners and the others' runners-up" {
   tab = open_tab("/")
   enter(tab, "Players", "16")
   enter(tab, "Groups", "4")
-  expect tab.texts(css(".tie .seat"))[..8].chunks(2).list().map(it => it.join(" v ")) == [
+  expect tab.texts(css(".match-card .seat"))[..8].chunks(2).list().map(it => it.join(" v ")) == [
     "1st in Group A v 2nd in Group C",
     "1st in Group D v 2nd in Group B",
     "1st in Group B v 2nd in Group D",
@@ -58,8 +58,8 @@ test "with the top two from three groups, the top seeds' byes lead to the other 
   enter(tab, "Players", "12")
   enter(tab, "Groups", "3")
   expect tab.texts(css(".bye .seat")) == ["1st in Group A", "1st in Group B"]
-  numbers = tab.texts(css(".tie .when")).map(it => it.cut(' ').0)
-  expect tab.texts(css(".tie .seat"))[..8].chunks(2).list().map(it => it.join(" v ")) == [
+  numbers = tab.texts(css(".match-card .when")).map(it => it.cut(' ').0)
+  expect tab.texts(css(".match-card .seat"))[..8].chunks(2).list().map(it => it.join(" v ")) == [
     "2nd in Group C v 2nd in Group B",
     "1st in Group C v 2nd in Group A",
     "1st in Group A v Winner of {numbers[0]}",
@@ -70,7 +70,7 @@ test "with the top two from three groups, the top seeds' byes lead to the other 
 fn cards_in_frame(tab: BrowserTab) -> Int {
   wait(1s)
   frame = tab.bounding_box(css(".bracket"))
-  tab.bounding_boxes(css(".tie .body")).count(card => {
+  tab.bounding_boxes(css(".match-card .body")).count(card => {
     frame.x <= card.x <= frame.x + frame.width - card.width
       and frame.y <= card.y <= frame.y + frame.height - card.height
   })
@@ -85,7 +85,7 @@ test "on a phone a wide bracket opens readable, moves sideways, and is shown and
 
   // It opens at the two brackets' first rounds, which have four matches.
   expect cards_in_frame(tab) == 4
-  expect tab.bounding_boxes(css(".tie .body")).all(card => card.width > 150.0)
+  expect tab.bounding_boxes(css(".match-card .body")).all(card => card.width > 150.0)
   expect not tab.overflows_horizontally(css("html"))
   tab.set_printing(true)
   expect cards_in_frame(tab) == 12
@@ -110,20 +110,20 @@ test "a bracket that can be read whole opens whole" {
 }
 
 test "a group's places are named once all its matches have scores, and not before" {
-  expect sample_after(8).texts(css(".tie .seat"))[..4]
+  expect sample_after(8).texts(css(".match-card .seat"))[..4]
     == ["1st in Group A", "Cleo", "Ben", "2nd in Group A"]
 }
 
 test "each card has its players, their games and its new time" {
   tab = sample_after(11)
-  expect tab.texts(css(".tie text")).join(", ").split('#').list()[1..] == [
+  expect tab.texts(css(".match-card text")).join(", ").split('#').list()[1..] == [
     "10 · 20:15, Screen 1, Gus, 2, Cleo, 0, ",
     "11 · 20:15, Screen 2, Ben, 0, Ana, 2, ",
     "12 · 20:40, Screen 1, Cleo, Ben, ",
     "13 · 20:40, Screen 2, Gus, Ana",
   ]
 
-  expect tab.texts(css(".tie .won .seat")) == ["Gus", "Ana"]
+  expect tab.texts(css(".match-card .won .seat")) == ["Gus", "Ana"]
 }
 
 test "a bye is named in the bracket, while the figure still describes the plan" {
@@ -135,7 +135,7 @@ test "a bye is named in the bracket, while the figure still describes the plan" 
 
 test "a decider that isn't needed says so" {
   expect two_lives_won_by_ana()
-    .texts(css(".tie text"))
+    .texts(css(".match-card text"))
     .join(", ")
     .ends_with("#7, Screen 1, Not needed")
 }

@@ -154,7 +154,7 @@ test "the controls still work when the browser can't save" {
 }
 
 test "each choice of knockout rounds says who goes through" {
-  (choice, ties) = each(
+  (choice, matches) = each(
     ("A final: group winners", 1),
     ("Semi-finals: top 2 per group", 4),
     ("Quarter-finals: top 3 per group", 6),
@@ -162,7 +162,7 @@ test "each choice of knockout rounds says who goes through" {
   )
   tab = open_tab("/")
   tab.type("Knockout rounds", choice)
-  expect tab.count(css(".tie")) == ties
+  expect tab.count(css(".match-card")) == matches
 }
 
 fn format_hints(tab: BrowserTab) -> List<Text> {
@@ -182,7 +182,7 @@ test "with two lives each in a knockout of two, the hints speak of the final and
   enter(tab, "Groups", "0")
   enter(tab, "Players", "2")
   expect format_hints(tab) == for_two
-  expect tab.texts(css(".tie .when")) == ["#1 · 19:00", "#2 · 19:35", "#3 · 20:30"]
+  expect tab.texts(css(".match-card .when")) == ["#1 · 19:00", "#2 · 19:35", "#3 · 20:30"]
   enter(tab, "Players", "3")
   expect format_hints(tab) == [
     "A losers' bracket, and the final is played again if the unbeaten finalist loses it.",

@@ -65,7 +65,7 @@ test "the new lengths and times are in the order of play, the bracket and the ti
   final = "#13 at 20:30, screen 2: Winner of #10 v Winner of #11 (Final, best of 3)"
   tab.click(role(:tab, "Bracket and clock"))
   expect tab.attribute(css(".screens .block[data-tip^='#13 ']"), "data-tip") == final
-  expect tab.texts(css(".tie .when"))
+  expect tab.texts(css(".match-card .when"))
     == ["#10 · 20:15", "#11 · 20:15", "#12 · 20:30", "#13 · 20:30"]
   tab.click(role(:tab, "Order of play"))
   tab.click("Copy as text")

@@ -87,9 +87,9 @@ view ScoreCard(id: Size, is_next: Bool) {
   live score = choices.so_far.sheet.scores[id]
   live players = choices.so_far.sheet.players(id)
   live series = choices.so_far.sheet.series(id)
-  tie = choices.planned.timetable.draw.matches[id]
+  drawn = choices.planned.timetable.draw.matches[id]
 
-  <li class="score-card" data-number="{@number}" style.--stage={color_of(tie.stage)}>
+  <li class="score-card" data-number="{@number}" style.--stage={color_of(drawn.stage)}>
     <div class="when">
       <strong>
         "#{@number}" if @is_needed { " · {words.clock(choices.tonight, @slot.start)}" }
@@ -129,7 +129,7 @@ view ScoreCard(id: Size, is_next: Bool) {
         </div>
       }
     } else {
-      for at, seat in [tie.home, tie.away] key at {
+      for at, seat in [drawn.home, drawn.away] key at {
         <div class="side waiting">
           <span class="name">{words.occupant_name(choices.so_far, choices.names, seat)}</span>
         </div>

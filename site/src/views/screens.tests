@@ -13,7 +13,7 @@ test "the clock shows what's on each screen, and lights it up in the bracket" {
   expect tab.texts(css(".screens small")) == ["Free", "Free"]
   tab.type("Time in the evening", "75")
   expect tab.texts(css(".time")) == ["20:15"]
-  expect tab.texts(css(".tie.on .when")) == ["#10 · 20:15", "#11 · 20:15"]
+  expect tab.texts(css(".match-card.on .when")) == ["#10 · 20:15", "#11 · 20:15"]
   expect tab.count(css(".meeting.over")) == 18
   tab.click("Rewind")
   expect tab.count(css(".on, .over")) == 0
@@ -83,7 +83,7 @@ test "the timelines and the clock follow the scores" {
   expect tab.texts(css(".screens small")) == ["Gus v Cleo · Gus won 2–0", "Ben v Ana · Ana won 2–0"]
   tab.type("Time in the evening", "100")
   expect tab.texts(css(".screens small")) == ["Cleo v Ben", "Gus v Ana"]
-  expect tab.texts(css(".tie.over .when")) == ["#10 · 20:15", "#11 · 20:15"]
+  expect tab.texts(css(".match-card.over .when")) == ["#10 · 20:15", "#11 · 20:15"]
 }
 
 test "the screens' blocks name their players from the first score on, and the players' rows never" {

@@ -42,7 +42,7 @@ test "a code gives the same searched order of play to everyone who opens it" {
   friend = open_tab("/#{setup.code()}", browser: each("phone", "laptop"))
   expect friend.texts(css(".meeting")).join(" ")
     == "19:45 19:30 19:45 19:15 19:30 19:15 19:00 19:00 19:00 19:00"
-  expect friend.texts(css(".tie .when")).map(it => it.cut_last(' ').1 else "").sorted()
+  expect friend.texts(css(".match-card .when")).map(it => it.cut_last(' ').1 else "").sorted()
     == ["19:15", "20:00", "20:00", "20:35", "20:35", "21:10", "21:10"]
 }
 

@@ -57,10 +57,10 @@ test "nine players fit with three group winners and two lives, in the same order
   tab.click("Knockout, best of 1")
   expect tab.is_visible("Fits, with 10 min to spare")
   expect tab.has_text(css(".verdict"), "14 matches, ending at 21:50")
-  times = tab.texts(css(".meeting, .tie"))
+  times = tab.texts(css(".meeting, .match-card"))
   tab.type("Time available", "1 h")
   expect tab.is_visible("Runs 1 h 50 min over")
-  expect tab.texts(css(".meeting, .tie")) == times
+  expect tab.texts(css(".meeting, .match-card")) == times
 }
 
 test "ten players fit on three screens, with three group winners and two lives" {

@@ -66,9 +66,9 @@ pub fn round_name(draw: Draw, index: Size) -> Text {
   match round.stage {
     :group(group) => group_name(group)
     :knockout if draw.has_second_chances() => "Winners' {numbered_round(draw, index)}"
-    :knockout if round.ties.size == 2 => "Semi-final"
-    :knockout if round.ties.size == 4 => "Quarter-final"
-    :knockout => "Round of {round.ties.size * 2}"
+    :knockout if round.spots.size == 2 => "Semi-final"
+    :knockout if round.spots.size == 4 => "Quarter-final"
+    :knockout => "Round of {round.spots.size * 2}"
     :second_chance => "Losers' {numbered_round(draw, index)}"
     :third_place => "Third place"
     :final => "Final"
@@ -84,7 +84,7 @@ fn numbered_round(draw: Draw, index: Size) -> Text {
 
 pub fn match_name(draw: Draw, id: Size) -> Text {
   if draw.matches[id].stage is :group(group) { return group_name(group) }
-  index = draw.rounds.find_where(round => round.ties.has(:played(id)))
+  index = draw.rounds.find_where(round => round.spots.has(:pairing(id)))
   round_name(draw, index else panic("a knockout match is in no round"))
 }
 
@@ -92,8 +92,8 @@ pub const not_needed = "Not needed"
 
 pub fn pairing(progress: Progress, names: [Text], id: Size) -> Text {
   if not progress.sheet.is_needed(id) { return not_needed }
-  played = progress.sheet.draw.matches[id]
-  "{occupant_name(progress, names, played.home)} v {occupant_name(progress, names, played.away)}"
+  drawn = progress.sheet.draw.matches[id]
+  "{occupant_name(progress, names, drawn.home)} v {occupant_name(progress, names, drawn.away)}"
 }
 
 pub fn who_won(names: [Text], score: Score) -> Text {
