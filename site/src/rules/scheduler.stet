@@ -19,10 +19,13 @@ data Attempt {
   // When the last match of each group player ended, and how many they have still to play.
   last_played: List<Int?>,
   matches_left: List<Int>,
-  longest_wait: Int = 0,
+  // The longest that anyone sits out if every series goes full length. It isn't the page's Longest
+  // wait, which counts from a series' soonest end, as search.stet does. Counting that way here
+  // would pick other orders, and so change the times of codes that have been sent.
+  longest_gap: Int = 0,
 }
 
-// When whoever takes a seat can play, and the earliest that they may have begun waiting.
+// When whoever takes a seat can play, and the earliest that their gap may have begun.
 data Readiness { ready_at: Int, idle_since: Int }
 
 pub fn schedule(draw: Draw, evening: Evening) -> Timetable {
@@ -56,7 +59,7 @@ fn improved(take first: Timetable) -> Timetable {
 fn propose(draw: Draw, evening: Evening) -> List<Slot> {
   ranks = priorities.rank_matches(draw)
   attempts = Tactic.all.map(tactic => Attempt(draw, evening, ranks, tactic))
-  best = attempts.min_by(it => (it.screen_free_at.max() else 0, it.longest_wait))
+  best = attempts.min_by(it => (it.screen_free_at.max() else 0, it.longest_gap))
     else panic("there are no tactics")
   best.slots.map(slot => slot else panic("every match gets booked"))
 }
@@ -118,7 +121,7 @@ fn Attempt.book(edit self, draw: Draw, evening: Evening, id: Size, readiness: Re
   screen = @screen_free_at.find_where(free_at => free_at <= start) else panic("no screen is free")
   @slots[id] = Slot { screen, start, end }
   @screen_free_at[screen] = end + evening.changeover
-  @longest_wait = max(@longest_wait, start - readiness.idle_since)
+  @longest_gap = max(@longest_gap, start - readiness.idle_since)
   for seat in [next.home, next.away] {
     if next.is_in_group() and seat is :player(player) {
       @last_played[player] = end

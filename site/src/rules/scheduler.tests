@@ -102,8 +102,8 @@ test "the order doesn't depend on the start time or the time available" (
   expect schedule(draw, moved).slots == schedule(draw, evening).slots
 }
 
-// The longest that anyone in a league sits out, before any one of their matches.
-fn longest_wait(draw: Draw, slots: [Slot]) -> Int {
+// The longest that anyone in a league sits out, from the end of one of their slots to the next.
+fn longest_gap(draw: Draw, slots: [Slot]) -> Int {
   var longest = 0
   for player in 0..draw.group_of.size {
     var free_since = 0
@@ -119,16 +119,29 @@ fn longest_wait(draw: Draw, slots: [Slot]) -> Int {
   longest
 }
 
-test "of the orders that end a league equally early, the one with the shortest waits is taken" {
+test "of the orders that end a league equally early, the one with the shortest gaps is taken" {
   draw = Draw(each(3..=10), Format { groups: 1, qualifiers: 0 })
   evening = Evening { screens: each(1..=3) }
   chosen = schedule(draw, evening)
   for tactic in Tactic.all {
     slots = Attempt(draw, evening, priorities.rank_matches(draw), tactic).slots.filter_map(it => it)
     finish = Timetable(draw, evening, slots).finish()
-    expect (chosen.finish(), longest_wait(draw, chosen.slots))
-      <= (finish, longest_wait(draw, slots))
+    expect (chosen.finish(), longest_gap(draw, chosen.slots)) <= (finish, longest_gap(draw, slots))
   }
+}
+
+// Choosing by the page's Longest wait would start this evening's matches at 70, 20, 90 and so on.
+test "the first order is chosen by its longest gap, as it was for codes that have been sent" {
+  format = Format {
+    groups: 1,
+    qualifiers: 4,
+    has_third_place: true,
+    knockout_series: :best_of_3,
+    final_series: :best_of_5,
+  }
+
+  expect schedule(Draw(5, format), Evening { screens: 1 }).slots.map(slot => slot.start)
+    == [60, 40, 90, 80, 30, 10, 20, 0, 70, 50, 100, 126, 152, 178]
 }
 
 // A slow model, which tries each match that could be the next to start. `busy_for` has how much

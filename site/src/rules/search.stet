@@ -40,7 +40,8 @@ data Trial {
   screen_free_at: List<Int>,
   sitters: List<Sitter>,
   finish: Int = 0,
-  // This is the page's Longest wait, for which each series ends as soon as it can.
+  // This is the page's Longest wait, for which each series ends as soon as it can. The scheduler's
+  // `longest_gap` has them go full length, and the times of codes that have been sent rest on both.
   longest_wait: Int = 0,
 }
 
