@@ -31,7 +31,7 @@ table Part     | label: Str {
 var open_part = Part.overview
 
 fn try_format(format: Format) {
-  picked = suggestions.pick(choices.players, format, choices.wanted.has_third_place)
+  picked = suggestions.pick(choices.players, format, choices.wanted_format.has_third_place)
   if not await choices.set_format(picked) { return }
   @open_part = :overview
   Window.scroll_into_view("parts")
@@ -44,8 +44,10 @@ view Page() {
     <Controls/>
     <main>
       <Verdict plan={choices.planned} has_scores={choices.has_scores}/>
-      <Figures plan={choices.planned} names={choices.names}/>
-      if choices.has_scores { <SoFar progress={choices.so_far} names={choices.names}/> }
+      <Figures plan={choices.planned} names={choices.shown_names}/>
+      if choices.has_scores {
+        <SoFar progress={choices.so_far} names={choices.shown_names}/>
+      }
       <Parts/>
     </main>
     <dialog.ConfirmDialog/>
@@ -122,10 +124,10 @@ view Overview() {
   <section class="panel stages" aria-label="Bracket">
     draw = choices.planned.timetable.draw
     if draw.group_count() > 0 {
-      <GroupGrids progress={choices.so_far} names={choices.names}/>
+      <GroupGrids progress={choices.so_far} names={choices.shown_names}/>
     }
     if not draw.rounds.is_empty() {
-      <Bracket progress={choices.so_far} names={choices.names}/>
+      <Bracket progress={choices.so_far} names={choices.shown_names}/>
     }
   </section>
   <Nights/>

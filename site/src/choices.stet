@@ -41,19 +41,20 @@ live full_party = storage.slot("game-night-party", Party {})
 
 pub live chosen = Setup.from_code(@saved.value) else Setup.sample()
 
-// Whatever is drawn uses `names`. The others are for fields, labels and the clipboard.
-pub live names = @chosen.roster.shown_names()
-pub live typed_names = @chosen.roster.names
+// Whatever is drawn uses `shown_names`, whose unseen marks keep each name in its place. Fields,
+// labels and the clipboard use `typed_names`.
+pub live shown_names = @chosen.roster.shown_names()
+pub live typed_names = @chosen.roster.typed_names
 pub live players = @chosen.roster.count()
-pub live tonight = @chosen.evening
+pub live evening = @chosen.evening
 
 // If the browser can't save a change, the unreadable text stays, but the sample has gone.
 pub live is_unreadable = @saved.is_unreadable and @saved.value.is_empty()
 
 // The format that was asked for is kept, so that it comes back when there are players enough.
-pub live wanted = @chosen.format
-pub live played = @wanted.for_players(@players)
-pub live planned = Plan(@players, @played, @tonight)
+pub live wanted_format = @chosen.format
+pub live playable_format = @wanted_format.for_players(@players)
+pub live planned = Plan(@players, @playable_format, @evening)
 pub live so_far = Progress(@planned, @chosen.scores, cuts: @chosen.cuts)
 pub live before_scores = Progress(@planned, Map())
 pub live has_scores = not @chosen.scores.is_empty()
@@ -133,7 +134,7 @@ fn change(take next: Setup) -> Bool {
       return false
     }
 
-    next = next.unplayed()
+    next = next.without_scores()
   }
 
   set(next)
@@ -159,7 +160,9 @@ pub fn set_roster(next: Roster) -> ignorable Bool {
 
 pub fn set_players(count: PlayerCount) {
   everyone = @chosen.roster.uncut(@full_party.value.names)
-  if await set_roster(everyone.resized(count)) { @full_party.set(Party { names: everyone.names }) }
+  if await set_roster(everyone.resized(count)) {
+    @full_party.set(Party { names: everyone.typed_names })
+  }
 }
 
 pub fn set_format(next: Format) -> ignorable Bool {
@@ -167,13 +170,13 @@ pub fn set_format(next: Format) -> ignorable Bool {
 }
 
 pub fn change_format(adjust: fn(edit Format)) {
-  var next = copy @wanted
+  var next = copy @wanted_format
   adjust(edit next)
   await set_format(next)
 }
 
 pub fn change_evening(adjust: fn(edit Evening)) {
-  var next = @tonight
+  var next = @evening
   adjust(edit next)
   _ = await change(Setup { ..@chosen, evening: next })
 }
@@ -191,7 +194,9 @@ pub fn set_cut(phase: Phase, series: Series) {
 }
 
 pub fn clear_scores() {
-  if await may_clear("The players and the format stay, to play again.") { set(@chosen.unplayed()) }
+  if await may_clear("The players and the format stay, to play again.") {
+    set(@chosen.without_scores())
+  }
 }
 
 pub fn undo_change() {

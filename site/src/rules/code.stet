@@ -37,7 +37,7 @@ pub fn Setup.code(self) -> Text {
   bytes.extend(write_evening(@evening))
   if version.has_cuts { bytes.extend(write_cuts(@cuts)) }
   if version.has_scores { bytes.extend(write_scores(@scores)) }
-  bytes.extend(@roster.names.join("\n"))
+  bytes.extend(@roster.typed_names.join("\n"))
   bytes.extend(version.checksum(bytes))
   codec.base64_url(bytes)
 }

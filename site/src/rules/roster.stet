@@ -17,19 +17,19 @@ pub fn Refusal.message(self) -> Text {
   }
 }
 
-pub type Roster { pub readonly names: List<Text> }
-  claim 2 <= @names.size <= max_players
+pub type Roster { pub readonly typed_names: List<Text> }
+  claim 2 <= @typed_names.size <= max_players
 
 pub fn Roster.new(typed: [Str]) -> Roster {
   var names = List<Text>()
   if typed.size > max_players { fail Refusal.full }
   for name in typed { names.push(accept_name(name, names)) }
   if names.size < 2 { fail Refusal.too_few }
-  Roster { names }
+  Roster { typed_names: names }
 }
 
 pub fn Roster.sample() -> Roster {
-  Roster { names: ["Ana", "Ben", "Cleo", "Dev", "Emi", "Finn", "Gus"] }
+  Roster { typed_names: ["Ana", "Ben", "Cleo", "Dev", "Emi", "Finn", "Gus"] }
 }
 
 // Tidies a name's spaces, and refuses it if it can't be told from the others.
@@ -45,29 +45,29 @@ fn accept_name(typed: Str, others: [Text]) -> Text {
   name
 }
 
-pub fn Roster.count(self) -> PlayerCount { @names.size }
+pub fn Roster.count(self) -> PlayerCount { @typed_names.size }
 
 // The names as the page shows them, each of which keeps to its own place in a line.
-pub fn Roster.shown_names(self) -> List<Text> { @names.map(name => isolated(name)) }
+pub fn Roster.shown_names(self) -> List<Text> { @typed_names.map(name => isolated(name)) }
 
 // Adds names that have commas between them. If one is refused, they all are.
 pub fn Roster.adding(self, typed: Str) -> Roster {
   added = typed.split(',').list().filter(name => not name.is_blank())
   if added.is_empty() { fail Refusal.blank }
-  Roster(@names.map(name => name[..]) + added)
+  Roster(@typed_names.map(name => name[..]) + added)
 }
 
 pub fn Roster.renaming(self, old_name: Str, typed: Str) -> Roster {
-  Roster(@names.map(name => if name == old_name { typed } else { name[..] }))
+  Roster(@typed_names.map(name => if name == old_name { typed } else { name[..] }))
 }
 
 pub fn Roster.without(self, leaver: Str) -> Roster {
-  Roster(@names.map(name => name[..]).filter(name => name != leaver))
+  Roster(@typed_names.map(name => name[..]).filter(name => name != leaver))
 }
 
 // If this is a longer roster that's been cut short, and has had no other change, returns that one.
 pub fn Roster.uncut(self, longer: [Text]) -> Roster {
-  if not longer.starts_with(@names) { return self }
+  if not longer.starts_with(@typed_names) { return self }
   Roster(longer.map(name => name[..])) catch _ { self }
 }
 
@@ -75,7 +75,7 @@ pub fn Roster.uncut(self, longer: [Text]) -> Roster {
 pub fn Roster.resized(self, count: PlayerCount) -> Roster {
   claim result.count() == count
 
-  var names = @names
+  var names = @typed_names
   names.truncate(count)
   var number = names.size
   while names.size < count {
@@ -83,14 +83,15 @@ pub fn Roster.resized(self, count: PlayerCount) -> Roster {
     names.push(accept_name("Player {number}", names) catch _ { continue })
   }
 
-  Roster { names }
+  Roster { typed_names: names }
 }
 
 pub fn Roster.moving(self, from: Size, to: Size) -> Roster {
-  claim is_permutation(result.names, @names) and result.names.get(to) == @names.get(from)
+  claim is_permutation(result.typed_names, @typed_names)
+    and result.typed_names.get(to) == @typed_names.get(from)
 
-  var names = @names
+  var names = @typed_names
   moved = names.remove(from)
   names.insert(to, moved)
-  Roster { names }
+  Roster { typed_names: names }
 }

@@ -37,15 +37,16 @@ pub fn Setup.keeps_scores_in(self, next: Setup) -> Bool {
   }
 
   if next.roster.count() != @roster.count() { return false }
-  renamed = List.filled_by(@roster.count(), at => next.roster.names[at] != @roster.names[at])
+  (before, after) = (@roster.typed_names, next.roster.typed_names)
+  renamed = List.filled_by(@roster.count(), at => after[at] != before[at])
   renamed.count(it => it) <= 1
     and next.format == @format
     and Evening { ..next.evening, starts_at: @evening.starts_at, length: @evening.length }
       == @evening
 }
 
-// The same choices, with nothing of the night.
-pub fn Setup.unplayed(take self) -> Setup { Setup { ..self, scores: Map(), cuts: Map() } }
+// The same choices, with no scores, and so with no cuts.
+pub fn Setup.without_scores(take self) -> Setup { Setup { ..self, scores: Map(), cuts: Map() } }
 
 fn Setup.draw(self) -> Draw {
   players = @roster.count()

@@ -38,17 +38,17 @@ pub view Alternatives(on.pick: Format) {
   var formats: List<Format> = []
   var found: List<Alternative> = []
   var is_searching = true
-  live has_third_place = choices.wanted.has_third_place
+  live has_third_place = choices.wanted_format.has_third_place
   live table = data_table.table(@found, it => "{it.id}", columns(), default_sort: "-games,wait")
 
   task search {
-    restart on choices.players, choices.tonight, @has_third_place
+    restart on choices.players, choices.evening, @has_third_place
 
     (@formats, @found, @is_searching) = ([], [], true)
     var rested_at = Clock.monotonic()
     for shape in suggestions.shapes(choices.players, @has_third_place) {
-      if suggestions.stretch_to_fit(choices.players, shape, choices.tonight) is some(format) {
-        @found.push(Alternative(@formats.size, Plan(choices.players, format, choices.tonight)))
+      if suggestions.stretch_to_fit(choices.players, shape, choices.evening) is some(format) {
+        @found.push(Alternative(@formats.size, Plan(choices.players, format, choices.evening)))
         @formats.push(format)
       }
 
@@ -106,8 +106,8 @@ view Cell(alternative: Alternative, format: Format, field: Str, on.pick) {
     </div>
     "games" => "{alternative.games}"
     "wait" => "{words.duration(alternative.wait)}"
-    "first_out" => "{words.clock(choices.tonight, alternative.first_out)}"
-    "finish" => "{words.clock(choices.tonight, alternative.finish)}"
+    "first_out" => "{words.clock(choices.evening, alternative.first_out)}"
+    "finish" => "{words.clock(choices.evening, alternative.finish)}"
     else => <button class="small" aria-label="Use {name}" on.click={on.pick()}>"Use"</button>
   }
 }

@@ -16,7 +16,7 @@ fn set_start(typed: Str) {
 }
 
 pub view EveningControls() {
-  evening = choices.tonight
+  evening = choices.evening
 
   <section class="panel">
     <h2>"The evening"</h2>
@@ -69,7 +69,7 @@ pub view EveningControls() {
 }
 
 pub view FormatControls() {
-  format = choices.played
+  format = choices.playable_format
 
   <section class="panel">
     <h2>"The format"</h2>

@@ -50,8 +50,10 @@ pub view GroupTables() {
 
 view GroupTable(group: Size) {
   live standings = choices.so_far.sheet.standings(group)
-  live rows =
-    List.filled_by(@standings.rows.size, at => TableRow(at, @standings.rows[at], choices.names))
+  live rows = List.filled_by(
+    @standings.rows.size,
+    at => TableRow(at, @standings.rows[at], choices.shown_names),
+  )
   live table = data_table.table(@rows, row => row.place, columns(), is_paged: false)
   played = @standings.rows.sum(row => row.won)
   matches = choices.planned.timetable.draw.matches.count(it => it.stage == :group(group))
@@ -68,7 +70,7 @@ view GroupTable(group: Size) {
     </h3>
     <data_table.Table table={@table} label="{words.group_name(group)}'s table" cards={false}/>
     if played > 0 {
-      for at, note in results.tie_notes(@standings, choices.names) key at {
+      for at, note in results.tie_notes(@standings, choices.shown_names) key at {
         <p class="hint tie-note">{note}</p>
       }
     }

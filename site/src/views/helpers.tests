@@ -70,7 +70,7 @@ pub fn open_scored(setup: Setup, results: [(Text, Size, Size)]) -> BrowserTab {
   var sheet = Scoresheet(plan.timetable.draw, Map())
   for at, (name, won, lost) in results {
     (home, away) = sheet.players(plan.order[at]) else panic("that match takes no score")
-    winner = setup.roster.names.find(name) else panic("there's no such player")
+    winner = setup.roster.typed_names.find(name) else panic("there's no such player")
     score = Score { winner, loser: home + away - winner, won, lost }
     sheet = sheet.with_score(plan.order[at], score)
   }

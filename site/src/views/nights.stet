@@ -41,7 +41,7 @@ pub view Nights() {
       </div>
     </header>
     for player, outlook in choices.planned.outlooks key player {
-      <NightLane name={choices.names[player]} night={@scenario.night(outlook)}/>
+      <NightLane name={choices.shown_names[player]} night={@scenario.night(outlook)}/>
     }
     <Axis/>
   </section>
@@ -57,7 +57,7 @@ view NightLane(name: Str, night: Night) {
       <div class="lane-title">
         <strong>{name}</strong>
         <small>
-          "{headline.games(timetable.draw, night)} · waits {words.duration(wait.minutes())} · done {words.clock(choices.tonight, night.over_at)}"
+          "{headline.games(timetable.draw, night)} · waits {words.duration(wait.minutes())} · done {words.clock(choices.evening, night.over_at)}"
         </small>
       </div>
     }

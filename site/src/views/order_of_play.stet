@@ -39,7 +39,7 @@ fn Fixture.new(progress: Progress, names: [Text], id: Size) -> Fixture {
 }
 
 pub view OrderOfPlay() {
-  live fixtures = choices.planned.order.map(id => Fixture(choices.so_far, choices.names, id))
+  live fixtures = choices.planned.order.map(id => Fixture(choices.so_far, choices.shown_names, id))
   live columns = [
     data_table.column("number", "#", sortable: false, width: 56),
     data_table.column("pairing", "Match", sortable: false, cell_class: "wrap card-top"),

@@ -219,6 +219,6 @@ test "whatever another tab does to the players meanwhile, only the one who was c
   act.finish(tab)
 
   others = tab.texts(css(".nights strong")).filter(name => name != "Cleo" and name != "Chloe")
-  expect others == changed.roster.names.filter(name => name != "Cleo")
+  expect others == changed.roster.typed_names.filter(name => name != "Cleo")
   if changed == Setup.sample() { expect seeding(tab) != meanwhile }
 }

@@ -38,7 +38,7 @@ pub fn enter_score(id: Size, score: Score?) {
   if score == choices.so_far.sheet.scores[id] { return }
   cleared = choices.set_score(id, score)
   @receipt = Receipt {
-    text: notices.receipt(choices.planned, choices.names, id, score, cleared),
+    text: notices.receipt(choices.planned, choices.shown_names, id, score, cleared),
     cleared_others: not cleared.is_empty(),
     left: choices.chosen,
   }

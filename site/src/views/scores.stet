@@ -34,7 +34,7 @@ view UpNext() {
     <strong class="ending">{results.ending(progress)}</strong>
   </header>
   <ul class="cards">
-    for screen in 0..choices.tonight.screens {
+    for screen in 0..choices.evening.screens {
       if progress.next_on(screen) is some(id) {
         <ScoreCard id={id} is_next={true} key={id}/>
       } else {
@@ -52,10 +52,12 @@ view TopThree(podium: Podium) {
   <dl class="podium">
     <div class="champion">
       <dt><Icon name={icons.trophy}/>"Champion"</dt>
-      <dd>{choices.names[podium.champion]}</dd>
+      <dd>{choices.shown_names[podium.champion]}</dd>
     </div>
-    <div><dt>"Runner-up"</dt><dd>{choices.names[podium.runner_up]}</dd></div>
-    if podium.third is some(third) { <div><dt>"Third"</dt><dd>{choices.names[third]}</dd></div> }
+    <div><dt>"Runner-up"</dt><dd>{choices.shown_names[podium.runner_up]}</dd></div>
+    if podium.third is some(third) {
+      <div><dt>"Third"</dt><dd>{choices.shown_names[third]}</dd></div>
+    }
   </dl>
 }
 
@@ -92,7 +94,7 @@ view ScoreCard(id: Size, is_next: Bool) {
   <li class="score-card" data-number="{@number}" style.--stage={color_of(drawn.stage)}>
     <div class="when">
       <strong>
-        "#{@number}" if @is_needed { " · {words.clock(choices.tonight, @slot.start)}" }
+        "#{@number}" if @is_needed { " · {words.clock(choices.evening, @slot.start)}" }
       </strong>
       " "<span>"Screen {@slot.screen + 1}"</span>
     </div>
@@ -113,7 +115,7 @@ view ScoreCard(id: Size, is_next: Bool) {
     } else if @players is some((home, away)) {
       for at, (winner, loser) in [(home, away), (away, home)] key at {
         <div class="side" class.won={@score?.winner == winner}>
-          <span class="name">{choices.names[winner]}</span>
+          <span class="name">{choices.shown_names[winner]}</span>
           for lost in 0..@series.fewest_games {
             offered = Score { winner, loser, won: @series.fewest_games, lost }
 
@@ -131,7 +133,7 @@ view ScoreCard(id: Size, is_next: Bool) {
     } else {
       for at, seat in [drawn.home, drawn.away] key at {
         <div class="side waiting">
-          <span class="name">{words.occupant_name(choices.so_far, choices.names, seat)}</span>
+          <span class="name">{words.occupant_name(choices.so_far, choices.shown_names, seat)}</span>
         </div>
       }
     }

@@ -8,14 +8,14 @@ import ./timeline { Axis, Lane, MatchBlock }
 pub view Screens() {
   <section class="panel screens" aria-label="The running clock">
     <ClockControls/>
-    for screen in 0..choices.tonight.screens { <ScreenLane screen={screen}/> }
+    for screen in 0..choices.evening.screens { <ScreenLane screen={screen}/> }
     <Axis/>
   </section>
 }
 
 view ClockControls() {
   minute = playback.minute else 0
-  time = words.clock(choices.tonight, minute)
+  time = words.clock(choices.evening, minute)
 
   <div class="clock">
     <div class="dial">
@@ -57,9 +57,9 @@ view ScreenLane(screen: Size) {
           if playback.minute is none {
             {booked.size.with_noun("match", "matches")}
           } else if booked.first_where(id => playback.is_on(id)) is some(id) {
-            {words.pairing(progress, choices.names, id)}
+            {words.pairing(progress, choices.shown_names, id)}
             if progress.sheet.scores[id] is some(score) {
-              " · {words.who_won(choices.names, score)}"
+              " · {words.who_won(choices.shown_names, score)}"
             }
           } else {
             "Free"

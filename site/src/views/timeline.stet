@@ -12,8 +12,8 @@ pub view Lane(label: view(), children: view()) {
   <div class="lane">
     <div class="label">label()</div>
     <div class="track">
-      if playback.span > choices.tonight.length {
-        <Stretch class="overtime" from={choices.tonight.length} to={playback.span}>""</Stretch>
+      if playback.span > choices.evening.length {
+        <Stretch class="overtime" from={choices.evening.length} to={playback.span}>""</Stretch>
       }
       children()
       if playback.minute is some(minute) { <div class="now" style.left="{percent(minute)}%"></div> }
@@ -35,7 +35,7 @@ pub view MatchBlock(progress: Progress, id: Size, end: Int) {
     from={progress.slots[id].start}
     to={end}
     style.background-color={color_of(sheet.draw.matches[id].stage)}
-    data-tip={words.fixture(progress, choices.names, id)}
+    data-tip={words.fixture(progress, choices.shown_names, id)}
   >
     <b class.tens={number >= 10} class.hundreds={number >= 100}>
       <span class="hash">"#"</span>"{number}"
@@ -43,11 +43,11 @@ pub view MatchBlock(progress: Progress, id: Size, end: Int) {
     <span class="stage">{words.match_name(sheet.draw, id)}</span>
     if sheet.scores[id] is some(score) {
       <span class="caption">
-        <span class="who">{choices.names[score.winner]}</span>" {score.won}–{score.lost}"
+        <span class="who">{choices.shown_names[score.winner]}</span>" {score.won}–{score.lost}"
       </span>
     } else if sheet.count() > 0 and sheet.players(id) is not none {
       <span class="caption">
-        <span class="who">{words.pairing(progress, choices.names, id)}</span>
+        <span class="who">{words.pairing(progress, choices.shown_names, id)}</span>
       </span>
     }
   </Stretch>
@@ -56,8 +56,8 @@ pub view MatchBlock(progress: Progress, id: Size, end: Int) {
 pub view Axis() {
   <div class="lane" aria-hidden="true">
     <div class="axis">
-      for minute in scale.ticks(choices.tonight.starts_at, playback.span) {
-        <span style.left="{percent(minute)}%">{words.clock(choices.tonight, minute)}</span>
+      for minute in scale.ticks(choices.evening.starts_at, playback.span) {
+        <span style.left="{percent(minute)}%">{words.clock(choices.evening, minute)}</span>
       }
     </div>
   </div>
