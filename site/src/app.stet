@@ -32,7 +32,7 @@ var open_part = Part.overview
 
 fn try_format(format: Format) {
   picked = suggestions.pick(choices.players, format, choices.wanted_format.has_third_place)
-  if not await choices.set_format(picked) { return }
+  if not await choices.ask_to_change_format(it => it = picked) { return }
   @open_part = :overview
   Window.scroll_into_view("parts")
 }

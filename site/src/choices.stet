@@ -1,9 +1,10 @@
 // What the host has chosen, scored and cut, and the plan and the times that follow from it.
+//
+// A function that begins `ask_to_` asks the host first if they would lose something. No other does.
 import json { Json }
 import storage
 import extra/undo
-import widgets/dialog
-import widgets/toasts
+import ./questions
 import ./rules/cuts { Phase }
 import ./rules/evening { Evening }
 import ./rules/format { Format, PlayerCount, Series }
@@ -65,20 +66,10 @@ pub type Opening = called_off | opened | opened_and_kept
 
 // Changes to a whole other evening. Undo lasts no longer than its tab, so this keeps the old one,
 // and asks first if it can't.
-pub fn open(other: Setup) -> Opening {
+pub fn ask_to_open(other: Setup) -> Opening {
   own = own_evenings(other)
   is_kept = not own.is_empty() and keep(own)
-  if not own.is_empty() and not is_kept {
-    if not await may_lose(own) { return :called_off }
-    if own_evenings(other) != own {
-      toasts.show(
-        "The evening changed while you were asked, so nothing was opened.",
-        kind: :warning,
-      )
-      return :called_off
-    }
-  }
-
+  if not own.is_empty() and not is_kept and not await ask_to_lose(own, other) { return :called_off }
   set(other)
   if is_kept { :opened_and_kept } else { :opened }
 }
@@ -108,16 +99,16 @@ fn keep(evenings: [Setup]) -> Bool {
   Storage.set(:local, replaced_key, json.encode(next)) or own.all(code => earlier.has(code))
 }
 
-fn may_lose(evenings: [Setup]) -> Bool {
-  lost = evenings.map(setup => "evening with {setup.scores.size.with_noun("score", "scores")}")
+fn ask_to_lose(own: [Setup], other: Setup) -> Bool {
+  lost = own.map(setup => "evening with {setup.scores.size.with_noun("score", "scores")}")
 
   // A step in the tab's history declines a question, so the step to a link has to be over first.
   await sleep(0ms)
-  await dialog.confirm(
+  await questions.ask(
+    :evening,
     "Your {lost.join(" and your ")} would be lost",
-    detail: "This browser has no room to keep it. To keep it yourself, cancel and copy its code from Share.",
-    accept: "Open anyway",
-    is_destructive: true,
+    "This browser has no room to keep it. To keep it yourself, cancel and copy its code from Share.",
+    () => own_evenings(other) == own,
   )
 }
 
@@ -128,9 +119,11 @@ fn set(next: Setup) {
 }
 
 // Asks first if the change would clear the scores. Returns false if it isn't made.
-fn change(take next: Setup) -> Bool {
+fn ask_to_change(take next: Setup) -> Bool {
   if @has_scores and not @chosen.keeps_scores_in(next) {
-    if not await may_clear("That change starts the evening over. Undo takes it all back.") {
+    if not await ask_to_lose_scores(
+      "That change starts the evening over. Undo takes it all back."
+    ) {
       return false
     }
 
@@ -141,44 +134,33 @@ fn change(take next: Setup) -> Bool {
   true
 }
 
-fn may_clear(detail: Str) -> Bool {
+fn ask_to_lose_scores(detail: Str) -> Bool {
   asked_about = copy @chosen
   question = "Clear {asked_about.scores.size.with_noun("score", "scores")}?"
-  if not await dialog.confirm(question, detail: detail, accept: "Clear", is_destructive: true) {
-    return false
-  }
-
-  // Another tab, or a link, may have changed the evening while the question was up.
-  if @chosen == asked_about { return true }
-  toasts.show("The evening changed while you were asked, so nothing was cleared.", kind: :warning)
-  false
+  await questions.ask(:scores, question, detail, () => @chosen == asked_about)
 }
 
-pub fn set_roster(next: Roster) -> ignorable Bool {
-  await change(Setup { ..@chosen, roster: next })
+pub fn ask_to_change_roster(next: Roster) -> ignorable Bool {
+  await ask_to_change(Setup { ..@chosen, roster: next })
 }
 
-pub fn set_players(count: PlayerCount) {
+pub fn ask_to_change_players(count: PlayerCount) {
   everyone = @chosen.roster.uncut(@full_party.value.names)
-  if await set_roster(everyone.resized(count)) {
+  if await ask_to_change_roster(everyone.resized(count)) {
     @full_party.set(Party { names: everyone.typed_names })
   }
 }
 
-pub fn set_format(next: Format) -> ignorable Bool {
-  await change(Setup { ..@chosen, format: next })
-}
-
-pub fn change_format(adjust: fn(edit Format)) {
+pub fn ask_to_change_format(adjust: fn(edit Format)) -> ignorable Bool {
   var next = copy @wanted_format
   adjust(edit next)
-  await set_format(next)
+  await ask_to_change(Setup { ..@chosen, format: next })
 }
 
-pub fn change_evening(adjust: fn(edit Evening)) {
+pub fn ask_to_change_evening(adjust: fn(edit Evening)) {
   var next = @evening
   adjust(edit next)
-  _ = await change(Setup { ..@chosen, evening: next })
+  _ = await ask_to_change(Setup { ..@chosen, evening: next })
 }
 
 // Enters, changes or clears a score. Returns the other matches whose scores had to go, in order.
@@ -193,8 +175,8 @@ pub fn set_cut(phase: Phase, series: Series) {
   set(Setup { ..@chosen, cuts: @so_far.sheet.with_cut(phase, series).cuts })
 }
 
-pub fn clear_scores() {
-  if await may_clear("The players and the format stay, to play again.") {
+pub fn ask_to_clear_scores() {
+  if await ask_to_lose_scores("The players and the format stay, to play again.") {
     set(@chosen.without_scores())
   }
 }

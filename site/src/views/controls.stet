@@ -1,6 +1,6 @@
 // The host's choices about the evening and its format.
 import widgets/toasts
-import ../choices { change_evening, change_format }
+import ../choices { ask_to_change_evening, ask_to_change_format }
 import ../rules/evening { length_step, max_changeover, max_game_minutes, max_length, max_screens }
 import ../rules/format { Format, SecondChance, max_players, most_groups }
 import ../rules/typing
@@ -8,11 +8,11 @@ import ../wording/format_names
 import ../wording/words
 import ./fields { SeriesPicker, Stepper }
 
-fn set_start(typed: Str) {
+fn enter_start(typed: Str) {
   starts_at = typing.time_of_day(typed)
     else return toasts.show("Enter a time from 00:00 to 23:59, as in 19:30 or 1930.", kind: :error)
 
-  await change_evening(it => it.starts_at = starts_at)
+  await ask_to_change_evening(it => it.starts_at = starts_at)
 }
 
 pub view EveningControls() {
@@ -25,14 +25,14 @@ pub view EveningControls() {
       number={choices.players}
       least={2}
       most={max_players}
-      on.change={await choices.set_players(value)}
+      on.change={await choices.ask_to_change_players(value)}
     />
     <Stepper
       label="Screens"
       number={evening.screens}
       least={1}
       most={max_screens}
-      on.change={await change_evening(it => it.screens = value)}
+      on.change={await ask_to_change_evening(it => it.screens = value)}
     />
     <label class="setting">
       <span>"Starts at"</span>
@@ -40,12 +40,15 @@ pub view EveningControls() {
       <input
         inputmode="numeric"
         value={words.clock(evening, 0)}
-        on.change={await set_start(value)}
+        on.change={await enter_start(value)}
       />
     </label>
     <label class="setting">
       <span>"Time available"</span>
-      <select value={evening.length} on.change={await change_evening(it => it.length = value)}>
+      <select
+        value={evening.length}
+        on.change={await ask_to_change_evening(it => it.length = value)}
+      >
         for length in length_step..=max_length by length_step {
           <option value="{length}">{words.duration(length)}</option>
         }
@@ -56,14 +59,14 @@ pub view EveningControls() {
       number={evening.game_minutes}
       least={1}
       most={max_game_minutes}
-      on.change={await change_evening(it => it.game_minutes = value)}
+      on.change={await ask_to_change_evening(it => it.game_minutes = value)}
     />
     <Stepper
       label="Minutes to swap seats"
       number={evening.changeover}
       least={0}
       most={max_changeover}
-      on.change={await change_evening(it => it.changeover = value)}
+      on.change={await ask_to_change_evening(it => it.changeover = value)}
     />
   </section>
 }
@@ -78,13 +81,13 @@ pub view FormatControls() {
       number={format.groups}
       least={0}
       most={most_groups(choices.players)}
-      on.change={await change_format(it => it.groups = value)}
+      on.change={await ask_to_change_format(it => it.groups = value)}
     />
     if format.groups > 0 {
       <SeriesPicker
         label="Groups"
         chosen={format.group_series}
-        on.change={await change_format(it => it.group_series = value)}
+        on.change={await ask_to_change_format(it => it.group_series = value)}
       />
       <QualifierPicker format={format}/>
     } else {
@@ -97,7 +100,10 @@ pub view FormatControls() {
 view QualifierPicker(format: Format) {
   <label>
     "Knockout rounds"
-    <select value={format.qualifiers} on.change={await change_format(it => it.qualifiers = value)}>
+    <select
+      value={format.qualifiers}
+      on.change={await ask_to_change_format(it => it.qualifiers = value)}
+    >
       for qualifiers in format.qualifier_choices(choices.players) {
         <option value="{qualifiers}">
           {format_names.knockout_choice(Format { ..format, qualifiers }, choices.players)}
@@ -115,7 +121,7 @@ view KnockoutControls(format: Format) {
     "Second chances"
     <select
       value={format.second_chance}
-      on.change={await change_format(it => it.second_chance = value)}
+      on.change={await ask_to_change_format(it => it.second_chance = value)}
     >
       for choice in SecondChance.all {
         if choice == :losers_bracket and not allows_losers_bracket { continue }
@@ -128,13 +134,13 @@ view KnockoutControls(format: Format) {
     <SeriesPicker
       label="Knockout"
       chosen={format.knockout_series}
-      on.change={await change_format(it => it.knockout_series = value)}
+      on.change={await ask_to_change_format(it => it.knockout_series = value)}
     />
   }
   <SeriesPicker
     label="Final"
     chosen={format.final_series}
-    on.change={await change_format(it => it.final_series = value)}
+    on.change={await ask_to_change_format(it => it.final_series = value)}
   />
   <label class="setting switch">
     <span>"Playoff for third place"</span>
@@ -143,7 +149,7 @@ view KnockoutControls(format: Format) {
       role="switch"
       checked={format.has_third_place}
       disabled={not allows_third_place}
-      on.change={await change_format(it => it.has_third_place = checked)}
+      on.change={await ask_to_change_format(it => it.has_third_place = checked)}
     />
   </label>
   if format.second_chance != :sudden_death and allows_losers_bracket {

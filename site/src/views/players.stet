@@ -16,13 +16,13 @@ task clear_problem {
 }
 
 // Returns false if the change is canceled, or if it's refused, and then says why.
-fn change_roster(change: fn(Roster) -> Roster fails Refusal) -> ignorable Bool {
+fn ask_to_edit_roster(change: fn(Roster) -> Roster fails Refusal) -> ignorable Bool {
   next = change(choices.chosen.roster) catch refusal {
     @problem = refusal.message()
     return false
   }
 
-  await choices.set_roster(next)
+  await choices.ask_to_change_roster(next)
 }
 
 // A row is known by its player's name and not by its place, so a click, a drag or the focus can't
@@ -36,7 +36,7 @@ fn Entry.new(at: Size, name: Str) -> Entry { Entry { id: row_id(name), at, name 
 
 fn rename(name: Text, typed: Str) {
   at = choices.typed_names.find(name) else return
-  if not await change_roster(it => it.renaming(name, typed)) { return }
+  if not await ask_to_edit_roster(it => it.renaming(name, typed)) { return }
   renamed = choices.typed_names[at]
   (own_id, spare_id) = (row_id(name), row_id(renamed))
   @traded_ids[name] = spare_id
@@ -46,14 +46,14 @@ fn rename(name: Text, typed: Str) {
 // The keyboard goes on to the next player's button, to remove one after another.
 fn remove(name: Text, is_by_key: Bool) {
   at = choices.typed_names.find(name) else return
-  if await change_roster(it => it.without(name)) and is_by_key { Window.focus("remove-{at}") }
+  if await ask_to_edit_roster(it => it.without(name)) and is_by_key { Window.focus("remove-{at}") }
 }
 
 pub view Players() {
   live entries = List.filled_by(choices.players, at => Entry(at, choices.typed_names[at]))
 
   fn move(from: Size, to: Size) {
-    await choices.set_roster(choices.chosen.roster.moving(from, to))
+    await choices.ask_to_change_roster(choices.chosen.roster.moving(from, to))
   }
 
   <section class="panel" tabindex="-1">
@@ -93,7 +93,7 @@ view PlayerRow(name: Str, at: Size) {
 view AddPlayers() {
   var typed = ""
 
-  <form on.submit={if await change_roster(it => it.adding(@typed)) { @typed = "" }}>
+  <form on.submit={if await ask_to_edit_roster(it => it.adding(@typed)) { @typed = "" }}>
     <input aria-label="Names to add" placeholder="Hana, Ivo, …" value={edit @typed}/>
     <button disabled={@typed.is_blank()}>"Add"</button>
   </form>

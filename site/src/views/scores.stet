@@ -71,7 +71,7 @@ view AllMatches() {
       <button
         class="screen-only"
         disabled={not choices.has_scores}
-        on.click={await choices.clear_scores()}
+        on.click={await choices.ask_to_clear_scores()}
       >
         "Clear all scores"
       </button>

@@ -30,7 +30,7 @@ fn open(shared: Setup) {
     return toasts.show("That's the evening that you already have.")
   }
 
-  hint = match await choices.open(shared) {
+  hint = match await choices.ask_to_open(shared) {
     :called_off => return
     :opened => ""
     :opened_and_kept => " Your last one is under “Open a code”."
