@@ -77,7 +77,7 @@ function finishedWith(names) {
 
 // In every line of the page, each name and each other character is to the right of the one before.
 async function expectInOrder(tab, names) {
-  const lines = "p, dd, td, th, small, strong, text, .who, .caption, .name, .toast, [role=tooltip], .set-aside div"
+  const lines = "p, dd, td, th, small, strong, text, .who, .caption, .name, .toast, [role=tooltip], .earlier-evenings div"
   let seen = 0
   for (const pieces of await tab.run(measure, lines, names)) {
     seen += pieces.length
@@ -131,7 +131,7 @@ for (const names of parties) {
     // The evening is listed by its players once another has replaced it.
     await tab.visit(`/#${wonByFirst[0][0]}`)
     await tab.click("button", "Open a code")
-    await tab.waitFor(".set-aside li")
+    await tab.waitFor(".earlier-evenings li")
     await expectInOrder(tab, [...names, "דנה", "יוסי"])
   })
 }

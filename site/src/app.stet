@@ -4,9 +4,11 @@ import widgets/dialog
 import widgets/tabs
 import widgets/toasts
 import widgets/tooltips
-import ./choices
 import ./rules/format { Format }
 import ./rules/suggestions
+import ./state/choices
+import ./state/current
+import ./state/scoring
 import ./views/alternatives { Alternatives }
 import ./views/bracket { Bracket }
 import ./views/controls { EveningControls, FormatControls }
@@ -40,13 +42,13 @@ fn try_format(format: Format) {
 view Page() {
   <div class="page">
     <Masthead/>
-    if choices.is_unreadable { <UnreadableNotice/> }
+    if current.is_unreadable { <UnreadableNotice/> }
     <Controls/>
     <main>
-      <Verdict plan={choices.planned} has_scores={choices.has_scores}/>
+      <Verdict plan={choices.planned} has_scores={scoring.has_scores}/>
       <Figures plan={choices.planned} names={choices.shown_names}/>
-      if choices.has_scores {
-        <SoFar progress={choices.so_far} names={choices.shown_names}/>
+      if scoring.has_scores {
+        <SoFar progress={scoring.so_far} names={choices.shown_names}/>
       }
       <Parts/>
     </main>
@@ -64,7 +66,7 @@ view Masthead() {
       <p>"Find a tournament that ends on time, and leaves nobody on the sofa all night."</p>
     </hgroup>
     <div class="row screen-only">
-      <button class="ghost" disabled={not choices.can_undo} on.click={choices.undo_change()}>
+      <button class="ghost" disabled={not current.can_undo} on.click={current.undo_change()}>
         <Icon name={icons.undo_2}/>"Undo"
       </button>
       <Sharing/>
@@ -124,10 +126,10 @@ view Overview() {
   <section class="panel stages" aria-label="Bracket">
     draw = choices.planned.timetable.draw
     if draw.group_count() > 0 {
-      <GroupGrids progress={choices.so_far} names={choices.shown_names}/>
+      <GroupGrids progress={scoring.so_far} names={choices.shown_names}/>
     }
     if not draw.rounds.is_empty() {
-      <Bracket progress={choices.so_far} names={choices.shown_names}/>
+      <Bracket progress={scoring.so_far} names={choices.shown_names}/>
     }
   </section>
   <Nights/>

@@ -184,7 +184,7 @@ test "a change ends the message for good, even if it's undone or can't be saved"
   expect tab.value("Screens") == "2" and not tab.is_visible(unreadable)
 }
 
-test "a link doesn't set the sample aside as if it were the evening that couldn't be read" {
+test "a link doesn't keep the sample as if it were the evening that couldn't be read" {
   tab = open_with_saved(`"AQICAAEAAQ"`)
   tab.visit("/#{Setup { ..Setup.sample(), evening: Evening { screens: 5 } }.code()}")
   expect tab.is_visible("Opened that evening.") and not tab.is_visible(unreadable)

@@ -1,11 +1,12 @@
 // A table of the formats that fit, to compare and pick from.
 import fields
 import extra/data_table
-import ../choices
 import ../rules/format { Format }
 import ../rules/outlook
 import ../rules/plan { Plan }
 import ../rules/suggestions
+import ../state/choices
+import ../state/scoring
 import ../wording/format_names
 import ../wording/words
 
@@ -75,7 +76,7 @@ pub view Alternatives(on.pick: Format) {
         <p class="hint">
           "Each mix of groups, rounds and second chances is tried, with longer series where there's time."
         </p>
-        if choices.has_scores {
+        if scoring.has_scores {
           <p class="hint">
             <strong>"These are plans for the whole evening, whatever the scores."</strong>
           </p>

@@ -2,10 +2,10 @@
 import browser
 import unicode
 import extra/zoomable { Zoom, Zoomable }
-import ../playback
 import ../rules/layout { Card, Layout, Link, card_height, card_width, gutter }
 import ../rules/matches { Seat }
 import ../rules/progress { Progress }
+import ../state/playback
 import ../wording/words
 import ./colors { color_of }
 

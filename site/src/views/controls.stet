@@ -1,9 +1,9 @@
 // The host's choices about the evening and its format.
 import widgets/toasts
-import ../choices { ask_to_change_evening, ask_to_change_format }
 import ../rules/evening { length_step, max_changeover, max_game_minutes, max_length, max_screens }
 import ../rules/format { Format, SecondChance, max_players, most_groups }
 import ../rules/typing
+import ../state/choices { ask_to_change_evening, ask_to_change_format }
 import ../wording/format_names
 import ../wording/words
 import ./fields { SeriesPicker, Stepper }

@@ -1,11 +1,11 @@
 // The buttons on Scores that cut the knockout or the final to a shorter series.
-import ../choices
 import ../rules/cuts { Phase }
+import ../state/scoring
 import ./fields { SeriesPicker }
 import ./receipts { enter_cut }
 
 pub view CutControls() {
-  sheet = choices.so_far.sheet
+  sheet = scoring.so_far.sheet
   offered = Phase.all.filter(phase => sheet.offers_cut(phase))
 
   if offered.is_empty() { return }

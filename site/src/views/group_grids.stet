@@ -1,6 +1,6 @@
 // Each group as a grid, which says when any two of its players meet, and how that went.
-import ../playback
 import ../rules/progress { Progress }
+import ../state/playback
 import ../wording/words
 import ./colors { color_of }
 

@@ -1,8 +1,9 @@
 // Each group's table, and what settled its ties.
 import fields
 import extra/data_table
-import ../choices
 import ../rules/standings { Standing }
+import ../state/choices
+import ../state/scoring
 import ../wording/results
 import ../wording/words
 import ./colors { color_of }
@@ -49,7 +50,7 @@ pub view GroupTables() {
 }
 
 view GroupTable(group: Size) {
-  live standings = choices.so_far.sheet.standings(group)
+  live standings = scoring.so_far.sheet.standings(group)
   live rows = List.filled_by(
     @standings.rows.size,
     at => TableRow(at, @standings.rows[at], choices.shown_names),

@@ -1,6 +1,7 @@
 // Each player's evening, to show who would go home early or sit idle longest.
-import ../choices
 import ../rules/outlook { Night, Outlook }
+import ../state/choices
+import ../state/scoring
 import ../wording/headline
 import ../wording/words
 import ./timeline { Axis, Lane, MatchBlock, Stretch }
@@ -28,7 +29,7 @@ pub view Nights() {
         <h2>"Everyone's evening"</h2>
         <p class="hint">"Each row follows one player through {@scenario.meaning}."</p>
         <p class="hint">"Matches start on time, and each series ends as soon as it can."</p>
-        if choices.has_scores {
+        if scoring.has_scores {
           <p class="hint"><strong>"These rows describe the plan, whatever the scores."</strong></p>
         }
       </hgroup>
@@ -71,7 +72,7 @@ view NightLane(name: Str, night: Night) {
       </Stretch>
     }
     for id in night.matches {
-      <MatchBlock progress={choices.before_scores} id={id} end={timetable.soonest_end(id)}/>
+      <MatchBlock progress={scoring.before_scores} id={id} end={timetable.soonest_end(id)}/>
     }
   </Lane>
 }

@@ -2,8 +2,9 @@
 import fields
 import icons { Icon }
 import extra/data_table
-import ../choices
 import ../rules/progress { Progress }
+import ../state/choices
+import ../state/scoring
 import ../wording/chat
 import ../wording/words
 import ./colors { color_of }
@@ -39,7 +40,7 @@ fn Fixture.new(progress: Progress, names: [Text], id: Size) -> Fixture {
 }
 
 pub view OrderOfPlay() {
-  live fixtures = choices.planned.order.map(id => Fixture(choices.so_far, choices.shown_names, id))
+  live fixtures = choices.planned.order.map(id => Fixture(scoring.so_far, choices.shown_names, id))
   live columns = [
     data_table.column("number", "#", sortable: false, width: 56),
     data_table.column("pairing", "Match", sortable: false, cell_class: "wrap card-top"),
@@ -55,7 +56,7 @@ pub view OrderOfPlay() {
       <hgroup>
         <h2>"Order of play"</h2>
         <p class="hint">
-          if choices.has_scores {
+          if scoring.has_scores {
             "A match with a score lasts for its games, and the others have room for the whole series."
           } else {
             "Each slot leaves room for the whole series."
@@ -66,7 +67,7 @@ pub view OrderOfPlay() {
         <button
           on.click={copying.copy_text(
             "The order of play",
-            chat.order_of_play(choices.so_far, choices.typed_names),
+            chat.order_of_play(scoring.so_far, choices.typed_names),
           )}
         >
           <Icon name={icons.clipboard_copy}/>"Copy as text"

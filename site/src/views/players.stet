@@ -1,8 +1,9 @@
 // The players' names, to edit and to drag into seeding order.
 import icons { Icon }
 import extra/sortable { Sortable }
-import ../choices
 import ../rules/roster { Refusal, Roster }
+import ../state/choices
+import ../state/current
 
 data Entry { id: Text, at: Size, name: Text }
 
@@ -17,7 +18,7 @@ task clear_problem {
 
 // Returns false if the change is canceled, or if it's refused, and then says why.
 fn ask_to_edit_roster(change: fn(Roster) -> Roster fails Refusal) -> ignorable Bool {
-  next = change(choices.chosen.roster) catch refusal {
+  next = change(current.setup.roster) catch refusal {
     @problem = refusal.message()
     return false
   }
@@ -53,7 +54,7 @@ pub view Players() {
   live entries = List.filled_by(choices.players, at => Entry(at, choices.typed_names[at]))
 
   fn move(from: Size, to: Size) {
-    await choices.ask_to_change_roster(choices.chosen.roster.moving(from, to))
+    await choices.ask_to_change_roster(current.setup.roster.moving(from, to))
   }
 
   <section class="panel" tabindex="-1">

@@ -1,10 +1,12 @@
 // Entering a score or a cut, with a notice that repeats it and offers to undo it.
 import widgets/toasts
-import ../choices
 import ../rules/cuts { Phase }
 import ../rules/format { Series }
 import ../rules/matches { Score }
 import ../rules/setup { Setup }
+import ../state/choices
+import ../state/current
+import ../state/scoring
 import ../wording/notices
 import ../wording/words
 
@@ -16,10 +18,10 @@ var receipt: Receipt? = none
 // On a phone the page's own Undo is far away, so this offers one. It goes at the next change, which
 // it would take back instead.
 task show_receipt {
-  restart on @receipt, choices.chosen
+  restart on @receipt, current.setup
 
   latest = @receipt else return
-  if latest.left == choices.chosen {
+  if latest.left == current.setup {
     (kind, duration) = if latest.cleared_others {
       (toasts.Kind.warning, 0s)
     } else {
@@ -27,7 +29,7 @@ task show_receipt {
     }
 
     if await toasts.show_with_button(latest.text, "Undo", kind: kind, duration: duration) {
-      choices.undo_change()
+      current.undo_change()
     }
   }
 
@@ -35,22 +37,22 @@ task show_receipt {
 }
 
 pub fn enter_score(id: Size, score: Score?) {
-  if score == choices.so_far.sheet.scores[id] { return }
-  cleared = choices.set_score(id, score)
+  if score == scoring.so_far.sheet.scores[id] { return }
+  cleared = scoring.set_score(id, score)
   @receipt = Receipt {
     text: notices.receipt(choices.planned, choices.shown_names, id, score, cleared),
     cleared_others: not cleared.is_empty(),
-    left: choices.chosen,
+    left: current.setup,
   }
 }
 
 pub fn enter_cut(phase: Phase, series: Series) {
-  before = copy choices.chosen
-  choices.set_cut(phase, series)
-  if choices.chosen == before { return }
+  before = copy current.setup
+  scoring.set_cut(phase, series)
+  if current.setup == before { return }
   @receipt = Receipt {
-    text: notices.cut_receipt(choices.so_far.sheet, phase, series),
+    text: notices.cut_receipt(scoring.so_far.sheet, phase, series),
     cleared_others: false,
-    left: choices.chosen,
+    left: current.setup,
   }
 }

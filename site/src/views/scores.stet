@@ -1,8 +1,9 @@
 // Where the host keeps score: what's next on each screen, the cuts, and a card for every match.
 import icons { Icon }
-import ../choices
 import ../rules/matches { Score }
 import ../rules/scoresheet { Podium }
+import ../state/choices
+import ../state/scoring
 import ../wording/results
 import ../wording/words
 import ./colors { color_of }
@@ -12,7 +13,7 @@ import ./receipts { enter_score }
 
 pub view Scores() {
   <section class="panel next" tabindex="-1">
-    if choices.so_far.sheet.podium() is some(podium) {
+    if scoring.so_far.sheet.podium() is some(podium) {
       <TopThree podium={podium}/>
     } else {
       <UpNext/>
@@ -24,7 +25,7 @@ pub view Scores() {
 }
 
 view UpNext() {
-  progress = choices.so_far
+  progress = scoring.so_far
 
   <header>
     <hgroup>
@@ -47,7 +48,7 @@ view UpNext() {
 view TopThree(podium: Podium) {
   <header>
     <h2>"The result"</h2>
-    <strong class="ending">{results.ending(choices.so_far)}</strong>
+    <strong class="ending">{results.ending(scoring.so_far)}</strong>
   </header>
   <dl class="podium">
     <div class="champion">
@@ -70,8 +71,8 @@ view AllMatches() {
       </hgroup>
       <button
         class="screen-only"
-        disabled={not choices.has_scores}
-        on.click={await choices.ask_to_clear_scores()}
+        disabled={not scoring.has_scores}
+        on.click={await scoring.ask_to_clear_scores()}
       >
         "Clear all scores"
       </button>
@@ -84,11 +85,11 @@ view AllMatches() {
 
 view ScoreCard(id: Size, is_next: Bool) {
   live number = choices.planned.number(id)
-  live is_needed = choices.so_far.sheet.is_needed(id)
-  live slot = choices.so_far.slots[id]
-  live score = choices.so_far.sheet.scores[id]
-  live players = choices.so_far.sheet.players(id)
-  live series = choices.so_far.sheet.series(id)
+  live is_needed = scoring.so_far.sheet.is_needed(id)
+  live slot = scoring.so_far.slots[id]
+  live score = scoring.so_far.sheet.scores[id]
+  live players = scoring.so_far.sheet.players(id)
+  live series = scoring.so_far.sheet.series(id)
   drawn = choices.planned.timetable.draw.matches[id]
 
   <li class="score-card" data-number="{@number}" style.--stage={color_of(drawn.stage)}>
@@ -99,7 +100,7 @@ view ScoreCard(id: Size, is_next: Bool) {
       " "<span>"Screen {@slot.screen + 1}"</span>
     </div>
     <div class="kind">
-      <span class="hint">{words.match_kind(choices.so_far.sheet, id)}</span>
+      <span class="hint">{words.match_kind(scoring.so_far.sheet, id)}</span>
       if @score is not none {
         <button
           class="link screen-only"
@@ -133,7 +134,7 @@ view ScoreCard(id: Size, is_next: Bool) {
     } else {
       for at, seat in [drawn.home, drawn.away] key at {
         <div class="side waiting">
-          <span class="name">{words.occupant_name(choices.so_far, choices.shown_names, seat)}</span>
+          <span class="name">{words.occupant_name(scoring.so_far, choices.shown_names, seat)}</span>
         </div>
       }
     }

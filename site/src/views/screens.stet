@@ -1,7 +1,8 @@
 // The running clock, and what's on each screen through the evening.
 import icons { Icon }
-import ../choices
-import ../playback
+import ../state/choices
+import ../state/playback
+import ../state/scoring
 import ../wording/words
 import ./timeline { Axis, Lane, MatchBlock }
 
@@ -46,7 +47,7 @@ view ClockControls() {
 }
 
 view ScreenLane(screen: Size) {
-  progress = choices.so_far
+  progress = scoring.so_far
   booked = progress.on_screen(screen)
 
   <Lane>

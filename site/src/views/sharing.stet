@@ -4,8 +4,9 @@ import icons { Icon }
 import router
 import widgets/dialog
 import widgets/toasts
-import ../choices
 import ../rules/setup { Setup }
+import ../state/current
+import ../state/earlier_evenings
 import ../wording/format_names
 import ../wording/words
 import ./copying
@@ -26,11 +27,11 @@ task follow_link {
 }
 
 fn open(shared: Setup) {
-  if shared == choices.chosen {
+  if shared == current.setup {
     return toasts.show("That's the evening that you already have.")
   }
 
-  hint = match await choices.ask_to_open(shared) {
+  hint = match await earlier_evenings.ask_to_open(shared) {
     :called_off => return
     :opened => ""
     :opened_and_kept => " Your last one is under “Open a code”."
@@ -51,7 +52,7 @@ pub view Sharing() {
 
 view SendDialog(on.close) {
   var address = browser.window.location.href
-  live code = choices.chosen.code()
+  live code = current.setup.code()
 
   <dialog.Dialog aria-label="Send it around" on.close={on.close()}>
     <div class="stack">
@@ -103,10 +104,10 @@ view OpenDialog(on.close) {
         <button class="primary" disabled={@pasted.is_blank()}>"Open"</button>
       </footer>
     </form>
-    if not choices.set_aside.is_empty() {
+    if not earlier_evenings.listed.is_empty() {
       <h3>"Evenings that you had before"</h3>
-      <ul class="list set-aside">
-        for setup in choices.set_aside key setup.code() {
+      <ul class="list earlier-evenings">
+        for setup in earlier_evenings.listed key setup.code() {
           <EarlierEvening setup={setup} on.choose={await choose(setup)}/>
         }
       </ul>

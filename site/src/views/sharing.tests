@@ -88,7 +88,7 @@ test "following a link in another tab doesn't cost the host their own evening" {
   glance.close()
 
   host.click("Open a code")
-  expect host.texts(css(".set-aside li")) == [
+  expect host.texts(css(".earlier-evenings li")) == [
     "Zoë, Ben, Cleo and 4 more 2 groups · Semi-finals: top 2 per group · Playoff for third 2 screens, for 3 h from 19:00 0 scores Bring back",
   ]
 
@@ -106,8 +106,8 @@ fn code_with(game_minutes: Int) -> Text {
 
 fn bring_back_oldest(tab: BrowserTab) {
   tab.click("Open a code")
-  is_empty = tab.count(css(".set-aside li")) == 0
-  tab.click(if is_empty { "Cancel" } else { css(".set-aside li:last-child button") })
+  is_empty = tab.count(css(".earlier-evenings li")) == 0
+  tab.click(if is_empty { "Cancel" } else { css(".earlier-evenings li:last-child button") })
 }
 
 test "each evening that's been replaced can be brought back, after any steps" {
@@ -158,7 +158,7 @@ test "an old code opens with no scores, and the evening that it replaces keeps i
   expect tab.count(css(".so-far")) == 0 and shared(tab) == plain_sample
   tab.reload()
   tab.click("Open a code")
-  expect tab.texts(css(".set-aside small:last-child")) == ["13 scores"]
+  expect tab.texts(css(".earlier-evenings small:last-child")) == ["13 scores"]
   tab.click("Bring back")
   expect tab.has_text(css(".so-far"), "Ana is champion")
 }
@@ -204,7 +204,7 @@ fn Way.follow(self, tab: BrowserTab) {
 
 // How the host came by their evening. `own` has the scores of the one that shows, and then of the
 // saved one if that differs.
-table Past          | own: List<Int> | is_set_aside: Bool {
+table Past          | own: List<Int> | is_listed: Bool {
   first_visit       | []             | false
   scored            | [1]            | false
   brought_back      | [1]            | true
@@ -236,13 +236,13 @@ fn host_with(past: Past) -> BrowserTab {
 // The evening that shows, those that are offered to bring back, and all that's stored.
 fn state(tab: BrowserTab) -> List<Text> {
   [shared(tab), tab.address()]
-    + scores_set_aside(tab)
+    + earlier_scores(tab)
     + tab.stored_keys(:local).map(key => "{key}: {tab.stored(:local, key) else ""}")
 }
 
-fn scores_set_aside(tab: BrowserTab) -> List<Text> {
+fn earlier_scores(tab: BrowserTab) -> List<Text> {
   tab.click("Open a code")
-  found = tab.texts(css(".set-aside small:last-child"))
+  found = tab.texts(css(".earlier-evenings small:last-child"))
   tab.click("Cancel")
   found
 }
@@ -251,7 +251,7 @@ test "however an evening is opened, the host's own is kept, or they're told and 
   set_time_limit(120s)
   (past, way, is_full) = (each(Past.all), each(Way.all), each(false, true))
   own = past.own.map(scores => scores.with_noun("score", "scores"))
-  is_lost = is_full and not own.is_empty() and not past.is_set_aside
+  is_lost = is_full and not own.is_empty() and not past.is_listed
   tab = host_with(past)
   tab.set_storage_full(is_full)
   if is_lost {
@@ -269,12 +269,12 @@ test "however an evening is opened, the host's own is kept, or they're told and 
   is_kept = not is_lost and not own.is_empty()
   expect tab.is_visible(if is_kept { opened_and_kept } else { "Opened that evening." })
   kept = if is_kept { own } else { [] }
-  expect scores_set_aside(tab) == kept
+  expect earlier_scores(tab) == kept
 
   // What's listed has to be in the storage, and not just in this tab.
   save(tab, code_with(25))
   tab.reload()
-  expect scores_set_aside(tab) == kept
+  expect earlier_scores(tab) == kept
 }
 
 test "agreeing can't lose what another tab did while the question was up" {
@@ -291,11 +291,11 @@ test "agreeing can't lose what another tab did while the question was up" {
   expect shared(tab) == scored
 }
 
-test "a list of earlier evenings that can't be read is set aside, and a new one is begun" {
+test "a list of earlier evenings that can't be read is copied to another key, and a new one is begun" {
   tab = sample_after(13)
   tab.store(:local, "game-night-replaced", "\{\"codes")
   enter_code(tab, plain_sample)
-  expect scores_set_aside(tab) == ["13 scores"]
+  expect earlier_scores(tab) == ["13 scores"]
   expect tab.stored(:local, "game-night-replaced.unread") == "\{\"codes"
 }
 
@@ -307,19 +307,19 @@ test "opening the evening that's showing changes nothing and asks nothing, even 
   if is_by_link { tab.visit("/#{finished_sample}") } else { enter_code(tab, finished_sample) }
   expect tab.is_visible("That's the evening that you already have.")
   expect tab.count(css("dialog")) == 0 and tab.is_disabled("Undo")
-  expect scores_set_aside(tab) == []
+  expect earlier_scores(tab) == []
 }
 
 test "earlier evenings are listed newest first, and one that's brought back outlasts an Undo" {
   tab = open_tab("/")
   for code in [finished_sample, sample_with_nine_scores, plain_sample] { enter_code(tab, code) }
-  expect scores_set_aside(tab) == ["9 scores", "13 scores"]
+  expect earlier_scores(tab) == ["9 scores", "13 scores"]
   bring_back_oldest(tab)
-  expect scores_set_aside(tab) == ["0 scores", "9 scores"]
+  expect earlier_scores(tab) == ["0 scores", "9 scores"]
   tab.click("Undo")
   expect shared(tab) == plain_sample
   tab.reload()
-  expect scores_set_aside(tab) == ["9 scores", "13 scores"]
+  expect earlier_scores(tab) == ["9 scores", "13 scores"]
 }
 
 test "the evening, the party and the earlier evenings that a browser already has are all read" {
@@ -329,7 +329,7 @@ test "the evening, the party and the earlier evenings that a browser already has
   tab.store(:local, "game-night-replaced", "\{\"codes\":[\"{finished_sample}\"]}")
   tab.visit("/")
   expect tab.texts(css(".nights strong")) == ["Ana", "Ben", "Cleo", "Dev", "Emi"]
-  expect scores_set_aside(tab) == ["13 scores"]
+  expect earlier_scores(tab) == ["13 scores"]
   enter(tab, "Players", "8")
   expect tab.texts(css(".nights strong"))[5..] == ["Finn", "Zoë", "Player 8"]
 }

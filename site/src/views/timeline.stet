@@ -1,8 +1,8 @@
 // The parts of a chart that has a lane for each player or screen, and time running across it.
-import ../choices
-import ../playback
 import ../rules/progress { Progress }
 import ../rules/scale
+import ../state/choices
+import ../state/playback
 import ../wording/words
 import ./colors { color_of }
 

@@ -1,6 +1,7 @@
 // The running clock, which plays the evening through in fast forward.
+import ../rules/scale
 import ./choices
-import ./rules/scale
+import ./scoring
 
 const tick = 80ms
 const most_ticks = 240
@@ -34,10 +35,10 @@ pub fn move_to(target: Int?) {
 }
 
 pub fn is_on(id: Size) -> Bool {
-  slot = choices.so_far.slots[id]
+  slot = scoring.so_far.slots[id]
   @minute is some(minute) and slot.start <= minute < slot.end
 }
 
 pub fn is_over(id: Size) -> Bool {
-  @minute is some(minute) and choices.so_far.slots[id].end <= minute
+  @minute is some(minute) and scoring.so_far.slots[id].end <= minute
 }

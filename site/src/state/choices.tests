@@ -1,6 +1,6 @@
 import test_tabs { BrowserTab, css, open_tab, role, wait }
-import ./rules/helpers as rule_helpers { sample_with_nine_scores }
-import ./views/helpers { enter, on_scores, open_with_saved, sample_after, saved_text }
+import ../rules/helpers as rule_helpers { sample_with_nine_scores }
+import ../views/helpers { enter, on_scores, open_with_saved, sample_after, saved_text }
 
 with test_tabs
 
