@@ -45,11 +45,9 @@ view Page() {
     if current.is_unreadable { <UnreadableNotice/> }
     <Controls/>
     <main>
-      <Verdict plan={choices.planned} has_scores={scoring.has_scores}/>
-      <Figures plan={choices.planned} names={choices.shown_names}/>
-      if scoring.has_scores {
-        <SoFar progress={scoring.so_far} names={choices.shown_names}/>
-      }
+      <Verdict/>
+      <Figures/>
+      if scoring.has_scores { <SoFar/> }
       <Parts/>
     </main>
     <dialog.ConfirmDialog/>
@@ -125,12 +123,8 @@ view Overview() {
   <Screens/>
   <section class="panel stages" aria-label="Bracket">
     draw = choices.planned.timetable.draw
-    if draw.group_count() > 0 {
-      <GroupGrids progress={scoring.so_far} names={choices.shown_names}/>
-    }
-    if not draw.rounds.is_empty() {
-      <Bracket progress={scoring.so_far} names={choices.shown_names}/>
-    }
+    if draw.group_count() > 0 { <GroupGrids/> }
+    if not draw.rounds.is_empty() { <Bracket/> }
   </section>
   <Nights/>
 }

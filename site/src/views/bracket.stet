@@ -4,8 +4,9 @@ import unicode
 import extra/zoomable { Zoom, Zoomable }
 import ../rules/layout { Card, Layout, Link, card_height, card_width, gutter }
 import ../rules/matches { Seat }
-import ../rules/progress { Progress }
+import ../state/choices
 import ../state/playback
+import ../state/scoring
 import ../wording/words
 import ./colors { color_of }
 
@@ -19,8 +20,8 @@ const readable = 0.9
 // A frame of its own height has this much room above and below, for the zoom buttons.
 const button_room = 44.0
 
-pub view Bracket(progress: Progress, names: [Text]) {
-  live drawing = Layout(progress.sheet.draw)
+pub view Bracket() {
+  live drawing = Layout(choices.planned.timetable.draw)
   (width, height) = (@drawing.width, @drawing.height)
 
   <Frame width={width} height={height} key={(width, height)}>
@@ -28,7 +29,7 @@ pub view Bracket(progress: Progress, names: [Text]) {
       for at, link in @drawing.links key at { <Line link={link}/> }
       for at, card in @drawing.cards key at {
         is_first = at == 0 or @drawing.cards[at - 1].round != card.round
-        <SpotCard progress={progress} names={names} card={card} has_heading={is_first}/>
+        <SpotCard card={card} has_heading={is_first}/>
       }
     </svg>
   </Frame>
@@ -86,26 +87,29 @@ view Line(link: Link) {
   <path class="onward" d="M{from.x + card_width} {from.y} H{to.x - gutter / 2} V{to.y} H{to.x}"/>
 }
 
-view SpotCard(progress: Progress, names: [Text], card: Card, has_heading: Bool) {
+view SpotCard(card: Card, has_heading: Bool) {
+  draw = choices.planned.timetable.draw
   height = if card.spot is :bye(_) { bye_height } else { card_height }
 
   <g transform="translate({card.x} {card.y - height / 2})">
     if has_heading {
-      <text class="round" x="2" y="-9">{words.round_name(progress.sheet.draw, card.round)}</text>
+      <text class="round" x="2" y="-9">{words.round_name(draw, card.round)}</text>
     }
     if card.spot is :pairing(id) {
-      <MatchCard progress={progress} names={names} id={id}/>
+      <MatchCard id={id}/>
     } else if card.spot is :bye(seat) {
+      name = words.occupant_name(scoring.so_far, choices.shown_names, seat)
       <g class="bye">
         <rect width={card_width} height={bye_height} rx="7"/>
-        <SeatName name={words.occupant_name(progress, names, seat)} y={20} room={card_width - 44}/>
+        <SeatName name={name} y={20} room={card_width - 44}/>
         <text class="pass" x={card_width - 9} y="19" text-anchor="end">"BYE"</text>
       </g>
     }
   </g>
 }
 
-view MatchCard(progress: Progress, names: [Text], id: Size) {
+view MatchCard(id: Size) {
+  progress = scoring.so_far
   (plan, is_needed) = (progress.plan, progress.sheet.is_needed(id))
   (drawn, slot) = (progress.sheet.draw.matches[id], progress.slots[id])
 
@@ -120,16 +124,17 @@ view MatchCard(progress: Progress, names: [Text], id: Size) {
       "Screen {slot.screen + 1}"
     </text>
     if is_needed {
-      <Side progress={progress} names={names} id={id} seat={drawn.home} y={41}/>
-      <Side progress={progress} names={names} id={id} seat={drawn.away} y={62}/>
+      <Side id={id} seat={drawn.home} y={41}/>
+      <Side id={id} seat={drawn.away} y={62}/>
     } else {
       <text class="unneeded" x="9" y="51">{words.not_needed}</text>
     }
   </g>
 }
 
-view Side(progress: Progress, names: [Text], id: Size, seat: Seat, y: Int) {
-  name = words.occupant_name(progress, names, seat)
+view Side(id: Size, seat: Seat, y: Int) {
+  progress = scoring.so_far
+  name = words.occupant_name(progress, choices.shown_names, seat)
 
   if progress.sheet.scores[id] is some(score) and progress.sheet.occupant(seat) is some(player) {
     <g class.won={score.winner == player}>

@@ -1,43 +1,40 @@
 // Each group as a grid, which says when any two of its players meet, and how that went.
-import ../rules/progress { Progress }
+import ../state/choices
 import ../state/playback
+import ../state/scoring
 import ../wording/words
 import ./colors { color_of }
 
-pub view GroupGrids(progress: Progress, names: [Text]) {
+pub view GroupGrids() {
   <div class="groups">
-    for group in 0..progress.sheet.draw.group_count() {
-      <GroupGrid progress={progress} names={names} group={group}/>
-    }
+    for group in 0..choices.planned.timetable.draw.group_count() { <GroupGrid group={group}/> }
   </div>
 }
 
-view GroupGrid(progress: Progress, names: [Text], group: Size) {
-  members = progress.sheet.draw.members(group)
+view GroupGrid(group: Size) {
+  members = choices.planned.timetable.draw.members(group)
 
   <div class="group" style.--stage={color_of(:group(group))} style.--members="{members.size}">
     <table aria-label="When {words.group_name(group)} meet">
       <thead>
         <tr>
           <td class="title">{words.group_name(group)}</td>
-          for player in members { <th scope="col">{names[player]}</th> }
+          for player in members { <th scope="col">{choices.shown_names[player]}</th> }
         </tr>
       </thead>
       <tbody>
-        for player in members {
-          <Row progress={progress} name={names[player]} player={player} members={members}/>
-        }
+        for player in members { <Row player={player} members={members}/> }
       </tbody>
     </table>
   </div>
 }
 
-view Row(progress: Progress, name: Str, player: Size, members: [Size]) {
-  timetable = progress.plan.timetable
+view Row(player: Size, members: [Size]) {
+  (progress, timetable) = (scoring.so_far, choices.planned.timetable)
   own = timetable.draw.ids_where(it => it.has(:player(player)))
 
   <tr>
-    <th scope="row">{name}</th>
+    <th scope="row">{choices.shown_names[player]}</th>
     for other in members {
       if other != player
           and own.first_where(id => timetable.draw.matches[id].has(:player(other))) is some(id) {

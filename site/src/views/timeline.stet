@@ -27,6 +27,7 @@ pub view Stretch(from: Int, to: Int, children: view(), ...div) {
   </div>
 }
 
+// This is handed its `progress`, since the screens follow the scores and the players' rows don't.
 pub view MatchBlock(progress: Progress, id: Size, end: Int) {
   (sheet, number) = (progress.sheet, progress.plan.number(id))
 

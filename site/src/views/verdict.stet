@@ -1,28 +1,29 @@
 // Whether the format fits the evening, and what it costs the unluckiest players.
 import icons { Icon }
 import ../rules/outlook
-import ../rules/plan { Plan }
-import ../rules/progress { Progress }
+import ../state/choices
+import ../state/scoring
 import ../wording/headline
 import ../wording/results
 import ../wording/words
 
-pub view Verdict(plan: Plan, has_scores: Bool) {
-  timetable = plan.timetable
+pub view Verdict() {
+  (plan, timetable) = (choices.planned, choices.planned.timetable)
   (evening, finish) = (timetable.evening, timetable.finish())
 
   <header class="verdict" class.overruns={not timetable.fits()} role="status">
     <Icon name={if timetable.fits() { icons.circle_check } else { icons.alarm_clock }}/>
     <h2>{headline.verdict(timetable)}</h2>
     <p>
-      if has_scores { <strong>"As planned: "</strong> }
+      if scoring.has_scores { <strong>"As planned: "</strong> }
       "{plan.order.size.with_noun("match", "matches")}, ending at {words.clock(evening, finish)} "
       "if every series goes full length"
     </p>
   </header>
 }
 
-pub view Figures(plan: Plan, names: [Text]) {
+pub view Figures() {
+  (plan, names) = (choices.planned, choices.shown_names)
   games = outlook.fewest_games(plan.outlooks)
   wait = outlook.longest_wait(plan.outlooks)
   exit = outlook.first_out(plan.outlooks)
@@ -58,7 +59,9 @@ view Figure(title: Str, amount: Str, detail: Str) {
 }
 
 // Goes under the figures, once there's a score.
-pub view SoFar(progress: Progress, names: [Text]) {
+pub view SoFar() {
+  (progress, names) = (scoring.so_far, choices.shown_names)
+
   <p class="so-far">
     <span class="hint">
       "The headline and these figures describe the plan, whatever the scores. "
