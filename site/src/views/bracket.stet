@@ -110,20 +110,16 @@ view SpotCard(card: Card, has_heading: Bool) {
 
 view MatchCard(id: Size) {
   progress = scoring.so_far
-  (plan, is_needed) = (progress.plan, progress.sheet.is_needed(id))
   (drawn, slot) = (progress.sheet.draw.matches[id], progress.slots[id])
 
   <g class="match-card" class.on={playback.is_on(id)} class.over={playback.is_over(id)}>
     <rect class="body" width={card_width} height={card_height} rx="7"/>
     <path d="M0 21 V7 q0 -7 7 -7 H{card_width - 7} q7 0 7 7 V21 Z" fill={color_of(drawn.stage)}/>
-    <text class="when" x="9" y="15">
-      "#{plan.number(id)}"
-      if is_needed { " · {words.clock(plan.timetable.evening, slot.start)}" }
-    </text>
+    <text class="when" x="9" y="15">{words.number_and_time(progress, id)}</text>
     <text class="where" x={card_width - 9} y="15" text-anchor="end">
       "Screen {slot.screen + 1}"
     </text>
-    if is_needed {
+    if progress.sheet.is_needed(id) {
       <Side id={id} seat={drawn.home} y={41}/>
       <Side id={id} seat={drawn.away} y={62}/>
     } else {

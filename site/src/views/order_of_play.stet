@@ -27,14 +27,13 @@ fn Fixture.new(progress: Progress, names: [Text], id: Size) -> Fixture {
   (plan, sheet, slot) = (progress.plan, progress.sheet, progress.slots[id])
   (draw, evening) = (sheet.draw, plan.timetable.evening)
   time = "{words.clock(evening, slot.start)}–{words.clock(evening, slot.end)}"
-  ending = if sheet.scores[id] is some(score) { " · {words.who_won(names, score)}" } else { "" }
   Fixture {
     id,
     number: plan.number(id),
     time: if sheet.is_needed(id) { time } else { "–" },
     screen: "{slot.screen + 1}",
     round: words.match_name(draw, id),
-    pairing: "{words.pairing(progress, names, id)}{ending}",
+    pairing: words.pairing_and_result(progress, names, id),
     best_of: sheet.series(id).most_games,
   }
 }

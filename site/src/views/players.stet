@@ -4,6 +4,7 @@ import extra/sortable { Sortable }
 import ../rules/roster { Refusal, Roster }
 import ../state/choices
 import ../state/current
+import ./clicks
 
 data Entry { id: Text, at: Size, name: Text }
 
@@ -84,7 +85,7 @@ view PlayerRow(name: Str, at: Size) {
       class="ghost icon small"
       aria-label="Remove {name}"
       disabled={choices.players == 2}
-      on.click={if event.click_count <= 1 { await remove(name, event.click_count == 0) }}
+      on.click={if not clicks.is_repeat(event) { await remove(name, clicks.is_by_key(event)) }}
     >
       <Icon name={icons.x}/>
     </button>

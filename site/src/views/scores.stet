@@ -6,6 +6,7 @@ import ../state/choices
 import ../state/scoring
 import ../wording/results
 import ../wording/words
+import ./clicks
 import ./colors { color_of }
 import ./cut_controls { CutControls }
 import ./group_tables { GroupTables }
@@ -86,7 +87,8 @@ view AllMatches() {
 view ScoreCard(id: Size, is_next: Bool) {
   live number = choices.planned.number(id)
   live is_needed = scoring.so_far.sheet.is_needed(id)
-  live slot = scoring.so_far.slots[id]
+  live heading = words.number_and_time(scoring.so_far, id)
+  live screen = scoring.so_far.slots[id].screen
   live score = scoring.so_far.sheet.scores[id]
   live players = scoring.so_far.sheet.players(id)
   live series = scoring.so_far.sheet.series(id)
@@ -94,10 +96,8 @@ view ScoreCard(id: Size, is_next: Bool) {
 
   <li class="score-card" data-number="{@number}" style.--stage={color_of(drawn.stage)}>
     <div class="when">
-      <strong>
-        "#{@number}" if @is_needed { " · {words.clock(choices.evening, @slot.start)}" }
-      </strong>
-      " "<span>"Screen {@slot.screen + 1}"</span>
+      <strong>{@heading}</strong>
+      " "<span>"Screen {@screen + 1}"</span>
     </div>
     <div class="kind">
       <span class="hint">{words.match_kind(scoring.so_far.sheet, id)}</span>
@@ -124,7 +124,7 @@ view ScoreCard(id: Size, is_next: Bool) {
             <button
               aria-label="#{@number}: {words.who_won(choices.typed_names, offered)}"
               aria-pressed={@score == offered}
-              on.click={if not is_next or event.click_count <= 1 { enter_score(id, offered) }}
+              on.click={if not (is_next and clicks.is_repeat(event)) { enter_score(id, offered) }}
             >
               "{offered.won}–{offered.lost}"
             </button>

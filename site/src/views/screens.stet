@@ -58,10 +58,7 @@ view ScreenLane(screen: Size) {
           if playback.minute is none {
             {booked.size.with_noun("match", "matches")}
           } else if booked.first_where(id => playback.is_on(id)) is some(id) {
-            {words.pairing(progress, choices.shown_names, id)}
-            if progress.sheet.scores[id] is some(score) {
-              " · {words.who_won(choices.shown_names, score)}"
-            }
+            {words.pairing_and_result(progress, choices.shown_names, id)}
           } else {
             "Free"
           }

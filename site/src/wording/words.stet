@@ -100,6 +100,20 @@ pub fn who_won(names: [Text], score: Score) -> Text {
   "{names[score.winner]} won {score.won}–{score.lost}"
 }
 
+// As in "Gus v Cleo · Gus won 2–0", or just "Gus v Cleo" until there's a score.
+pub fn pairing_and_result(progress: Progress, names: [Text], id: Size) -> Text {
+  sides = pairing(progress, names, id)
+  score = progress.sheet.scores[id] else return sides
+  "{sides} · {who_won(names, score)}"
+}
+
+// As in "#10 · 20:15". A match that isn't needed has no time.
+pub fn number_and_time(progress: Progress, id: Size) -> Text {
+  number = "#{progress.plan.number(id)}"
+  if not progress.sheet.is_needed(id) { return number }
+  "{number} · {clock(progress.plan.timetable.evening, progress.slots[id].start)}"
+}
+
 // A match's round, and its length if that's more than a game.
 pub fn match_kind(sheet: Scoresheet, id: Size) -> Text {
   series = sheet.series(id)
