@@ -6,7 +6,8 @@ import ./rules/evening { Evening }
 import ./rules/format { Format }
 import ./rules/setup { Setup }
 import ./views/helpers {
-  enter, open_scored, open_with_saved, sample_after, sample_results, saved_text,
+  cards, ends_by, enter, on_scores, open_scored, open_with_saved, sample_after, sample_results,
+  saved_text, shared,
 }
 
 with test_tabs
@@ -24,6 +25,33 @@ test "the sample evening fits" {
     "At risk: Finn",
     "Nobody gets a free pass",
   ]
+}
+
+test "the example in README.md runs as shown" {
+  set_time_limit(120s)
+  tab = open_tab("/")
+  expect tab.is_visible("Fits, with 20 min to spare")
+  tab.click("Screens: one fewer")
+  expect tab.is_visible("Runs 1 h 50 min over")
+
+  format = "2 groups · A final: group winners"
+  tab.click(role(:tab, "Formats that fit"))
+  wait(10s)
+  expect tab.is_visible("10 formats fit") and tab.texts(css(".format strong"))[1] == format
+  tab.click("Use {format}")
+  expect tab.is_visible("Fits, with 15 min to spare")
+    and tab.texts(css(".amount"))[1] == "1 h 5 min"
+
+  code = shared(tab)
+  expect code == "AgIBAAEAAQEBEwAMCgVBbmEKQmVuCkNsZW8KRGV2CkVtaQpGaW5uCkd1c7d7ohw"
+  friend = open_tab("/#{code}", browser: "phone")
+  expect friend.is_visible("Opened that evening.")
+  expect friend.texts(css("main")) == tab.texts(css("main"))
+
+  expect cards(on_scores(tab), ".next") == ["#1 · 19:00 Screen 1, Ana, Gus"]
+  tab.click(css(".next [aria-label='#1: Gus won 1–0']"))
+  expect tab.is_visible("#1: Gus won 1–0.") and ends_by(tab, "21:45")
+  expect cards(tab, ".next") == ["#2 · 19:15 Screen 1, Dev, Emi"]
 }
 
 test "on a phone the plan comes first, and nothing sticks out sideways" {
